@@ -1,0 +1,107 @@
+// Reads a station's CSV export.
+import csv
+import zone { Zone }
+import ./compass { Bearing }
+import ./speeds { Speed }
+
+// Seconds since 1970, from the year 1 to the year 9998.
+pub type Instant = Int where -62_135_596_800 <= it < 253_370_764_800
+
+// A value is none if the station didn't record it.
+pub data Reading { at: Instant, speed: Speed?, bearing: Bearing? }
+
+// How a station writes its files.
+pub data Format {
+  time_column: Text = "time",
+  speed_column: Text = "speed",
+  direction_column: Text = "direction",
+  missing_marks: List<Text> = [],
+  zone: Zone,
+}
+
+pub type Error = no_column(name: Text) | bad_cell(line: Int, cell: Text, quantity: Quantity)
+
+pub table Quantity | expected: Str {
+  time             | "a time, such as 2026-03-04 05:06:07"
+  speed            | "a speed from 0 to 500"
+  direction        | "a direction, from 0 to 360 or such as NNE"
+}
+
+pub fn Error.message(self) -> Text {
+  match self {
+    :no_column(name) => "no column is called \"{name}\""
+    :bad_cell(line, cell, quantity) => "line {line}: \"{cell}\" isn't {quantity.expected}"
+  }
+}
+
+const usual_missing_marks: [Str; 8] = ["", "-", "--", "---", "na", "n/a", "nan", "null"]
+
+// Returns the readings in the file's order.
+pub fn parse(text: Str, format: Format) -> List<Reading> {
+  separator = csv.guess_separator(text)
+  var rows = csv.named_reader(text, separator)
+  time_column = find_column(rows.names, format.time_column)
+  speed_column = find_column(rows.names, format.speed_column)
+  direction_column = find_column(rows.names, format.direction_column)
+
+  var readings = List<Reading>()
+  while rows.next() {
+    time_cell = rows.row[time_column].trim()
+    at = parse_time(time_cell, format.zone, readings)
+      else fail Error.bad_cell(rows.line, time_cell, :time)
+
+    var reading = Reading { at, speed: none, bearing: none }
+    if recorded(rows.row[speed_column], format) is some(cell) {
+      reading.speed = speeds.parse(with_decimal_point(cell, separator))
+        else fail Error.bad_cell(rows.line, cell, :speed)
+    }
+
+    if recorded(rows.row[direction_column], format) is some(cell) {
+      reading.bearing = compass.parse(with_decimal_point(cell, separator))
+        else fail Error.bad_cell(rows.line, cell, :direction)
+    }
+
+    readings.push(reading)
+  }
+
+  readings
+}
+
+fn find_column(names: [Text], wanted: Str) -> Size {
+  names.find_where(name => name.trim().equals_no_case_ascii(wanted))
+    else fail Error.no_column(wanted)
+}
+
+// The cell's text, unless it says that nothing was recorded.
+fn recorded(cell: Str, format: Format) -> Str? {
+  text = cell.trim()
+  is_missing = usual_missing_marks.any(mark => mark.equals_no_case_ascii(text))
+    or format.missing_marks.any(mark => mark.equals_no_case_ascii(text))
+  if is_missing { none } else { text }
+}
+
+// A file that commas don't separate may write 3.5 as 3,5.
+fn with_decimal_point(cell: Str, separator: csv.Separator) -> Text {
+  if separator == ',' { cell } else { cell.replace(",", ".") }
+}
+
+// `earlier` has the file's readings so far.
+fn parse_time(text: Str, station_zone: Zone, earlier: [Reading]) -> Instant? {
+  // A shorter number is more likely a date, such as 20260304, than seconds from before 1973.
+  if 9 <= text.size <= 10 and text.parse_digits(10) is some(seconds) { return Instant.of(seconds) }
+
+  match (try zone.parse_iso8601(text)).moment_in(station_zone) {
+    :unique(moment) | :skipped(_, moment) => Instant.of(moment.seconds())
+    :ambiguous(first, second) =>
+      Instant.of(next_in_order(first.seconds(), second.seconds(), earlier))
+  }
+}
+
+// When the clocks go back, a local time happens twice. This picks the one that continues the file,
+// which may run from old to new or from new to old.
+fn next_in_order(first: Int, second: Int, earlier: [Reading]) -> Int {
+  previous = earlier.last() else return first
+  is_newest_first = previous.at < earlier[0].at
+  is_second = if is_newest_first { second < previous.at } else { first <= previous.at }
+  if is_second { second } else { first }
+}

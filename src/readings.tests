@@ -1,0 +1,46 @@
+import tzdata
+import ./compass { degree }
+
+fn plain() -> Format { Format { zone: Zone.new_utc() } }
+
+fn parse_rows(rows: Str) -> List<Reading> { parse("time,speed,direction\n{rows}", plain()) }
+
+test "each way to write a time" {
+  time =
+    each("2001-09-09T01:46:40Z", "2001-09-09 01:46:40.9", "2001-09-09T03:46:40+02:00", "1000000000")
+  expect parse_rows("{time},3.5,SW")
+    == [Reading { at: 1_000_000_000, speed: 3.5, bearing: 225 * degree }]
+}
+
+test "a value that wasn't recorded is none" {
+  mark = each("", " ", "---", "N/A", "NaN")
+  expect parse_rows("1970-01-01,{mark},{mark}") == [Reading { at: 0, speed: none, bearing: none }]
+}
+
+test "a station's own columns, separator and marks" {
+  format = Format { ..plain(), speed_column: "wind", missing_marks: ["-9999"] }
+  text =
+    "Direction;Rain; Wind ;Time\r\n22,5;0;1,25;1970-01-01 00:01\r\n-9999;0;2;1970-01-01 00:02\r\n"
+  expect parse(text, format) == [
+    Reading { at: 60, speed: 1.25, bearing: 225_000 },
+    Reading { at: 120, speed: 2, bearing: none },
+  ]
+}
+
+test "a bad cell is refused, with its line" {
+  expect parse_rows("2026-01-01,1,N\n2026-02-30,1,N") fails :bad_cell(3, "2026-02-30", :time)
+  expect parse_rows("202601010000,1,N") fails :bad_cell(2, _, :time)
+  expect parse_rows("2026-01-01,-9999,N") fails :bad_cell(2, "-9999", :speed)
+  expect parse_rows("2026-01-01,1,361") fails :bad_cell(2, "361", :direction)
+  expect parse("time,speed\n", plain()) fails :no_column("direction")
+}
+
+test "the hour that repeats when the clocks go back keeps its order" {
+  format = Format { zone: tzdata.load("Europe/London") else panic("that's a zone") }
+  var times: List<Text> = ["00:00", "00:30", "01:00", "01:30", "01:00", "01:30", "02:00", "02:30"]
+  step = each(1800, -1800)
+  if step < 0 { times.reverse() }
+  rows = times.map(time => "2026-10-25 {time},1,N").join("\n")
+  found = parse("time,speed,direction\n{rows}", format)
+  for i in 1..times.size { expect found[i].at - found[i - 1].at == step }
+}

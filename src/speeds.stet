@@ -1,0 +1,11 @@
+// Wind speeds. They stay in the station's own unit, so that the chart's numbers are round in it.
+
+pub type Hundredths = Decimal(2)
+
+// No wind on record reaches 500 in any unit, but a logger's 999 or 9999 for "no value" does.
+pub type Speed = Hundredths where 0 <= it <= 500
+
+// Rounding down keeps a speed on the same side of every limit that has two decimal places.
+pub fn parse(text: Str) -> Speed? {
+  Speed.of(try Hundredths.from_float(try text.to_float(), :floor))
+}
