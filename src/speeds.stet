@@ -9,3 +9,5 @@ pub type Speed = Hundredths where 0 <= it <= 500
 pub fn parse(text: Str) -> Speed? {
   Speed.of(try Hundredths.from_float(try text.to_float(), :floor))
 }
+
+pub fn format(speed: Speed) -> Text { speed.text().without_trailing_zeros() }
