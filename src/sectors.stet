@@ -11,19 +11,22 @@ pub fn center(sector: Size, count: Count) -> Bearing {
   sector * turn / count
 }
 
-// Returns how many of the arc's ticks lie in each sector.
+// Returns how much of an arc lies in each sector. The unit is a tick divided by `count`, so that
+// every sector is exactly `turn` units wide, even if the count doesn't divide a turn.
 pub fn overlaps(count: Count, arc_center: Bearing, width: Int) -> List<Int> {
   require 0 < width <= turn
   claim result.size == count
-  claim result.sum() == width
+  claim result.sum() == width * count
 
   // Angles here start from the first edge of sector 0.
-  start = (arc_center - width / 2 + turn / count / 2).floor_mod(turn)
+  circle = turn * count
+  start = ((arc_center - width / 2) * count + turn / 2).floor_mod(circle)
+  length = width * count
   var shares = List<Int>(), given = 0
   for sector in 0..count {
-    invariant shares.sum() == given and given == ticks_before(sector * turn / count, start, width)
+    invariant shares.sum() == given and given == arc_before(sector * turn, start, length, circle)
 
-    reached = ticks_before((sector + 1) * turn / count, start, width)
+    reached = arc_before((sector + 1) * turn, start, length, circle)
     shares.push(reached - given)
     given = reached
   }
@@ -31,8 +34,8 @@ pub fn overlaps(count: Count, arc_center: Bearing, width: Int) -> List<Int> {
   shares
 }
 
-// How much of an arc lies between 0 and `edge`, including any part that wraps past a full turn.
-fn ticks_before(edge: Int, start: Bearing, width: Int) -> Int {
-  wrapped = max(start + width - turn, 0)
-  (edge - start).clamp(0, width) + min(edge, wrapped)
+// How much of an arc lies between 0 and `edge`, including any part that wraps round the circle.
+fn arc_before(edge: Int, start: Int, length: Int, circle: Int) -> Int {
+  wrapped = max(start + length - circle, 0)
+  (edge - start).clamp(0, length) + min(edge, wrapped)
 }

@@ -1,14 +1,14 @@
 import ./compass { degree }
 
 test "an 8-point vane's north is shared by NNW, N and NNE" {
-  quarter = 45 * degree / 4
+  quarter = 16 * 45 * degree / 4
   expect overlaps(16, 0, 45 * degree) == [2 * quarter, quarter] + List.filled(13, 0) + [quarter]
 }
 
 test "a vane that matches the sectors shares nothing" {
   count = each(8, 16, 36, 72)
   for sector in 0..count {
-    expect overlaps(count, center(sector, count), turn / count)[sector] == turn / count
+    expect overlaps(count, center(sector, count), turn / count)[sector] == turn
   }
 }
 
@@ -20,7 +20,7 @@ test "agrees with counting the arc an eighth of a degree at a time" {
     var expected = List.filled(count, 0)
     for tick in arc_center - width / 2..arc_center + width / 2 by step {
       nearest = ((tick + step / 2) * count + turn / 2).floor_div(turn).floor_mod(count)
-      expected[nearest] += step
+      expected[nearest] += step * count
     }
 
     expect overlaps(count, arc_center, width) == expected
