@@ -1,0 +1,103 @@
+// These tests run the real main on a simulated machine.
+import server/scenarios { CommandResult, read_file, run_command, write_file }
+
+const morning = """
+  time,speed,direction
+  2026-01-10 06:00,1.2,315
+  2026-01-10 06:40,2.2,45
+  2026-01-10 06:41,2.2,45
+  2026-01-10 07:20,0.1,180
+  2026-01-10 07:30,,180
+  2026-01-10 09:00,1,180
+
+  """
+
+fn with_tool(scene: fn()) {
+  scenarios.run(main, autostart: false, files: [("in.csv", morning)], scene)
+}
+
+test "a morning, worked out by hand" with scenarios {
+  expected = """
+    Period: 2026-01-10 06:00 to 2026-01-10 09:00
+    Vane: 8 positions
+    Calm: below 0.5 m/s
+    Excluded for no readings: 1800 s
+    Excluded for incomplete readings: 3600 s
+
+    Whole period: 10800 s = 4800 s of petals + 600 s calm + 5400 s excluded
+    Mean direction: N (0°)
+      From  0.5–1  1–1.5  1.5–2    2+  Total
+      0.0°      0   1200      0  1200   2400
+     90.0°      0      0      0  1200   1200
+    180.0°      0      0      0     0      0
+    270.0°      0   1200      0     0   1200
+
+    """
+  with_tool(() => {
+    expect run_command("in.csv --sectors 4") == CommandResult { stdout: expected }
+  })
+}
+
+test "standard input, overlapping files and a saved file all give the same result" with scenarios {
+  with_tool(() => {
+    expected = run_command("in.csv")
+    expect run_command("", input: morning) == expected
+
+    write_file("late.csv", "time,speed,direction\n2026-01-10 07:20,0.1,180\n")
+    expect run_command("late.csv in.csv in.csv") == expected
+
+    expect run_command("in.csv -o out") == CommandResult {}
+    expect read_file("out") == expected.stdout
+  })
+}
+
+test "the options change what's counted" with scenarios {
+  (options, expected) = each(
+    ("--calm 1.5", "2400 s of petals + 3000 s calm"),
+    ("--unit kmh", "Calm: below 2 km/h"),
+    ("--hold 10m", "Excluded for no readings: 8340 s"),
+    ("--vane 16", "Vane: 16 positions"),
+    ("--missing 315", "Excluded for incomplete readings: 6000 s"),
+    ("--zone Asia/Tokyo", "Period: 2026-01-10 06:00"),
+  )
+  with_tool(() => {
+    expect run_command("in.csv {options}").stdout.contains(expected)
+  })
+}
+
+fn refused(exit_code: Int, message: Str) -> CommandResult {
+  CommandResult { exit_code, stderr: "windrose: {message}\n" }
+}
+
+test "each failure has its message and exit code" with scenarios {
+  with_tool(() => {
+    expect run_command("x.csv") == refused(1, `"x.csv": no such file or folder`)
+    expect run_command("in.csv --time-column when")
+      == refused(1, `in.csv: no column is called "when"`)
+    expect run_command("", input: "time,speed,direction\n2026-01-01,x,N")
+      == refused(1, `standard input: line 2: "x" isn't a speed from 0 to 500`)
+    expect run_command("", input: "time,speed,direction\n2026-01-01,1,N")
+      == refused(1, "a rose needs readings from at least two different times")
+    expect run_command("in.csv --zone Oz") == refused(2, `no time zone is called "Oz"`)
+    for option in ["--calm 0", "--hold 0s", "--sectors 3", "--vane 361"] {
+      expect run_command("in.csv {option}").exit_code == 2
+    }
+
+    expect run_command("in.csv -o nowhere/out").exit_code == 3
+  })
+}
+
+test "the readings are never overwritten" with scenarios {
+  with_tool(() => {
+    expect run_command("in.csv -o ./in.csv")
+      == refused(2, "--out would overwrite the readings in ./in.csv")
+    expect read_file("in.csv") == morning
+  })
+}
+
+test "damaged input gives a result or a refusal" (position: u16, new_byte: u8?) with scenarios {
+  var input = copy morning.bytes
+  index = Int(position) % input.size
+  if new_byte is some(byte) { input[index] = byte } else { input.truncate(index) }
+  with_tool(() => { expect run_command("", input: input).exit_code is 0 | 1 })
+}

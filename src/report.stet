@@ -1,0 +1,43 @@
+// Prints a survey as tables of exact seconds.
+import unicode
+import ./compass
+import ./rose { Rose }
+import ./sectors
+import ./speeds
+import ./survey { Survey }
+import ./timeline { Exclusion }
+
+pub fn text(survey: Survey) -> Text {
+  settings = survey.settings
+  var report = """
+    Period: {survey.clock_time(survey.start)} to {survey.clock_time(survey.end)}
+    Vane: {survey.bins.vane.points} positions
+    Calm: below {speeds.format(settings.calm_below)} {settings.unit.symbol}
+
+    """
+  for reason in Exclusion.all {
+    report.add("Excluded for {reason.label}: {survey.excluded_for(reason)} s\n")
+  }
+
+  report.add(section("Whole period", survey.whole, survey))
+  report
+}
+
+fn section(title: Str, rose: Rose, survey: Survey) -> Text {
+  account = "{rose.petal_time()} s of petals + {rose.calm} s calm + {rose.excluded} s excluded"
+  heading = "\n{title}: {rose.total()} s = {account}\n"
+  if rose.petal_time() == 0 { return heading }
+
+  mean = rose.mean_bearing.map(compass.describe) else "none, as the winds cancel out"
+  "{heading}Mean direction: {mean}\n{petal_table(rose, survey)}"
+}
+
+fn petal_table(rose: Rose, survey: Survey) -> Text {
+  var rows: List<List<Text>> = [["From"] + survey.bins.classes.labels() + ["Total"]]
+  for sector, petal in rose.petals() {
+    degrees = compass.to_degrees(sectors.center(sector, survey.bins.sectors))
+    rows.push(["{degrees.to_fixed(1)}°"] + (petal + [petal.sum()]).map(seconds => "{seconds}"))
+  }
+
+  unicode.format_table(rows, List.filled(rows[0].size, unicode.Align.right))
+}

@@ -1,0 +1,56 @@
+// Everything that the program finds out from the readings, ready to print or draw.
+import zone { Zone }
+import ./classes
+import ./readings { Instant, Reading }
+import ./rose { Bins, Rose }
+import ./sectors
+import ./speeds { CalmLimit, Unit }
+import ./timeline { Exclusion, Length, Span }
+import ./vane { Vane }
+
+pub data Settings {
+  unit: Unit,
+  calm_below: CalmLimit,
+  longest_hold: Length,
+  sectors: sectors.Count,
+  vane_points: vane.Points?,  // This is worked out from the readings if it's none.
+  zone: Zone,
+}
+
+pub data Survey {
+  settings: Settings,
+  start: Instant,
+  end: Instant,
+  spans: List<Span>,
+  bins: Bins,
+  whole: Rose,
+}
+
+// The readings may be in any order. Returns none unless they cover some time.
+pub fn make(take readings: List<Reading>, settings: Settings) -> Survey? {
+  claim if result is some(survey) { survey.whole.total() == survey.end - survey.start }
+
+  readings.sort_by(reading => reading.at)
+  start = (try readings.first()).at
+  end = readings[readings.size - 1].at
+  if start == end { return none }
+
+  spans = timeline.spans(readings, settings.calm_below, settings.longest_hold)
+  station_vane = settings.vane_points.map(points => Vane { points }) else vane.detect(spans)
+  bins = Bins {
+    sectors: settings.sectors,
+    classes: classes.choose(spans, settings.calm_below),
+    vane: station_vane,
+  }
+
+  whole = Rose(spans, bins)
+  Survey { settings, start, end, spans, bins, whole }
+}
+
+pub fn Survey.excluded_for(self, reason: Exclusion) -> Int {
+  @spans.sum(span => if span.condition == :excluded(reason) { span.seconds() } else { 0 })
+}
+
+pub fn Survey.clock_time(self, at: Instant) -> Text {
+  @settings.zone.format("%Y-%m-%d %H:%M", Moment.from_seconds(at))
+}
