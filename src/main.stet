@@ -21,6 +21,7 @@ data Options {
   hold: Wait = 1h,  // the longest that one reading can last
   sectors: sectors.Count = 16,  // how many petals a rose has
   vane: vane.Points?,  // how many positions the vane has (default: found from the readings)
+  jam: Wait?,  // how much wind a vane must sit through to be jammed (default: 6h to 48h, by vane)
   zone: Text = "UTC",  // the station's time zone, such as Europe/London
   time_column: Text = "time",
   speed_column: Text = "speed",
@@ -48,6 +49,7 @@ fn Options.settings(self) -> Settings {
     longest_hold: @hold.seconds(),
     sectors: @sectors,
     vane_points: @vane,
+    jam_limit: @jam?.seconds(),
     zone: tzdata.load(@zone) else fail Failure.bad_option("no time zone is called \"{@zone}\""),
   }
 }

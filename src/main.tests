@@ -23,6 +23,7 @@ test "a morning, worked out by hand" with scenarios {
     Calm: below 0.5 m/s
     Excluded for no readings: 1800 s
     Excluded for incomplete readings: 3600 s
+    Excluded for a jammed vane: 0 s
 
     Whole period: 10800 s = 4800 s of petals + 600 s calm + 5400 s excluded
     Mean direction: N (0°)
@@ -62,6 +63,27 @@ test "the options change what's counted" with scenarios {
   )
   with_tool(() => {
     expect run_command("in.csv {options}").stdout.contains(expected)
+  })
+}
+
+// A reading every half hour for a day. The vane sticks at 203° from 06:00 to 14:00.
+fn day_with_jam() -> Text {
+  var text = "time,speed,direction\n"
+  for i in 0..=48 {
+    degrees = if 12 <= i < 28 { 203 } else { i * 7 % 40 }
+    text.add("2026-01-10 {(i / 2).zero_pad(2)}:{(i % 2 * 30).zero_pad(2)},0.5,{degrees}\n")
+  }
+
+  text
+}
+
+test "a jam is reported, and draws no petal" with scenarios {
+  with_tool(() => {
+    found = run_command("--sectors 4", input: day_with_jam()).stdout
+    expect found.contains("Jammed at SSW (203°): 2026-01-10 06:00 to 2026-01-10 14:00\n")
+    expect found.contains("86400 s = 57600 s of petals + 0 s calm + 28800 s excluded")
+    expect found.contains("180.0°      0      0\n")
+    expect not run_command("--jam 9h", input: day_with_jam()).stdout.contains("Jammed at")
   })
 }
 

@@ -10,13 +10,19 @@ import ./timeline { Exclusion }
 pub fn text(survey: Survey) -> Text {
   settings = survey.settings
   var report = """
-    Period: {survey.clock_time(survey.start)} to {survey.clock_time(survey.end)}
+    Period: {survey.describe_times(survey.start, survey.end)}
     Vane: {survey.bins.vane.points} positions
     Calm: below {speeds.format(settings.calm_below)} {settings.unit.symbol}
 
     """
   for reason in Exclusion.all {
     report.add("Excluded for {reason.label}: {survey.excluded_for(reason)} s\n")
+  }
+
+  for jam in survey.jams {
+    report.add(
+      "Jammed at {compass.describe(jam.bearing)}: {survey.describe_times(jam.start, jam.end)}\n"
+    )
   }
 
   report.add(section("Whole period", survey.whole, survey))

@@ -1,6 +1,7 @@
 // Everything that the program finds out from the readings, ready to print or draw.
 import zone { Zone }
 import ./classes
+import ./jams { Jam }
 import ./readings { Instant, Reading }
 import ./rose { Bins, Rose }
 import ./sectors
@@ -14,6 +15,7 @@ pub data Settings {
   longest_hold: Length,
   sectors: sectors.Count,
   vane_points: vane.Points?,  // This is worked out from the readings if it's none.
+  jam_limit: Length?,         // This depends on the vane if it's none.
   zone: Zone,
 }
 
@@ -22,6 +24,7 @@ pub data Survey {
   start: Instant,
   end: Instant,
   spans: List<Span>,
+  jams: List<Jam>,
   bins: Bins,
   whole: Rose,
 }
@@ -35,8 +38,10 @@ pub fn make(take readings: List<Reading>, settings: Settings) -> Survey? {
   end = readings[readings.size - 1].at
   if start == end { return none }
 
-  spans = timeline.spans(readings, settings.calm_below, settings.longest_hold)
+  var spans = timeline.spans(readings, settings.calm_below, settings.longest_hold)
   station_vane = settings.vane_points.map(points => Vane { points }) else vane.detect(spans)
+  jam_limit = settings.jam_limit else jams.usual_limit(station_vane.points).seconds()
+  found_jams = jams.set_aside(edit spans, jam_limit)
   bins = Bins {
     sectors: settings.sectors,
     classes: classes.choose(spans, settings.calm_below),
@@ -44,13 +49,17 @@ pub fn make(take readings: List<Reading>, settings: Settings) -> Survey? {
   }
 
   whole = Rose(spans, bins)
-  Survey { settings, start, end, spans, bins, whole }
+  Survey { settings, start, end, spans, jams: found_jams, bins, whole }
 }
 
 pub fn Survey.excluded_for(self, reason: Exclusion) -> Int {
   @spans.sum(span => if span.condition == :excluded(reason) { span.seconds() } else { 0 })
 }
 
-pub fn Survey.clock_time(self, at: Instant) -> Text {
+pub fn Survey.describe_times(self, start: Instant, end: Instant) -> Text {
+  "{@clock_time(start)} to {@clock_time(end)}"
+}
+
+fn Survey.clock_time(self, at: Instant) -> Text {
   @settings.zone.format("%Y-%m-%d %H:%M", Moment.from_seconds(at))
 }

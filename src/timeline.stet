@@ -7,6 +7,7 @@ import ./speeds { Speed }
 pub table Exclusion | label: Str {
   gap               | "no readings"
   incomplete        | "incomplete readings"
+  jammed            | "a jammed vane"
 }
 
 pub type Condition = wind(speed: Speed, bearing: Bearing) | calm | excluded(Exclusion)

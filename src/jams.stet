@@ -1,0 +1,80 @@
+// Spots a stuck vane: the wind keeps blowing, but its direction never changes.
+import ./compass { Bearing, degree }
+import ./readings { Instant }
+import ./timeline { Length, Span }
+import ./vane { Points }
+
+pub data Jam { start: Instant, end: Instant, bearing: Bearing }
+
+// How much wind a vane may sit through. A steady wind can keep a coarse vane in one position for
+// far longer than a fine one.
+pub table usual_limit(points: Points) -> Duration {
+  4..=8   => 48h
+  9..=16  => 24h
+  17..=72 => 12h
+  else    => 6h
+}
+
+// A stuck sensor's reading can still flicker by a degree each way.
+const flicker = 2 * degree
+
+// Fewer readings than this can agree by chance, however far apart they are.
+const least_readings = 12
+
+// Winds from one bearing, from the span at `first` to the one at `last`.
+type Run { first: Size, last: Size, bearing: Bearing, windy_seconds: Int, readings: Int }
+
+// Excludes each jam from the timeline. Its calms go too, since keeping them while dropping its
+// winds would make the season look calmer than it was.
+pub fn set_aside(edit spans: List<Span>, limit: Length) -> List<Jam> {
+  claim spans.sum(span => span.seconds()) == (old spans).sum(span => span.seconds())
+
+  var jams = List<Jam>()
+  for run in stuck_runs(spans, limit) {
+    invariant spans.sum(span => span.seconds()) == (old spans).sum(span => span.seconds())
+
+    jams.push(Jam { start: spans[run.first].start, end: spans[run.last].end, bearing: run.bearing })
+    for at in run.first..run.last + 1 {
+      invariant spans.sum(span => span.seconds()) == (old spans).sum(span => span.seconds())
+
+      if spans[at].condition is not :excluded(_) { spans[at].condition = :excluded(:jammed) }
+    }
+  }
+
+  jams
+}
+
+// A calm says nothing about the vane, so it neither ends a run nor counts toward the limit. The
+// same goes for an outage, unless it's so long that the vane could have done anything.
+fn stuck_runs(spans: [Span], limit: Length) -> List<Run> {
+  var stuck = List<Run>(), current: Run? = none, unobserved = 0
+  for at, span in spans {
+    match span.condition {
+      :calm => {}
+      :excluded(_) => unobserved += span.seconds()
+      :wind(_, bearing) => {
+        if edit current is some(run)
+            and unobserved < limit
+            and compass.distance(run.bearing, bearing) <= flicker {
+          run.last = at
+          run.windy_seconds += span.seconds()
+          run.readings += 1
+        } else {
+          keep_if_stuck(edit stuck, current, limit)
+          current = Run { first: at, last: at, bearing, windy_seconds: span.seconds(), readings: 1 }
+        }
+
+        unobserved = 0
+      }
+    }
+  }
+
+  keep_if_stuck(edit stuck, current, limit)
+  stuck
+}
+
+fn keep_if_stuck(edit stuck: List<Run>, ended: Run?, limit: Length) {
+  if ended is some(run) and run.windy_seconds >= limit and run.readings >= least_readings {
+    stuck.push(run)
+  }
+}
