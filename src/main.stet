@@ -7,6 +7,7 @@ import tzdata
 import zone { Zone }
 import ./readings { Reading }
 import ./report
+import ./seasons { Hemisphere }
 import ./sectors
 import ./speeds { CalmLimit, Unit }
 import ./survey { Settings }
@@ -23,6 +24,7 @@ data Options {
   vane: vane.Points?,  // how many positions the vane has (default: found from the readings)
   jam: Wait?,  // how much wind a vane must sit through to be jammed (default: 6h to 48h, by vane)
   zone: Text = "UTC",  // the station's time zone, such as Europe/London
+  hemisphere: Hemisphere = :north,  // for the names of the seasons
   time_column: Text = "time",
   speed_column: Text = "speed",
   direction_column: Text = "direction",
@@ -34,7 +36,8 @@ Options is cli.Cli {
   out as "-o --out FILE",
   unit as "--unit",
   calm as "--calm SPEED",
-  zone as "--zone NAME"
+  zone as "--zone NAME",
+  hemisphere as "--hemisphere"
 }
 
 type Wait = Duration where it >= 1s, "must be at least 1s"
@@ -50,6 +53,7 @@ fn Options.settings(self) -> Settings {
     sectors: @sectors,
     vane_points: @vane,
     jam_limit: @jam?.seconds(),
+    hemisphere: @hemisphere,
     zone: tzdata.load(@zone) else fail Failure.bad_option("no time zone is called \"{@zone}\""),
   }
 }

@@ -33,6 +33,20 @@ test "a morning, worked out by hand" with scenarios {
     180.0°      0      0      0     0      0
     270.0°      0   1200      0     0   1200
 
+    Winter (Dec–Feb): 10800 s = 4800 s of petals + 600 s calm + 5400 s excluded
+    Mean direction: N (0°)
+      From  0.5–1  1–1.5  1.5–2    2+  Total
+      0.0°      0   1200      0  1200   2400
+     90.0°      0      0      0  1200   1200
+    180.0°      0      0      0     0      0
+    270.0°      0   1200      0     0   1200
+
+    Spring (Mar–May): 0 s = 0 s of petals + 0 s calm + 0 s excluded
+
+    Summer (Jun–Aug): 0 s = 0 s of petals + 0 s calm + 0 s excluded
+
+    Autumn (Sep–Nov): 0 s = 0 s of petals + 0 s calm + 0 s excluded
+
     """
   with_tool(() => {
     expect run_command("in.csv --sectors 4") == CommandResult { stdout: expected }
@@ -57,6 +71,7 @@ test "the options change what's counted" with scenarios {
     ("--calm 1.5", "2400 s of petals + 3000 s calm"),
     ("--unit kmh", "Calm: below 2 km/h"),
     ("--hold 10m", "Excluded for no readings: 8340 s"),
+    ("--hemisphere south", "Summer (Dec–Feb): 10800 s"),
     ("--vane 16", "Vane: 16 positions"),
     ("--missing 315", "Excluded for incomplete readings: 6000 s"),
     ("--zone Asia/Tokyo", "Period: 2026-01-10 06:00"),

@@ -25,7 +25,7 @@ pub fn text(survey: Survey) -> Text {
     )
   }
 
-  report.add(section("Whole period", survey.whole, survey))
+  for (title, rose) in survey.titled_roses() { report.add(section(title, rose, survey)) }
   report
 }
 

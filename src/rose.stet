@@ -11,23 +11,25 @@ pub data Bins { sectors: sectors.Count, classes: Classes, vane: Vane }
 // All times are in seconds.
 pub type Rose {
   // The speed classes of sector 0, then those of sector 1, and so on.
-  cells: List<Int>,
+  pub readonly cells: List<Int>,
   class_count: Size,
   pub readonly calm: Int,
   pub readonly excluded: Int,
   pub readonly mean_bearing: Bearing?,
 }
 
-pub spec fn windy_seconds(span: Span) -> Int {
+spec fn windy_seconds(span: Span) -> Int {
   if span.condition is :wind(_, _) { span.end - span.start } else { 0 }
 }
 
-pub spec fn calm_seconds(span: Span) -> Int {
+spec fn calm_seconds(span: Span) -> Int {
   if span.condition is :calm { span.end - span.start } else { 0 }
 }
 
+pub spec fn accounted_seconds(rose: Rose) -> Int { rose.cells.sum() + rose.calm + rose.excluded }
+
 pub fn Rose.new(spans: [Span], bins: Bins) -> Rose {
-  claim result.total() == spans.sum(span => span.seconds())
+  claim accounted_seconds(result) == spans.sum(span => span.seconds())
 
   // The petals hold the windy time and nothing else, so no calm adds to a direction.
   claim result.petal_time() == spans.sum(windy_seconds)
@@ -105,4 +107,8 @@ pub fn Rose.petals(self) -> List<List<Int>> { @cells.chunks(@class_count).map(pe
 
 pub fn Rose.petal_time(self) -> Int { @cells.sum() }
 
-pub fn Rose.total(self) -> Int { @petal_time() + @calm + @excluded }
+pub fn Rose.total(self) -> Int {
+  claim result == accounted_seconds(self)
+
+  @petal_time() + @calm + @excluded
+}

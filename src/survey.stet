@@ -3,7 +3,8 @@ import zone { Zone }
 import ./classes
 import ./jams { Jam }
 import ./readings { Instant, Reading }
-import ./rose { Bins, Rose }
+import ./rose { Bins, Rose, accounted_seconds }
+import ./seasons { Hemisphere, Season }
 import ./sectors
 import ./speeds { CalmLimit, Unit }
 import ./timeline { Exclusion, Length, Span }
@@ -17,6 +18,7 @@ pub data Settings {
   vane_points: vane.Points?,  // This is worked out from the readings if it's none.
   jam_limit: Length?,         // This depends on the vane if it's none.
   zone: Zone,
+  hemisphere: Hemisphere,
 }
 
 pub data Survey {
@@ -27,11 +29,24 @@ pub data Survey {
   jams: List<Jam>,
   bins: Bins,
   whole: Rose,
+  seasonal: List<Rose>,  // In the order of `Season.all`.
 }
 
 // The readings may be in any order. Returns none unless they cover some time.
 pub fn make(take readings: List<Reading>, settings: Settings) -> Survey? {
-  claim if result is some(survey) { survey.whole.total() == survey.end - survey.start }
+  // The period runs from the earliest reading to the latest.
+  claim if result is some(survey) {
+    (old readings).all(reading => survey.start <= reading.at <= survey.end)
+      and (old readings).any(reading => reading.at == survey.start)
+      and (old readings).any(reading => reading.at == survey.end)
+  } else {
+    (old readings).all(reading => reading.at == (old readings)[0].at)
+  }
+
+  claim if result is some(survey) { accounted_seconds(survey.whole) == survey.end - survey.start }
+  claim if result is some(survey) {
+    survey.seasonal.sum(accounted_seconds) == survey.end - survey.start
+  }
 
   readings.sort_by(reading => reading.at)
   start = (try readings.first()).at
@@ -49,7 +64,31 @@ pub fn make(take readings: List<Reading>, settings: Settings) -> Survey? {
   }
 
   whole = Rose(spans, bins)
-  Survey { settings, start, end, spans, jams: found_jams, bins, whole }
+  seasonal = roses_of(seasons.split(spans, settings.zone), bins)
+  Survey { settings, start, end, spans, jams: found_jams, bins, whole, seasonal }
+}
+
+fn roses_of(parts: [List<Span>], bins: Bins) -> List<Rose> {
+  claim result.sum(accounted_seconds) == parts.sum(seasons.length)
+
+  var roses = List<Rose>()
+  for at, part in parts {
+    invariant roses.sum(accounted_seconds) == parts[..at].sum(seasons.length)
+
+    roses.push(Rose(part, bins))
+  }
+
+  roses
+}
+
+// The whole period's rose and then each season's, with their titles.
+pub fn Survey.titled_roses(self) -> List<(Text, Rose)> {
+  var roses: List<(Text, Rose)> = [("Whole period", @whole)]
+  for season in Season.all {
+    roses.push((season.title(@settings.hemisphere), @seasonal[Int(season)]))
+  }
+
+  roses
 }
 
 pub fn Survey.excluded_for(self, reason: Exclusion) -> Int {
