@@ -112,3 +112,6 @@ pub fn Rose.total(self) -> Int {
 
   @petal_time() + @calm + @excluded
 }
+
+// The time that the rose's percentages are out of.
+pub fn Rose.observed(self) -> Int { @petal_time() + @calm }
