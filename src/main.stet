@@ -5,6 +5,7 @@ import io
 import system
 import tzdata
 import zone { Zone }
+import ./chart
 import ./readings { Reading }
 import ./report
 import ./seasons { Hemisphere }
@@ -17,6 +18,7 @@ import ./vane
 data Options {
   files: List<cli.File>,
   out: cli.File?,  // where to save the result, in place of printing it
+  table: Bool,  // give tables of seconds in place of the SVG
   unit: Unit = :mps,  // the unit that the speeds are in
   calm: CalmLimit?,  // slower winds are calms (default: about 0.5 m/s)
   hold: Wait = 1h,  // the longest that one reading can last
@@ -97,7 +99,8 @@ fn run(options: Options) {
   settings = options.settings()
   found = survey.make(read_all(options, settings.zone), settings)
     else fail Failure.bad_input("a rose needs readings from at least two different times")
-  save(options, report.text(found)) catch io.Error(e) { fail Failure.lost_output("{e}") }
+  output = if options.table { report.text(found) } else { chart.draw(found) }
+  save(options, output) catch io.Error(e) { fail Failure.lost_output("{e}") }
 }
 
 fn main() -> u8 {

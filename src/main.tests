@@ -49,7 +49,7 @@ test "a morning, worked out by hand" with scenarios {
 
     """
   with_tool(() => {
-    expect run_command("in.csv --sectors 4") == CommandResult { stdout: expected }
+    expect run_command("in.csv --table --sectors 4") == CommandResult { stdout: expected }
   })
 }
 
@@ -77,7 +77,7 @@ test "the options change what's counted" with scenarios {
     ("--zone Asia/Tokyo", "Period: 2026-01-10 06:00"),
   )
   with_tool(() => {
-    expect run_command("in.csv {options}").stdout.contains(expected)
+    expect run_command("in.csv --table {options}").stdout.contains(expected)
   })
 }
 
@@ -94,11 +94,41 @@ fn day_with_jam() -> Text {
 
 test "a jam is reported, and draws no petal" with scenarios {
   with_tool(() => {
-    found = run_command("--sectors 4", input: day_with_jam()).stdout
+    found = run_command("--table --sectors 4", input: day_with_jam()).stdout
     expect found.contains("Jammed at SSW (203°): 2026-01-10 06:00 to 2026-01-10 14:00\n")
     expect found.contains("86400 s = 57600 s of petals + 0 s calm + 28800 s excluded")
     expect found.contains("180.0°      0      0\n")
-    expect not run_command("--jam 9h", input: day_with_jam()).stdout.contains("Jammed at")
+    expect not run_command("--table --jam 9h", input: day_with_jam()).stdout.contains("Jammed at")
+  })
+}
+
+// The outer radius of each wedge, rose by rose.
+fn wedge_radii(picture: Str) -> List<List<Text>> {
+  var roses = List<List<Text>>()
+  for line in picture.lines() {
+    if line.starts_with("<g") { roses.push([]) }
+    if line.starts_with("<path") and line.cut_text(" A") is (_, some(arc)) {
+      roses[roses.size - 1].push(arc.cut(',').0)
+    }
+  }
+
+  roses
+}
+
+test "the seasons are drawn to one scale" with scenarios {
+  // Winter is windy for all of its 20 minutes, spring for 20 of 80, and so the whole for 40%.
+  input = """
+    time,speed,direction
+    2026-02-28 23:40,3,N
+    2026-03-01 00:20,0,S
+    2026-03-01 01:20,0,S
+    """
+  with_tool(() => {
+    picture = run_command("--sectors 8", input: input).stdout
+
+    // The hub's radius is 22, and 100% is 132 more.
+    expect wedge_radii(picture) == [["74.8"], ["154"], ["55"], [], []]
+    for row in [">2,400 s<", ">3,600 s<", ">6,000 s<"] { expect picture.contains(row) }
   })
 }
 

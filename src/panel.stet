@@ -117,5 +117,5 @@ fn ring_labels(center: Point, rose: Rose, scale: Scale) -> Html {
 fn mean_marker(center: Point, bearing: Bearing) -> Html {
   degrees = compass.to_degrees(bearing)
   tip = center.toward(degrees, outer_radius)
-  svg.path([tip, tip.toward(degrees - 28.0, 11.0), tip.toward(degrees + 28.0, 11.0)], "mean")
+  svg.path([tip, tip.toward(degrees - 19.0, 12.0), tip.toward(degrees + 19.0, 12.0)], "mean")
 }
