@@ -1,6 +1,7 @@
 // Lays out the whole picture: the whole period and the key on the left, and the seasons beside
 // them.
 import markup
+import ./jam_notes
 import ./panel
 import ./scale
 import ./speeds
@@ -19,13 +20,15 @@ const row_height = 20
 const places = [(0, 0), (1, 0), (2, 0), (1, 1), (2, 1)]
 
 pub fn draw(survey: Survey) -> Text {
-  height = header_height + 2 * panel.height
+  notes_top = header_height + 2 * panel.height + 20
+  height = notes_top + jam_notes.height(survey) + 12
   shapes: List<Html> = [
     svg.box(Point(0, 0), F64(width), F64(height), "paper"),
     header(survey),
     roses(survey),
     key(Point(margin, header_height + panel.height + 24), survey),
     time_account(Point(margin, header_height + panel.height + 250), survey),
+    jam_notes.draw(Point(margin, notes_top), width - 2 * margin, survey),
   ]
   picture: Html = """
     <svg xmlns='http://www.w3.org/2000/svg' width='{width}' height='{height}' viewBox='0 0 {width} {height}'>

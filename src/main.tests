@@ -102,6 +102,18 @@ test "a jam is reported, and draws no petal" with scenarios {
   })
 }
 
+test "the chart says when the vane was jammed" with scenarios {
+  with_tool(() => {
+    picture = run_command("", input: day_with_jam()).stdout
+    expect picture.contains("2026-01-10 06:00 to 2026-01-10 14:00, stuck at SSW (203°) for 8 h")
+
+    // The bar starts at 50 and is 1,100 long. The jam starts a quarter of the way in.
+    mark = picture.lines().last_where(line => line.starts_with("<rect")) else ""
+    expect mark.contains("325") and mark.contains("366.67")
+    expect run_command("in.csv").stdout.contains("The vane never seemed jammed.")
+  })
+}
+
 // The outer radius of each wedge, rose by rose.
 fn wedge_radii(picture: Str) -> List<List<Text>> {
   var roses = List<List<Text>>()

@@ -11,6 +11,8 @@ text { font-family: Helvetica, Arial, sans-serif; font-size: 13px; fill: #26303a
 .paper { fill: #fdfcf8 }
 .grid { fill: none; stroke: #d9dbd8 }
 .mean { fill: #26303a }
+.period { fill: #e6e8e4 }
+.jam { fill: #d1492e }
 .speed0 { fill: #e3dd6e }
 .speed1 { fill: #8fcf7a }
 .speed2 { fill: #35ad93 }
