@@ -1,0 +1,47 @@
+#!/usr/bin/env python3
+"""Runs the built program on ten years of readings, and on the longest period that it can read."""
+import csv
+import os
+import re
+import subprocess
+import sys
+from datetime import datetime
+from pathlib import Path
+from xml.etree import ElementTree
+
+
+def windrose(arguments):
+    return subprocess.check_output([os.environ["PROGRAM"], *arguments.split()], encoding="utf-8")
+
+
+def check_accounts(file, options):
+    with open(file) as readings:
+        times = [row["time"] for row in csv.DictReader(readings)]
+    period = (datetime.fromisoformat(times[-1]) - datetime.fromisoformat(times[0])).total_seconds()
+    tables = windrose(f"{file} --table {options}")
+    accounts = re.findall(r"(\d+) s of petals \+ (\d+) s calm \+ (\d+) s excluded", tables)
+    whole, *seasons = [sum(map(int, account)) for account in accounts]
+    assert len(seasons) == 4 and whole == sum(seasons) == period, accounts
+
+
+def words_in_picture(arguments):
+    picture = ElementTree.fromstring(windrose(arguments))
+    return [text.text for text in picture.iter("{http://www.w3.org/2000/svg}text")]
+
+
+station = Path(__file__).parent.parent / "examples" / "station.py"
+with open("years.csv", "w") as out:
+    subprocess.run([sys.executable, station, "10", "300"], stdout=out, check=True)
+
+check_accounts("years.csv", "--sectors 36")
+words = words_in_picture("years.csv --sectors 36")
+assert any("16 vane positions shared among 36 sectors" in line for line in words), words
+
+# Ten frosts and one spider, and no false alarms.
+jams = [line[:10] for line in words if "stuck at" in line]
+assert jams == sorted([f"{year}-01-18" for year in range(2023, 2033)] + ["2024-07-18"]), jams
+
+Path("ages.csv").write_text("time,speed,direction\n0001-01-01,500,359\n9998-12-31 23:59:59,0,0\n")
+extremes = "--hold 99999999h --vane 4 --sectors 72"
+check_accounts("ages.csv", extremes)
+assert "500+" in words_in_picture(f"ages.csv {extremes}")
