@@ -3,6 +3,14 @@
 ## Open questions
 - SPEC.md names no file format. The program reads CSV with a time, a speed and a direction in each
   row. Does the station export something else?
+- Does a reading describe the time after it or the time before it? The program takes the time after,
+  so the last reading only ends the period.
+- Should calms during a jam count as calms? The program excludes them with the rest of the jam,
+  since dropping only its winds would make the season look calmer than it was.
+- The default limits for a jam are guesses, and have only been tried on made-up readings. A site
+  with very steady winds may need a longer `--jam`.
+- Was the vane ever replaced? The program takes all the readings to come from one vane. If they
+  don't, give `--vane` the coarser one's positions, or its years may draw false spokes.
 
 ## Rules that must always hold
 1. Petal time, calm time and excluded time add up to the whole period, to the second.
@@ -12,3 +20,26 @@
 5. Wind that came evenly from all round draws a round rose, whatever the vane and the sectors.
 6. A jammed vane draws no petal, and the chart says when it was jammed.
 7. All the seasonal roses share one scale, and every petal fits on it.
+
+## Other rules
+- A cell that can't be read stops the run, with its file and line. That includes a speed above 500,
+  which no wind reaches in any unit, and a time outside the years 1 to 9998.
+- Cells may be separated by commas, semicolons, tabs or bars. With the last three, 3,5 means 3.5.
+- Times are cut to whole seconds, and speeds to hundredths. Unix seconds have 9 or 10 digits.
+- Of readings in the same second, the last one given counts, so overlapping exports do no harm.
+- A local time that happens twice, as the clocks go back, is taken as the one that continues the
+  file's order. One that the clocks skip is read with the offset from before the change.
+- A reading with no speed, or with wind but no direction, is excluded. A calm needs no direction.
+- The vane is the coarsest of 8, 16, 32, 36, 64 and 72 positions that explains 99% of its moves, or
+  else it has 360. Its positions needn't include north, if it has reported over half of them.
+- A direction stands for the whole arc around its position, and each sector gets its part of that
+  arc. Each rose is rounded to seconds by itself, so a petal's seasons may sum to a few seconds more
+  or less than the whole period's petal.
+- A jam is at least 12 windy readings within 2° of the first, with `--jam` worth of wind in all.
+  Calms don't end one, and nor does an outage that's shorter than `--jam`.
+- There are at most six speed classes, in the smallest round step that covers 99% of the windy time.
+  A speed on a boundary is in the faster class.
+- Seasons are whole months, starting with December to February, and pool all the years.
+- A petal's length from the hub is its share of the time on its rose that wasn't excluded.
+- The mean direction is weighted by time and not by speed. None is given if the winds nearly cancel,
+  leaving a mean vector of 5% or less.
