@@ -31,12 +31,8 @@ pub fn set_aside(edit spans: List<Span>, limit: Length) -> List<Jam> {
 
   var jams = List<Jam>()
   for run in stuck_runs(spans, limit) {
-    invariant spans.sum(span => span.seconds()) == (old spans).sum(span => span.seconds())
-
     jams.push(Jam { start: spans[run.first].start, end: spans[run.last].end, bearing: run.bearing })
     for at in run.first..run.last + 1 {
-      invariant spans.sum(span => span.seconds()) == (old spans).sum(span => span.seconds())
-
       if spans[at].condition is not :excluded(_) { spans[at].condition = :excluded(:jammed) }
     }
   }

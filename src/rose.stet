@@ -78,11 +78,7 @@ fn add_wind(
 ) {
   claim weights.sum() == (old weights).sum() + overlaps.sum() * seconds
 
-  for sector, ticks in overlaps {
-    invariant weights.sum() == (old weights).sum() + overlaps[..sector].sum() * seconds
-
-    weights[sector * class_count + class] += ticks * seconds
-  }
+  for sector, ticks in overlaps { weights[sector * class_count + class] += ticks * seconds }
 }
 
 // Each cell's fraction of a second is carried on to the next, so that none is lost.

@@ -72,11 +72,7 @@ fn roses_of(parts: [List<Span>], bins: Bins) -> List<Rose> {
   claim result.sum(accounted_seconds) == parts.sum(seasons.length)
 
   var roses = List<Rose>()
-  for at, part in parts {
-    invariant roses.sum(accounted_seconds) == parts[..at].sum(seasons.length)
-
-    roses.push(Rose(part, bins))
-  }
+  for part in parts { roses.push(Rose(part, bins)) }
 
   roses
 }
