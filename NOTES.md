@@ -32,6 +32,8 @@
 - A reading with no speed, or with wind but no direction, is excluded. A calm needs no direction.
 - The vane is the coarsest of 8, 16, 32, 36, 64 and 72 positions that explains 99% of its moves, or
   else it has 360. Its positions needn't include north, if it has reported over half of them.
+- A coarser vane than that, with any count of positions from 4 up, is recognized once it has reported
+  every one of them, if they make 99% of its moves. Until then, it needs `--vane`.
 - A direction stands for the whole arc around its position, and each sector gets its part of that
   arc. Each rose is rounded to seconds by itself, so a petal's seasons may sum to a few seconds more
   or less than the whole period's petal.

@@ -180,3 +180,31 @@ test "damaged input gives a result or a refusal" (position: u16, new_byte: u8?) 
   if new_byte is some(byte) { input[index] = byte } else { input.truncate(index) }
   with_tool(() => { expect run_command("", input: input).exit_code is 0 | 1 })
 }
+
+// Ten minutes of wind from each of a vane's positions, logged in whole degrees.
+fn even_wind(points: Int, mounted_at: Int) -> Text {
+  var text = "time,speed,direction\n"
+  for i in 0..=points {
+    text.add("{1_700_000_000 + i * 600},3,{(mounted_at + i * 360 / points) % 360}\n")
+  }
+
+  text
+}
+
+test "even wind draws a round rose, whether the vane is found or named" with scenarios {
+  points = each(4, 12, 16, 24, 256)
+  option = each("", "--vane {points}")
+  input = even_wind(points, mounted_at: each(0, 5))
+  with_tool(() => {
+    picture = run_command("--sectors 72 {option}", input: input).stdout
+    expect picture.contains("{points} vane positions")
+
+    // A 72nd of the time is 1.39%, on a scale that ends at 2%.
+    radii = wedge_radii(picture)[0].map(radius => radius.to_float() else panic("it's a number"))
+    expect radii.size == 72
+
+    // A petal may be a second out, which is this far on the page.
+    second = 132.0 * 50.0 / F64(points * 600)
+    expect radii.all(radius => (radius - 113.67).abs() <= second + 0.01)
+  })
+}

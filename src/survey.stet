@@ -8,7 +8,7 @@ import ./seasons { Hemisphere, Season }
 import ./sectors
 import ./speeds { CalmLimit, Unit }
 import ./timeline { Exclusion, Length, Span }
-import ./vane { Vane }
+import ./vane
 
 pub data Settings {
   unit: Unit,
@@ -54,7 +54,7 @@ pub fn make(take readings: List<Reading>, settings: Settings) -> Survey? {
   if start == end { return none }
 
   var spans = timeline.spans(readings, settings.calm_below, settings.longest_hold)
-  station_vane = settings.vane_points.map(points => Vane { points }) else vane.detect(spans)
+  station_vane = vane.choose(spans, settings.vane_points)
   jam_limit = settings.jam_limit else jams.usual_limit(station_vane.points).seconds()
   found_jams = jams.set_aside(edit spans, jam_limit)
   bins = Bins {

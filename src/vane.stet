@@ -5,8 +5,11 @@ import ./timeline { Span }
 pub type Points = Int where 4 <= it <= 360
 
 // A vane reports one of `points` evenly spaced positions, of which one is at `offset`. That's
-// north, unless the station corrects for how the vane is mounted.
-pub data Vane { points: Points, offset: Bearing = 0 }
+// north, unless the station corrects for how the vane is mounted. `rounding` is how far its
+// reports have been seen to stray from their positions.
+pub data Vane { points: Points, offset: Bearing = 0, rounding: Rounding = 0 }
+
+type Rounding = Int where 0 <= it < degree
 
 // A report means that the wind was somewhere in an arc this wide.
 pub fn Vane.arc_width(self) -> Int { turn / @points }
@@ -15,7 +18,8 @@ pub fn Vane.arc_width(self) -> Int { turn / @points }
 fn Vane.position_near(self, reported: Bearing) -> Bearing? {
   steps = ((reported - @offset) * @points + turn / 2).floor_div(turn)
   position = (@offset + steps * turn / @points).floor_mod(turn)
-  is_near = compass.distance(position, reported) < min(degree, @arc_width() / 5)
+  apart = compass.distance(position, reported)
+  is_near = apart < min(degree, @arc_width() / 5) or apart <= @rounding
   if is_near { position } else { none }
 }
 
@@ -29,9 +33,21 @@ const usual_points: [Points; 6] = [8, 16, 32, 36, 64, 72]
 // A few glitches in years of readings mustn't make a coarse vane pass for a fine one.
 const least_percent_explained = 99
 
-// Returns the coarsest of the usual vanes that explains the reports.
-pub fn detect(spans: [Span]) -> Vane {
+// Even if the owner says how many positions there are, only the reports show where they are.
+pub fn choose(spans: [Span], known_points: Points?) -> Vane {
+  found = detect(spans)
+  if known_points is some(points) and points != found.points { Vane { points } } else { found }
+}
+
+fn detect(spans: [Span]) -> Vane {
   visits = count_visits(spans)
+  usual = coarsest_usual(visits)
+
+  // A usual vane also explains any whose positions are among its own, as 12 are among 36.
+  if fully_seen(visits) is some(seen) and seen.points < usual.points { seen } else { usual }
+}
+
+fn coarsest_usual(visits: Map<Bearing, Int>) -> Vane {
   favorite = visits.entry_list().max_by(entry => entry.value)?.key else return Vane { points: 360 }
   for points in usual_points {
     upright = Vane { points }
@@ -43,6 +59,32 @@ pub fn detect(spans: [Span]) -> Vane {
   }
 
   Vane { points: 360 }
+}
+
+// A vane of any kind shows itself once it has reported all of its positions. The rarest reports are
+// left out one at a time, in case they're glitches.
+fn fully_seen(visits: Map<Bearing, Int>) -> Vane? {
+  moves = visits.values().sum()
+  commonest = visits.entry_list().sorted_by(entry => -entry.value)
+  for points in reverse 4..=min(commonest.size, 360) {
+    kept = commonest[..points]
+    if not is_nearly_all(kept.sum(entry => entry.value), moves) { return none }
+    if evenly_spaced(kept.map(entry => entry.key).sorted()) is some(vane) { return vane }
+  }
+
+  none
+}
+
+// The vane with a position for each of these rising bearings, if they're as evenly spaced as
+// rounding to whole degrees would leave them.
+fn evenly_spaced(bearings: [Bearing]) -> Vane? {
+  points = try Points.of(bearings.size)
+  offsets = List.filled_by(points, i => bearings[i] - i * turn / points)
+  (least, most) = (try offsets.min(), try offsets.max())
+  if most - least > degree { return none }
+
+  // The two extra ticks are for divisions that aren't exact.
+  Vane { points, offset: ((least + most) / 2).floor_mod(turn), rounding: (most - least) / 2 + 2 }
 }
 
 // Counts how often the vane swung to each bearing. A jam of any length counts once.
@@ -64,5 +106,9 @@ fn Vane.explains(self, visits: Map<Bearing, Int>) -> Bool {
     if @position_near(bearing) is not none { explained += count }
   }
 
-  explained * 100 >= visits.values().sum() * least_percent_explained
+  is_nearly_all(explained, visits.values().sum())
+}
+
+fn is_nearly_all(explained: Int, moves: Int) -> Bool {
+  explained * 100 >= moves * least_percent_explained
 }

@@ -15,6 +15,21 @@ test "a glitch doesn't hide a coarse vane" {
   expect detect(hourly(turning(16) + [wind_from(200)])).points == 16
 }
 
+test "an unusual vane is recognized, even with a glitch" {
+  points = each(12, 24, 128)
+  expect detect(hourly(turning(points) + [wind_from(200)])).points == points
+}
+
+test "a vane that hasn't been all the way round isn't taken for a coarser one" {
+  expect detect(hourly([0, 45, 90, 135, 180].map(wind_from))).points == 8
+  expect detect(hourly([0, 90, 180].map(wind_from))).points == 8
+  expect detect(hourly(List.filled_by(355, wind_from))).points == 360
+}
+
+test "the owner's count of positions wins over the reports" {
+  expect choose(hourly(turning(16)), 8) == Vane { points: 8 }
+}
+
 test "a long jam doesn't make a fine vane look coarse" {
   expect detect(hourly([wind_from(13), wind_from(101)] + List.filled(999, wind_from(90)))).points
     == 360
