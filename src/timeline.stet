@@ -19,6 +19,25 @@ pub fn Span.seconds(self) -> Int { @end - @start }
 // A length of time in seconds.
 pub type Length = Size where it >= 1
 
+// What the station last said, as of one second. The readings are in order.
+pub spec fn reported(readings: [Reading], calm_below: Speed, hold: Int, at: Int) -> Condition {
+  latest = readings.last_where(reading => reading.at <= at) else return :excluded(:gap)
+  if at - latest.at >= hold { return :excluded(:gap) }
+  match (latest.speed, latest.bearing) {
+    (some(speed), _) if speed < calm_below => :calm
+    (some(speed), some(bearing)) => :wind(speed, bearing)
+    else => :excluded(:incomplete)
+  }
+}
+
+// Whether the spans run from `start` to `end`, each beginning where the last one ended.
+pub spec fn covers(spans: [Span], start: Int, end: Int) -> Bool {
+  if spans.size == 0 { return start == end }
+  spans[0].start == start
+    and spans[spans.size - 1].end == end
+    and every i in 1..spans.size { spans[i - 1].end == spans[i].start }
+}
+
 // A vane points anywhere in still air, so a calm's direction is dropped here, before anything can
 // count it.
 fn condition_of(reading: Reading, calm_below: Speed) -> Condition {
@@ -37,14 +56,28 @@ pub fn spans(readings: [Reading], calm_below: Speed, longest_hold: Length) -> Li
   require readings.size > 0
   require every i in 1..readings.size { readings[i - 1].at <= readings[i].at }
   claim result.sum(span => span.seconds()) == readings[readings.size - 1].at - readings[0].at
+  claim covers(result, readings[0].at, readings[readings.size - 1].at)
+  claim every span in result {
+    every at in span.start..span.end {
+      span.condition == reported(readings, calm_below, longest_hold, at)
+    }
+  }
 
   var found = List<Span>()
   for i in 1..readings.size {
     invariant found.sum(span => span.seconds()) == readings[i - 1].at - readings[0].at
+    invariant covers(found, readings[0].at, readings[i - 1].at)
+    invariant every span in found {
+      every at in span.start..span.end {
+        span.condition == reported(readings, calm_below, longest_hold, at)
+      }
+    }
 
     reading = readings[i - 1]
     next = readings[i].at
     if reading.at == next { continue }
+
+    prove every at in reading.at..next { readings.last_where(each => each.at <= at) == reading }
 
     end = min(next, reading.at + longest_hold)
     found.push(Span { start: reading.at, end, condition: condition_of(reading, calm_below) })
