@@ -2,7 +2,7 @@
 import ./classes { Classes }
 import ./compass { Bearing }
 import ./sectors
-import ./timeline { Span }
+import ./timeline { Span, windy_seconds }
 import ./vane { Vane }
 
 // What all the roses of a chart have in common.
@@ -16,10 +16,6 @@ pub type Rose {
   pub readonly calm: Int,
   pub readonly excluded: Int,
   pub readonly mean_bearing: Bearing?,
-}
-
-spec fn windy_seconds(span: Span) -> Int {
-  if span.condition is :wind(_, _) { span.end - span.start } else { 0 }
 }
 
 spec fn calm_seconds(span: Span) -> Int {

@@ -19,6 +19,10 @@ pub fn Span.seconds(self) -> Int { @end - @start }
 // A length of time in seconds.
 pub type Length = Size where it >= 1
 
+pub spec fn windy_seconds(span: Span) -> Int {
+  if span.condition is :wind(_, _) { span.end - span.start } else { 0 }
+}
+
 // What the station last said, as of one second. The readings are in order.
 pub spec fn reported(readings: [Reading], calm_below: Speed, hold: Int, at: Int) -> Condition {
   latest = readings.last_where(reading => reading.at <= at) else return :excluded(:gap)
@@ -36,6 +40,12 @@ pub spec fn covers(spans: [Span], start: Int, end: Int) -> Bool {
   spans[0].start == start
     and spans[spans.size - 1].end == end
     and every i in 1..spans.size { spans[i - 1].end == spans[i].start }
+}
+
+pub spec fn is_in_order(spans: [Span]) -> Bool {
+  every later in 0..spans.size {
+    every i in 0..later { spans[i].end <= spans[later].start }
+  }
 }
 
 // A vane points anywhere in still air, so a calm's direction is dropped here, before anything can
@@ -56,6 +66,7 @@ pub fn spans(readings: [Reading], calm_below: Speed, longest_hold: Length) -> Li
   require readings.size > 0
   require every i in 1..readings.size { readings[i - 1].at <= readings[i].at }
   claim result.sum(span => span.seconds()) == readings[readings.size - 1].at - readings[0].at
+  claim is_in_order(result)
   claim covers(result, readings[0].at, readings[readings.size - 1].at)
   claim every span in result {
     every at in span.start..span.end {
@@ -66,6 +77,7 @@ pub fn spans(readings: [Reading], calm_below: Speed, longest_hold: Length) -> Li
   var found = List<Span>()
   for i in 1..readings.size {
     invariant found.sum(span => span.seconds()) == readings[i - 1].at - readings[0].at
+    invariant is_in_order(found) and every span in found { span.end <= readings[i - 1].at }
     invariant covers(found, readings[0].at, readings[i - 1].at)
     invariant every span in found {
       every at in span.start..span.end {
