@@ -1,7 +1,9 @@
 // Spots a stuck vane: the wind keeps blowing, but its direction never changes.
+part jam_rules
+
 import ./compass { Bearing, degree }
 import ./readings { Instant }
-import ./timeline { Condition, Length, Span, windy_seconds }
+import ./timeline { Condition, Length, Span, excluded_seconds, windy_seconds }
 import ./vane { Points }
 
 pub data Jam { start: Instant, end: Instant, bearing: Bearing }
@@ -24,48 +26,6 @@ const least_readings = 12
 // Winds from one bearing, from the span at `first` to the one at `last`.
 type Run { first: Size, last: Size, bearing: Bearing, windy_seconds: Int, readings: Int }
 
-// What becomes of one second's condition, given the jams that are listed.
-pub spec fn after_jams(condition: Condition, jams: [Jam], at: Int) -> Condition {
-  is_listed = jams.any(jam => jam.start <= at < jam.end)
-  if is_listed and condition is not :excluded(_) { :excluded(:jammed) } else { condition }
-}
-
-// Whether these spans are evidence enough of a vane that's stuck at `bearing`.
-spec fn is_stuck(spans: [Span], bearing: Bearing, limit: Int) -> Bool {
-  is_steady(spans, bearing)
-    and spans.sum(windy_seconds) >= limit
-    and spans.count(span => span.condition is :wind(_, _)) >= 12
-}
-
-// Whether the spans begin and end with a wind, and have none that's over 2° from `bearing`.
-spec fn is_steady(spans: [Span], bearing: Bearing) -> Bool {
-  spans.size > 0
-    and spans[0].condition is :wind(_, _)
-    and spans[spans.size - 1].condition is :wind(_, _)
-    and every span in spans { agrees(span.condition, bearing) }
-}
-
-pub spec fn agrees(condition: Condition, bearing: Bearing) -> Bool {
-  :wind(_, other) = condition else return true
-  (other - bearing).abs() <= 2 * degree or (other - bearing).abs() >= 358 * degree
-}
-
-spec fn is_jam_in(jam: Jam, spans: [Span], limit: Int) -> Bool {
-  any first in 0..spans.size {
-    any last in first..spans.size {
-      jam.start == spans[first].start
-        and jam.end == spans[last].end
-        and is_stuck(spans[first..last + 1], jam.bearing, limit)
-    }
-  }
-}
-
-spec fn is_updated(span: Span, was: Span, jams: [Jam]) -> Bool {
-  span.start == was.start
-    and span.end == was.end
-    and every at in was.start..was.end { span.condition == after_jams(was.condition, jams, at) }
-}
-
 // Excludes each jam from the timeline. Its calms go too, since keeping them while dropping its
 // winds would make the season look calmer than it was.
 pub fn set_aside(edit spans: List<Span>, limit: Length) -> List<Jam> {
@@ -80,22 +40,20 @@ pub fn set_aside(edit spans: List<Span>, limit: Length) -> List<Jam> {
   // Good wind isn't thrown away: each jam has its evidence.
   claim every jam in result { is_jam_in(jam, old spans, limit) }
 
+  // A vane that doesn't move at all is always caught.
+  claim lists_plain_jams(result, old spans, limit)
+
   var jams = List<Jam>()
   runs = stuck_runs(spans, limit)
   for done, run in runs {
     invariant spans.size == (old spans).size and jams.size == done
     invariant every i, was in old spans { is_updated(spans[i], was, jams) }
-    invariant every i, jam in jams {
-      jam.start == (old spans)[runs[i].first].start
-        and jam.end == (old spans)[runs[i].last].end
-        and jam.bearing == runs[i].bearing
-    }
+    invariant every i, jam in jams { is_jam_of(jam, runs[i], old spans) }
 
-    spec before = spans
     spec earlier = jams
     jams.push(Jam { start: spans[run.first].start, end: spans[run.last].end, bearing: run.bearing })
     for at in run.first..run.last + 1 {
-      invariant spans.size == before.size
+      invariant spans.size == (old spans).size
       invariant every i, was in old spans {
         is_updated(spans[i], was, if run.first <= i < at { jams } else { earlier })
       }
@@ -110,28 +68,30 @@ pub fn set_aside(edit spans: List<Span>, limit: Length) -> List<Jam> {
 // A calm says nothing about the vane, so it neither ends a run nor counts toward the limit. The
 // same goes for an outage, unless it's so long that the vane could have done anything.
 fn stuck_runs(spans: [Span], limit: Length) -> List<Run> {
-  claim every run in result {
-    run.first <= run.last < spans.size
-      and is_stuck(spans[run.first..run.last + 1], run.bearing, limit)
+  claim are_stuck(result, spans, spans.size, limit)
+  claim every first in 0..spans.size {
+    every last in first..spans.size {
+      if is_frozen(spans, first, last, limit) { is_dealt_with(result, spans, first, last, limit) }
+    }
   }
-
-  claim every i in 1..result.size { result[i - 1].last < result[i].first }
 
   var stuck = List<Run>(), current: Run? = none, unobserved = 0
   for at, span in spans {
-    invariant every run in stuck {
-      run.first <= run.last < at and is_stuck(spans[run.first..run.last + 1], run.bearing, limit)
+    invariant if current is some(run) {
+      is_latest(run, spans, at)
+        and are_stuck(stuck, spans, run.first, limit)
+        and unobserved == spans[run.last + 1..at].sum(excluded_seconds)
+    } else {
+      stuck.is_empty() and every i in 0..at { spans[i].condition is not :wind(_, _) }
     }
 
-    invariant every i in 1..stuck.size { stuck[i - 1].last < stuck[i].first }
-    invariant if current is some(run) {
-      run.first <= run.last < at
-        and is_steady(spans[run.first..run.last + 1], run.bearing)
-        and run.windy_seconds == spans[run.first..run.last + 1].sum(windy_seconds)
-        and run.readings
-          == spans[run.first..run.last + 1].count(each => each.condition is :wind(_, _))
-        and (every i in run.last + 1..at { spans[i].condition is not :wind(_, _) })
-        and every done in stuck { done.last < run.first }
+    invariant every first in 0..at {
+      every last in first..at {
+        if is_frozen(spans, first, last, limit) and current is some(run) {
+          run.holds(first, last)
+            or (last < run.first and is_dealt_with(stuck, spans, first, last, limit))
+        }
+      }
     }
 
     match span.condition {

@@ -23,6 +23,10 @@ pub spec fn windy_seconds(span: Span) -> Int {
   if span.condition is :wind(_, _) { span.end - span.start } else { 0 }
 }
 
+pub spec fn excluded_seconds(span: Span) -> Int {
+  if span.condition is :excluded(_) { span.end - span.start } else { 0 }
+}
+
 // What the station last said, as of one second. The readings are in order.
 pub spec fn reported(readings: [Reading], calm_below: Speed, hold: Int, at: Int) -> Condition {
   latest = readings.last_where(reading => reading.at <= at) else return :excluded(:gap)
