@@ -1,7 +1,10 @@
 // Sorts time into the meteorological seasons, which are three whole months each.
+part season_rules
+
 import time
 import zone { Zone }
-import ./timeline { Span }
+import ./readings { Instant }
+import ./timeline { Second, Span, seconds_in, seconds_of }
 
 pub table Season | months: Str | northern: Str | southern: Str {
   december       | "Dec–Feb"   | "Winter"      | "Summer"
@@ -39,21 +42,50 @@ fn next_season(month: time.YearMonth) -> time.YearMonth {
 pub fn split(spans: [Span], station_zone: Zone) -> List<List<Span>> {
   require spans.size > 0
   claim result.size == 4
+  proved require timeline.is_in_order(spans)
   claim result.sum(length) == length(spans)
+
+  // Each second goes to its own season and no other, with the condition that it had.
+  claim every season, part in result {
+    seconds_of(part) == in_season(seconds_of(spans), season, station_zone)
+  }
 
   first_day = station_zone.to_local(Moment.from_seconds(spans[0].start)).date
   var quarter = Quarter(first_day.year_month(), station_zone)
+  proof have_begun_by_date(spans[0].start, station_zone)
   var parts = List.filled(4, List<Span>())
   for at, span in spans {
     invariant parts.size == 4 and parts.sum(length) == length(spans[..at])
+    invariant every season, part in parts {
+      seconds_of(part) == in_season(seconds_of(spans[..at]), season, station_zone)
+    }
+
+    invariant quarter.has_begun(
+      if at == 0 { spans[0].start } else { spans[at - 1].end },
+      station_zone,
+    )
 
     var start = span.start
     while start < span.end {
       invariant start <= span.end
       invariant parts.size == 4 and parts.sum(length) == length(spans[..at]) + start - span.start
+      invariant span.start <= start and quarter.has_begun(start, station_zone)
+      invariant every season, part in parts {
+        seconds_of(part) == in_season(
+          seconds_of(spans[..at]) + seconds_in(span.start, start, span.condition),
+          season,
+          station_zone,
+        )
+      }
 
-      while quarter.end <= start { quarter = Quarter(next_season(quarter.month), station_zone) }
+      while quarter.end <= start {
+        invariant quarter.has_begun(start, station_zone)
+
+        quarter = Quarter(next_season(quarter.month), station_zone)
+      }
+
       end = min(span.end, quarter.end)
+      proof piece_is_in_season(span, start, end, quarter, station_zone)
       parts[Int(quarter.season())].push(Span { ..span, start, end })
       start = end
     }

@@ -27,6 +27,17 @@ pub spec fn excluded_seconds(span: Span) -> Int {
   if span.condition is :excluded(_) { span.end - span.start } else { 0 }
 }
 
+// The claims look at time one second at a time, so that it makes no difference how it's cut up.
+pub spec data Second { at: Int, condition: Condition }
+
+pub spec fn seconds_in(start: Int, end: Int, condition: Condition) -> [Second] {
+  range_list(start, end).map(at => Second { at, condition })
+}
+
+pub spec fn seconds_of(spans: [Span]) -> [Second] {
+  spans.flat_map(span => seconds_in(span.start, span.end, span.condition))
+}
+
 // What the station last said, as of one second. The readings are in order.
 pub spec fn reported(readings: [Reading], calm_below: Speed, hold: Int, at: Int) -> Condition {
   latest = readings.last_where(reading => reading.at <= at) else return :excluded(:gap)
