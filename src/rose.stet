@@ -2,7 +2,7 @@
 import ./classes { Classes }
 import ./compass { Bearing }
 import ./sectors
-import ./timeline { Span, windy_seconds }
+import ./timeline { Condition, Second, Span, calm_seconds, seconds_of, windy_seconds }
 import ./vane { Vane }
 
 // What all the roses of a chart have in common.
@@ -17,12 +17,37 @@ pub type Rose {
   pub readonly excluded: Int,
   pub readonly mean_bearing: Bearing?,
 }
-
-spec fn calm_seconds(span: Span) -> Int {
-  if span.condition is :calm { span.end - span.start } else { 0 }
-}
+  claim @calm >= 0 and @excluded >= 0 and every cell in @cells { cell >= 0 }
 
 pub spec fn accounted_seconds(rose: Rose) -> Int { rose.cells.sum() + rose.calm + rose.excluded }
+
+// Whether a rose shows just these seconds. Its totals are exact, and each cell is less than a
+// second from its fair share. So a cell that no wind reached is empty.
+pub spec fn is_rose_of(rose: Rose, seconds: [Second], bins: Bins) -> Bool {
+  one_second = bins.vane.arc_width() * bins.sectors
+  rose.cells.sum() == seconds.count(second => second.condition is :wind(_, _))
+    and rose.calm == seconds.count(second => second.condition is :calm)
+    and rose.excluded == seconds.count(second => second.condition is :excluded(_))
+    and rose.class_count == bins.classes.floors.size
+    and rose.cells.size == bins.sectors * rose.class_count
+    and every cell, held in rose.cells {
+      (held * one_second - seconds.sum(second => share(second.condition, cell, bins))).abs()
+        < one_second
+    }
+}
+
+// What one second adds to a cell, in the unit of `sectors.overlap`. Only a wind adds anything.
+spec fn share(condition: Condition, cell: Int, bins: Bins) -> Int {
+  :wind(speed, reported) = condition else return 0
+  class_count = bins.classes.floors.size
+  if cell % class_count != bins.classes.index_of(speed) { return 0 }
+  sectors.overlap(
+    bins.sectors,
+    cell / class_count,
+    bins.vane.arc_center(reported),
+    bins.vane.arc_width(),
+  )
+}
 
 pub fn Rose.new(spans: [Span], bins: Bins) -> Rose {
   claim accounted_seconds(result) == spans.sum(span => span.seconds())
@@ -30,6 +55,16 @@ pub fn Rose.new(spans: [Span], bins: Bins) -> Rose {
   // The petals hold the windy time and nothing else, so no calm adds to a direction.
   claim result.petal_time() == spans.sum(windy_seconds)
   claim result.calm == spans.sum(calm_seconds)
+  claim is_rose_of(result, seconds_of(spans), bins)
+
+  // Nor does a calm count toward the mean direction.
+  claim before compass.Mean.add(_, bearing, seconds) {
+    any span in spans {
+      span.condition is :wind(_, reported)
+        and bearing == bins.vane.arc_center(reported)
+        and seconds == span.end - span.start
+    }
+  }
 
   class_count = bins.classes.count()
   width = bins.vane.arc_width()
@@ -43,6 +78,11 @@ pub fn Rose.new(spans: [Span], bins: Bins) -> Rose {
     invariant calm == spans[..at].sum(calm_seconds)
     invariant spans[..at].sum(windy_seconds) + calm + excluded
       == spans[..at].sum(done => done.seconds())
+    invariant weights.size == bins.sectors * class_count and calm >= 0 and excluded >= 0
+    invariant every weight in weights { weight >= 0 }
+    invariant every cell, weight in weights {
+      weight == spans[..at].sum(done => share(done.condition, cell, bins) * (done.end - done.start))
+    }
 
     match span.condition {
       :wind(speed, reported) => {
@@ -54,6 +94,13 @@ pub fn Rose.new(spans: [Span], bins: Bins) -> Rose {
       :calm => calm += span.seconds()
       :excluded(_) => excluded += span.seconds()
     }
+  }
+
+  proof timeline.count_by_seconds(spans)
+  prove every cell, weight in weights {
+    weight == seconds_of(spans).sum(second => share(second.condition, cell, bins))
+  } by {
+    timeline.sum_by_seconds(spans, condition => share(condition, cell, bins))
   }
 
   Rose {
@@ -72,19 +119,43 @@ fn add_wind(
   class_count: Size,
   seconds: Int,
 ) {
+  proved require class < class_count <= classes.max_count
+    and weights.size == overlaps.size * class_count
   claim weights.sum() == (old weights).sum() + overlaps.sum() * seconds
+  claim weights.size == (old weights).size
+  claim every cell, was in old weights {
+    weights[cell]
+      == was + if cell % class_count == class { overlaps[cell / class_count] * seconds } else { 0 }
+  }
 
-  for sector, ticks in overlaps { weights[sector * class_count + class] += ticks * seconds }
+  for sector, ticks in overlaps {
+    invariant weights.size == (old weights).size
+    invariant every cell, was in old weights {
+      weights[cell]
+        == was
+          + if cell % class_count == class and cell / class_count < sector {
+            overlaps[cell / class_count] * seconds
+          } else {
+            0
+          }
+    }
+
+    weights[sector * class_count + class] += ticks * seconds
+  }
 }
 
 // Each cell's fraction of a second is carried on to the next, so that none is lost.
 fn whole_seconds(weights: [Int], per_second: Int) -> List<Int> {
   require per_second > 0
   claim result.sum() == weights.sum().floor_div(per_second)
+  claim result.size == weights.size
+  claim every at, cell in result { (cell * per_second - weights[at]).abs() < per_second }
 
   var cells = List<Int>(), carry = 0
   for at, weight in weights {
     invariant 0 <= carry < per_second and cells.sum() * per_second + carry == weights[..at].sum()
+    invariant cells.size == at
+    invariant every done, cell in cells { (cell * per_second - weights[done]).abs() < per_second }
 
     due = weight + carry
     cells.push(due.floor_div(per_second))

@@ -23,6 +23,10 @@ pub spec fn windy_seconds(span: Span) -> Int {
   if span.condition is :wind(_, _) { span.end - span.start } else { 0 }
 }
 
+pub spec fn calm_seconds(span: Span) -> Int {
+  if span.condition is :calm { span.end - span.start } else { 0 }
+}
+
 pub spec fn excluded_seconds(span: Span) -> Int {
   if span.condition is :excluded(_) { span.end - span.start } else { 0 }
 }
@@ -36,6 +40,32 @@ pub spec fn seconds_in(start: Int, end: Int, condition: Condition) -> [Second] {
 
 pub spec fn seconds_of(spans: [Span]) -> [Second] {
   spans.flat_map(span => seconds_in(span.start, span.end, span.condition))
+}
+
+pub proof fn sum_by_seconds(spans: [Span], worth: fn(Condition) -> Int) {
+  claim seconds_of(spans).sum(second => worth(second.condition))
+    == spans.sum(span => worth(span.condition) * (span.end - span.start))
+
+  if spans.last() is some(last) {
+    sum_by_seconds(spans[..spans.size - 1], worth)
+    sum_bounds(
+      seconds_in(last.start, last.end, last.condition),
+      second => worth(second.condition),
+      worth(last.condition),
+      worth(last.condition),
+    )
+  }
+}
+
+pub proof fn count_by_seconds(spans: [Span]) {
+  spec seconds = seconds_of(spans)
+  claim seconds.count(second => second.condition is :wind(_, _)) == spans.sum(windy_seconds)
+  claim seconds.count(second => second.condition is :calm) == spans.sum(calm_seconds)
+  claim seconds.count(second => second.condition is :excluded(_)) == spans.sum(excluded_seconds)
+  claim spans.sum(windy_seconds) + spans.sum(calm_seconds) + spans.sum(excluded_seconds)
+    == spans.sum(span => span.seconds())
+
+  if spans.size > 0 { count_by_seconds(spans[..spans.size - 1]) }
 }
 
 // What the station last said, as of one second. The readings are in order.

@@ -12,7 +12,12 @@ pub data Vane { points: Points, offset: Bearing = 0, rounding: Rounding = 0 }
 type Rounding = Int where 0 <= it < degree
 
 // A report means that the wind was somewhere in an arc this wide.
-pub fn Vane.arc_width(self) -> Int { turn / @points }
+pub fn Vane.arc_width(self) -> Int {
+  // The arcs make up a turn, to within a tick each.
+  claim turn - @points < result * @points <= turn
+
+  turn / @points
+}
 
 // The position that a report is a rounding of, as 22° and 23° are of 22.5°.
 fn Vane.position_near(self, reported: Bearing) -> Bearing? {
@@ -25,6 +30,9 @@ fn Vane.position_near(self, reported: Bearing) -> Bearing? {
 
 // The middle of the arc that a report stands for.
 pub fn Vane.arc_center(self, reported: Bearing) -> Bearing {
+  // Undoing a logger's rounding never turns a wind by as much as a degree.
+  claim (result - reported).abs() < degree or (result - reported).abs() > turn - degree
+
   @position_near(reported) else reported
 }
 
