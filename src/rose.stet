@@ -49,6 +49,32 @@ spec fn share(condition: Condition, cell: Int, bins: Bins) -> Int {
   )
 }
 
+// Whether the arc that a report stands for has any part in a sector.
+pub spec fn Bins.reaches(self, reported: Bearing, sector: Int) -> Bool {
+  sectors.overlap(@sectors, sector, @vane.arc_center(reported), @vane.arc_width()) != 0
+}
+
+pub spec fn Rose.is_empty_toward(self, sector: Int) -> Bool {
+  @class_count > 0 and every cell, held in @cells {
+    if cell / @class_count == sector { held == 0 }
+  }
+}
+
+pub proof fn no_wind_no_petal(rose: Rose, seconds: [Second], bins: Bins, sector: Int) {
+  require is_rose_of(rose, seconds, bins)
+  require every second in seconds {
+    if second.condition is :wind(_, reported) { not bins.reaches(reported, sector) }
+  }
+
+  claim rose.is_empty_toward(sector)
+
+  prove every cell, held in rose.cells {
+    if cell / rose.class_count == sector { held == 0 }
+  } by {
+    sum_bounds(seconds, second => share(second.condition, cell, bins), 0, 0)
+  }
+}
+
 pub fn Rose.new(spans: [Span], bins: Bins) -> Rose {
   claim accounted_seconds(result) == spans.sum(span => span.seconds())
 

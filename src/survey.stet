@@ -3,11 +3,11 @@ import zone { Zone }
 import ./classes
 import ./jams { Jam }
 import ./readings { Instant, Reading }
-import ./rose { Bins, Rose, accounted_seconds }
+import ./rose { Bins, Rose, accounted_seconds, is_rose_of }
 import ./seasons { Hemisphere, Season }
 import ./sectors
 import ./speeds { CalmLimit, Unit }
-import ./timeline { Exclusion, Length, Span }
+import ./timeline { Exclusion, Length, Second, Span, seconds_of }
 import ./vane
 
 pub data Settings {
@@ -32,6 +32,64 @@ pub data Survey {
   seasonal: List<Rose>,  // In the order of `Season.all`.
 }
 
+// What became of each second of the period: what the latest reading said, unless a listed jam
+// excludes it. The readings are in order.
+spec fn history(readings: [Reading], survey: Survey) -> [Second] {
+  range_list(survey.start, survey.end).map(at => {
+    Second { at, condition: condition_at(readings, survey.settings, survey.jams, at) }
+  })
+}
+
+spec fn condition_at(
+  readings: [Reading],
+  settings: Settings,
+  listed: [Jam],
+  at: Int,
+) -> timeline.Condition {
+  said = timeline.reported(readings, settings.calm_below, settings.longest_hold, at)
+  jams.after_jams(said, listed, at)
+}
+
+// Whether the whole period's rose shows these seconds, and each season's rose shows its own.
+spec fn Survey.shows(self, seconds: [Second]) -> Bool {
+  seconds_of(@spans) == seconds
+    and is_rose_of(@whole, seconds, @bins)
+    and @seasonal.size == 4
+    and every season, rose in @seasonal {
+      is_rose_of(rose, seasons.in_season(seconds, season, @settings.zone), @bins)
+    }
+}
+
+// If only calms pointed toward a sector, it has no petal on any rose.
+pub proof fn calms_draw_nothing(readings: [Reading], survey: Survey, sector: Int) {
+  require survey.shows(history(readings, survey))
+  require every reading in readings {
+    if reading.speed is some(speed)
+        and speed >= survey.settings.calm_below
+        and reading.bearing is some(bearing) {
+      not survey.bins.reaches(bearing, sector)
+    }
+  }
+
+  claim survey.whole.is_empty_toward(sector)
+  claim every each in survey.seasonal { each.is_empty_toward(sector) }
+
+  spec seconds = history(readings, survey)
+  prove every second in seconds {
+    if second.condition is :wind(_, bearing) { not survey.bins.reaches(bearing, sector) }
+  }
+
+  rose.no_wind_no_petal(survey.whole, seconds, survey.bins, sector)
+  prove every season, each in survey.seasonal { each.is_empty_toward(sector) } by {
+    rose.no_wind_no_petal(
+      each,
+      seasons.in_season(seconds, season, survey.settings.zone),
+      survey.bins,
+      sector,
+    )
+  }
+}
+
 // The readings may be in any order. Returns none unless they cover some time.
 pub fn make(take readings: List<Reading>, settings: Settings) -> Survey? {
   // The period runs from the earliest reading to the latest.
@@ -48,7 +106,26 @@ pub fn make(take readings: List<Reading>, settings: Settings) -> Survey? {
     survey.seasonal.sum(accounted_seconds) == survey.end - survey.start
   }
 
+  // The sort is stable, so of readings in the same second, the last one given is the latest.
+  spec in_order = (old readings).sorted_by(reading => reading.at)
+  claim if result is some(survey) { survey.shows(history(in_order, survey)) }
+  claim if result is some(survey) {
+    identical(survey.settings, settings)
+      and survey.bins.sectors == settings.sectors
+      and (settings.vane_points is none or settings.vane_points == survey.bins.vane.points)
+  }
+
+  // The jams are judged on these readings, by the owner's limit if there is one.
+  claim if result is some(survey) {
+    said = timeline.spans(in_order, settings.calm_below, settings.longest_hold)
+    limit = settings.jam_limit else jams.usual_limit(survey.bins.vane.points).seconds()
+    jams.lists_plain_jams(survey.jams, said, limit)
+      and survey.jams.all(jam => jams.is_jam_in(jam, said, limit))
+      and every i in 1..survey.jams.size { survey.jams[i - 1].end <= survey.jams[i].start }
+  }
+
   readings.sort_by(reading => reading.at)
+  prove readings == in_order
   start = (try readings.first()).at
   end = readings[readings.size - 1].at
   if start == end { return none }
@@ -57,6 +134,12 @@ pub fn make(take readings: List<Reading>, settings: Settings) -> Survey? {
   station_vane = vane.choose(spans, settings.vane_points)
   jam_limit = settings.jam_limit else jams.usual_limit(station_vane.points).seconds()
   found_jams = jams.set_aside(edit spans, jam_limit)
+  proof timeline.seconds_are(
+    spans,
+    start,
+    end,
+    at => condition_at(readings, settings, found_jams, at),
+  )
   bins = Bins {
     sectors: settings.sectors,
     classes: classes.choose(spans, settings.calm_below),
@@ -70,6 +153,8 @@ pub fn make(take readings: List<Reading>, settings: Settings) -> Survey? {
 
 fn roses_of(parts: [List<Span>], bins: Bins) -> List<Rose> {
   claim result.sum(accounted_seconds) == parts.sum(seasons.length)
+  claim result.size == parts.size
+  claim every at, rose in result { is_rose_of(rose, seconds_of(parts[at]), bins) }
 
   var roses = List<Rose>()
   for part in parts { roses.push(Rose(part, bins)) }
@@ -88,6 +173,14 @@ pub fn Survey.titled_roses(self) -> List<(Text, Rose)> {
 }
 
 pub fn Survey.excluded_for(self, reason: Exclusion) -> Int {
+  claim result == seconds_of(@spans).count(second => second.condition == :excluded(reason))
+
+  proof timeline.sum_by_seconds(@spans, condition => if condition == :excluded(reason) {
+    1
+  } else {
+    0
+  })
+
   @spans.sum(span => if span.condition == :excluded(reason) { span.seconds() } else { 0 })
 }
 

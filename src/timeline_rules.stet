@@ -1,0 +1,93 @@
+// The terms that claims about time use, and lemmas about them.
+part of timeline
+
+pub spec fn windy_seconds(span: Span) -> Int {
+  if span.condition is :wind(_, _) { span.end - span.start } else { 0 }
+}
+
+pub spec fn calm_seconds(span: Span) -> Int {
+  if span.condition is :calm { span.end - span.start } else { 0 }
+}
+
+pub spec fn excluded_seconds(span: Span) -> Int {
+  if span.condition is :excluded(_) { span.end - span.start } else { 0 }
+}
+
+// The claims look at time one second at a time, so that it makes no difference how it's cut up.
+pub spec data Second { at: Int, condition: Condition }
+
+pub spec fn seconds_in(start: Int, end: Int, condition: Condition) -> [Second] {
+  range_list(start, end).map(at => Second { at, condition })
+}
+
+pub spec fn seconds_of(spans: [Span]) -> [Second] {
+  spans.flat_map(span => seconds_in(span.start, span.end, span.condition))
+}
+
+// What the station last said, as of one second. The readings are in order.
+pub spec fn reported(readings: [Reading], calm_below: Speed, hold: Int, at: Int) -> Condition {
+  latest = readings.last_where(reading => reading.at <= at) else return :excluded(:gap)
+  if at - latest.at >= hold { return :excluded(:gap) }
+  match (latest.speed, latest.bearing) {
+    (some(speed), _) if speed < calm_below => :calm
+    (some(speed), some(bearing)) => :wind(speed, bearing)
+    else => :excluded(:incomplete)
+  }
+}
+
+// Whether the spans run from `start` to `end`, each beginning where the last one ended.
+pub spec fn covers(spans: [Span], start: Int, end: Int) -> Bool {
+  if spans.size == 0 { return start == end }
+  spans[0].start == start
+    and spans[spans.size - 1].end == end
+    and every i in 1..spans.size { spans[i - 1].end == spans[i].start }
+}
+
+pub spec fn is_in_order(spans: [Span]) -> Bool {
+  every later in 0..spans.size {
+    every i in 0..later { spans[i].end <= spans[later].start }
+  }
+}
+
+// A sum over seconds can be taken a span at a time.
+pub proof fn sum_by_seconds(spans: [Span], worth: fn(Condition) -> Int) {
+  claim seconds_of(spans).sum(second => worth(second.condition))
+    == spans.sum(span => worth(span.condition) * (span.end - span.start))
+
+  if spans.last() is some(last) {
+    sum_by_seconds(spans[..spans.size - 1], worth)
+    sum_bounds(
+      seconds_in(last.start, last.end, last.condition),
+      second => worth(second.condition),
+      worth(last.condition),
+      worth(last.condition),
+    )
+  }
+}
+
+pub proof fn count_by_seconds(spans: [Span]) {
+  spec seconds = seconds_of(spans)
+  claim seconds.count(second => second.condition is :wind(_, _)) == spans.sum(windy_seconds)
+  claim seconds.count(second => second.condition is :calm) == spans.sum(calm_seconds)
+  claim seconds.count(second => second.condition is :excluded(_)) == spans.sum(excluded_seconds)
+  claim spans.sum(windy_seconds) + spans.sum(calm_seconds) + spans.sum(excluded_seconds)
+    == spans.sum(span => span.seconds())
+
+  if spans.size > 0 { count_by_seconds(spans[..spans.size - 1]) }
+}
+
+// Spans that cover a period have each of its seconds once, in order.
+pub proof fn seconds_are(spans: [Span], start: Int, end: Int, condition_at: fn(Int) -> Condition) {
+  require covers(spans, start, end)
+  require every span in spans {
+    every at in span.start..span.end { span.condition == condition_at(at) }
+  }
+
+  claim start <= end
+  claim seconds_of(spans)
+    == range_list(start, end).map(at => Second { at, condition: condition_at(at) })
+
+  if spans.last() is some(last) {
+    seconds_are(spans[..spans.size - 1], start, last.start, condition_at)
+  }
+}
