@@ -3,7 +3,7 @@
 import markup
 import ./jam_notes
 import ./panel
-import ./scale
+import ./scale { Scale }
 import ./speeds
 import ./survey { Survey }
 import ./svg { Point }
@@ -20,6 +20,10 @@ const row_height = 20
 const places = [(0, 0), (1, 0), (2, 0), (1, 1), (2, 1)]
 
 pub fn draw(survey: Survey) -> Text {
+  // Every rose, ring and petal is drawn to the one scale.
+  claim before panel.draw(_, _, _, used) { used == survey.scale() }
+  claim before Scale.reach(used, _, _) { used == survey.scale() }
+
   notes_top = header_height + 2 * panel.height + 20
   height = notes_top + jam_notes.height(survey) + 12
   shapes: List<Html> = [
@@ -47,10 +51,19 @@ fn header(survey: Survey) -> Html {
 }
 
 fn roses(survey: Survey) -> Html {
-  titled = survey.titled_roses()
-  shared = scale.fitting(titled.map(((_, rose)) => rose))
+  // Each of the five roses is drawn once, under its own title.
+  claim panel.draw.calls.size == 5
+  claim before panel.draw(_, _, _, used) { used == survey.scale() }
+  claim before panel.draw(_, heading, drawn, _) {
+    survey.titled_roses().get(panel.draw.calls.size) is some((title, rose))
+      and heading == title
+      and drawn == rose
+  }
+
+  shared = survey.scale()
   var panels = List<Html>()
-  for at, (title, rose) in titled {
+  for at, (title, rose) in survey.titled_roses() {
+    prove shared.fits(rose) by { cases at }
     (column, row) = places[at]
     corner = Point(column * panel.width, header_height + row * panel.height)
     panels.push(panel.draw(corner, title, rose, shared))

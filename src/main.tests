@@ -144,6 +144,45 @@ test "the seasons are drawn to one scale" with scenarios {
   })
 }
 
+// The text of each line of a picture that has `class`, between `open` and `close`.
+fn values(picture: Str, class: Str, open: Str, close: Str) -> List<Text> {
+  picture.lines()
+    .filter(line => line.contains(class))
+    .map(line => { "{(line.cut_text(open).1 else "").cut_text(close).0}" })
+}
+
+test "any season can set the scale, and all five roses have its rings" with scenarios {
+  // Each season has 100 minutes of readings. These are the windy ones, with the outer radius of
+  // the season's petal and of the whole period's, on a scale that ends at 80%.
+  winds: [(Int, Str, Str); 4] = [
+    (80, "154", "55"),
+    (60, "121", "46.75"),
+    (40, "88", "38.5"),
+    (20, "55", "30.25"),
+  ]
+  shift = each(0..4)
+  var input = "time,speed,direction\n", expected: List<List<Text>> = [[]]
+  for season in 0..4 {
+    (minutes, in_season, in_whole) = winds[(season + shift) % 4]
+    day = "2026-{(season * 3 + 1).zero_pad(2)}-15"
+    input.add("{day} 00:00,3,{season * 90}\n")
+    input.add("{day} 0{minutes / 60}:{(minutes % 60).zero_pad(2)},0,N\n{day} 01:40,,\n")
+    expected[0].push(in_whole)
+    expected.push([in_season])
+  }
+
+  with_tool(() => {
+    picture = run_command("--sectors 4 --hold 2h", input: input).stdout
+    expect wedge_radii(picture) == expected
+
+    titles = values(picture, "heading middle", ">", "<").map(title => "{title.cut(' ').0}")
+    expect titles == ["Whole", "Winter", "Spring", "Summer", "Autumn"]
+    expect values(picture, "middle halo", "'>", "<").join(" ")
+      == "20% 40% 60% 80% ".repeat(5).trim()
+    expect values(picture, "<circle", " r='", "'").join(" ") == "22 55 88 121 154 ".repeat(5).trim()
+  })
+}
+
 fn refused(exit_code: Int, message: Str) -> CommandResult {
   CommandResult { exit_code, stderr: "windrose: {message}\n" }
 }

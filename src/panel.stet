@@ -16,6 +16,8 @@ const outer_radius = 154.0
 const petal_fill = 0.88
 
 pub fn draw(corner: Point, title: Str, rose: Rose, scale: Scale) -> Html {
+  proved require scale.fits(rose)
+
   top = corner.moved(width / 2, 0)
   center = top.moved(0, 242)
   var shapes: List<Html> = [
@@ -80,6 +82,9 @@ fn grid(center: Point, scale: Scale) -> Html {
 }
 
 fn petals(center: Point, rose: Rose, scale: Scale) -> Html {
+  proved require scale.fits(rose) and rose.cells.sum() + rose.calm > 0
+  claim before Scale.reach(used, _, of) { used == scale and of == rose }
+
   stacks = rose.petals()
   sector_degrees = 360.0 / F64(stacks.size)
   var shapes = List<Html>()
@@ -88,7 +93,12 @@ fn petals(center: Point, rose: Rose, scale: Scale) -> Html {
     to = (F64(sector) + petal_fill / 2.0) * sector_degrees
     var stacked = 0
     for class, seconds in stack {
+      invariant stacked == stack[..class].sum()
+
       if seconds == 0 { continue }
+      prove every each in stack { each >= 0 }
+      prove stack[class + 1..].sum() >= 0 and stacked >= 0
+      prove stacked + seconds <= stack.sum()
       inner = radius_at(scale.reach(stacked, rose))
       stacked += seconds
       outer = radius_at(scale.reach(stacked, rose))

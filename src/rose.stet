@@ -18,6 +18,7 @@ pub type Rose {
   pub readonly mean_bearing: Bearing?,
 }
   claim @calm >= 0 and @excluded >= 0 and every cell in @cells { cell >= 0 }
+  claim 1 <= @class_count <= classes.max_count and @cells.size % @class_count == 0
 
 pub spec fn accounted_seconds(rose: Rose) -> Int { rose.cells.sum() + rose.calm + rose.excluded }
 
@@ -55,7 +56,7 @@ pub spec fn Bins.reaches(self, reported: Bearing, sector: Int) -> Bool {
 }
 
 pub spec fn Rose.is_empty_toward(self, sector: Int) -> Bool {
-  @class_count > 0 and every cell, held in @cells {
+  every cell, held in @cells {
     if cell / @class_count == sector { held == 0 }
   }
 }
@@ -191,8 +192,20 @@ fn whole_seconds(weights: [Int], per_second: Int) -> List<Int> {
   cells
 }
 
+pub spec fn Rose.sector_count(self) -> Int { @cells.size / @class_count }
+
+pub spec fn Rose.petal(self, sector: Int) -> [Int] {
+  if not 0 <= sector < @sector_count() { return [] }
+  @cells[sector * @class_count..(sector + 1) * @class_count]
+}
+
 // For each sector, the time in each speed class, slowest first.
-pub fn Rose.petals(self) -> List<List<Int>> { @cells.chunks(@class_count).map(petal => copy petal) }
+pub fn Rose.petals(self) -> List<List<Int>> {
+  claim result.size == @sector_count()
+  claim every sector, stack in result { stack == @petal(sector) }
+
+  @cells.chunks(@class_count).map(petal => copy petal)
+}
 
 pub fn Rose.petal_time(self) -> Int { @cells.sum() }
 
@@ -203,4 +216,8 @@ pub fn Rose.total(self) -> Int {
 }
 
 // The time that the rose's percentages are out of.
-pub fn Rose.observed(self) -> Int { @petal_time() + @calm }
+pub fn Rose.observed(self) -> Int {
+  claim result == @cells.sum() + @calm
+
+  @petal_time() + @calm
+}

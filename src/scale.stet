@@ -7,11 +7,48 @@ data Share { part: Size, whole: Size } where part <= whole, whole > 0
 
 pub data Scale { percent_per_ring: Int, rings: Int } where percent_per_ring >= 1, rings >= 1
 
+// Whether every petal of a rose ends at or inside a ring.
+spec fn Scale.fits_within(self, rose: Rose, ring: Int) -> Bool {
+  observed = rose.cells.sum() + rose.calm
+  observed == 0 or every sector in 0..rose.sector_count() {
+    rose.petal(sector).sum() * 100 <= @percent_per_ring * ring * observed
+  }
+}
+
+pub spec fn Scale.fits(self, rose: Rose) -> Bool { @fits_within(rose, @rings) }
+
+spec fn share_of(share: Share, rose: Rose, sector: Int) -> Bool {
+  share.part == rose.petal(sector).sum() and share.whole == rose.cells.sum() + rose.calm
+}
+
+spec fn are_listed(shares: [Share], rose: Rose, sectors: Int) -> Bool {
+  rose.cells.sum() + rose.calm == 0
+    or every sector in 0..sectors { shares.any(share => share_of(share, rose, sector)) }
+}
+
+spec fn are_petals(shares: [Share], roses: [Rose]) -> Bool {
+  every share in shares {
+    any rose in roses {
+      any sector in 0..rose.sector_count() { share_of(share, rose, sector) }
+    }
+  }
+}
+
 pub fn fitting(roses: [Rose]) -> Scale {
+  // No petal of any rose passes the outer ring, and some petal needs that ring.
+  claim every rose in roses { result.fits(rose) }
+  claim result.rings == 1 or any rose in roses { not result.fits_within(rose, result.rings - 1) }
+
   var shares = List<Share>()
-  for rose in roses {
+  for at, rose in roses {
+    invariant every done in roses[..at] { are_listed(shares, done, done.sector_count()) }
+    invariant are_petals(shares, roses)
+
     if rose.observed() == 0 { continue }
-    for petal in rose.petals() {
+    for sector, petal in rose.petals() {
+      invariant every done in roses[..at] { are_listed(shares, done, done.sector_count()) }
+      invariant are_listed(shares, rose, sector) and are_petals(shares, roses)
+
       shares.push(Share { part: petal.sum(), whole: rose.observed() })
     }
   }
@@ -55,5 +92,9 @@ table round_step(percent: Int) -> Int {
 
 // How far `seconds` of a rose reach, from 0 at the hub to 1 at the outer ring.
 pub fn Scale.reach(self, seconds: Int, rose: Rose) -> F64 {
+  // Nothing is drawn past the outer ring.
+  spec observed = rose.cells.sum() + rose.calm
+  proved require observed > 0 and 0 <= seconds * 100 <= @percent_per_ring * @rings * observed
+
   100.0 * F64(seconds) / F64(rose.observed()) / F64(@percent_per_ring * @rings)
 }

@@ -4,6 +4,7 @@ import ./classes
 import ./jams { Jam }
 import ./readings { Instant, Reading }
 import ./rose { Bins, Rose, accounted_seconds, is_rose_of }
+import ./scale { Scale }
 import ./seasons { Hemisphere, Season }
 import ./sectors
 import ./speeds { CalmLimit, Unit }
@@ -164,12 +165,24 @@ fn roses_of(parts: [List<Span>], bins: Bins) -> List<Rose> {
 
 // The whole period's rose and then each season's, with their titles.
 pub fn Survey.titled_roses(self) -> List<(Text, Rose)> {
+  claim result.size == 5 and result[0].1 == @whole
+  claim @seasonal.size >= 4 and every at in 1..5 { result[at].1 == @seasonal[at - 1] }
+  claim every season: Season {
+    result[Int(season) + 1] == (season.title(@settings.hemisphere), @seasonal[Int(season)])
+  }
+
   var roses: List<(Text, Rose)> = [("Whole period", @whole)]
   for season in Season.all {
     roses.push((season.title(@settings.hemisphere), @seasonal[Int(season)]))
   }
 
   roses
+}
+
+pub fn Survey.scale(self) -> Scale {
+  claim result.fits(@whole) and every each in @seasonal { result.fits(each) }
+
+  scale.fitting([@whole] + @seasonal)
 }
 
 pub fn Survey.excluded_for(self, reason: Exclusion) -> Int {
