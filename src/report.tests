@@ -1,0 +1,190 @@
+// Compares what's reported with a minute-by-minute model, on weather that's long enough to jam.
+import zone { Zone }
+import ./chart
+import ./compass { degree }
+import ./jams { Jam }
+import ./readings { Reading }
+import ./survey { Settings }
+
+// Some are within 2° of one another across north. None is near the edge of one of four sectors.
+const headings = [0, 1, 2, 3, 358, 90, 180]
+
+type Heading = Int where 0 <= it < 7
+type Weather = steady(Heading) | flickering(Heading) | still(Heading) | no_direction | no_speed
+type Pace = Int where 1 <= it <= 45
+type Repeats = Int where 1 <= it <= 16
+
+// Some readings, `minutes` apart.
+data Spell { weather: Weather, minutes: Pace, readings: Repeats }
+
+type Spells = List<Spell> where 1 <= it.size <= 12
+type Limit = Int where 1 <= it <= 240
+type Lead = Int where 0 <= it <= 600
+
+const hold = 30
+const spring = 59 * 86_400
+
+// What one minute was. A wind is marked if it's the first minute of its reading.
+type Minute = wind(degrees: Int, is_new: Bool) | calm | gap | incomplete | jammed
+
+// The readings, and what each minute was before any jam is looked for.
+fn log(spells: [Spell], start: Int) -> (List<Reading>, List<Minute>) {
+  var readings = List<Reading>(), minutes = List<Minute>()
+  for spell in spells {
+    for i in 0..spell.readings {
+      at = start + 60 * minutes.size
+      (reading, said) = match spell.weather {
+        :steady(heading) => windy(at, headings[heading])
+        :flickering(heading) => windy(at, headings[heading] + i % 2)
+        :still(heading) =>
+          (Reading { at, speed: 0.49, bearing: headings[heading] * degree }, Minute.calm)
+        :no_direction => (Reading { at, speed: 3, bearing: none }, Minute.incomplete)
+        :no_speed => (Reading { at, speed: none, bearing: 0 }, Minute.incomplete)
+      }
+
+      readings.push(reading)
+      minutes.push(said)
+      later = if said is :wind(degrees, _) { Minute.wind(degrees, false) } else { said }
+      for age in 1..spell.minutes {
+        minutes.push(if age < hold { later } else { :gap })
+      }
+    }
+  }
+
+  readings.push(Reading { at: start + 60 * minutes.size, speed: 9, bearing: 0 })
+  (readings, minutes)
+}
+
+fn windy(at: Int, degrees: Int) -> (Reading, Minute) {
+  (Reading { at, speed: 0.5, bearing: degrees * degree }, :wind(degrees, true))
+}
+
+// The minute after the last wind that continues the one at `first`.
+fn steady_until(minutes: [Minute], first: Int, degrees: Int, limit: Int) -> Int {
+  var end = first
+  for at in first..minutes.size {
+    :wind(other, _) = minutes[at] else continue
+    is_near = (other - degrees).floor_mod(360) is 358 | 359 | 0 | 1 | 2
+    outage = minutes[end..at].count(minute => minute is :gap | :incomplete)
+    if not is_near or outage >= limit { break }
+    end = at + 1
+  }
+
+  end
+}
+
+fn mark_jams(edit minutes: List<Minute>, start: Int, limit: Int) -> List<Jam> {
+  var found = List<Jam>(), first = 0
+  while first < minutes.size {
+    :wind(degrees, _) = minutes[first] else {
+      first += 1
+      continue
+    }
+
+    end = steady_until(minutes, first, degrees, limit)
+    if minutes[first..end].count(minute => minute is :wind(_, _)) >= limit
+        and minutes[first..end].count(minute => minute is :wind(_, true)) >= 12 {
+      found.push(Jam {
+        start: start + 60 * first,
+        end: start + 60 * end,
+        bearing: degrees * degree,
+      })
+
+      for at in first..end {
+        if minutes[at] is :wind(_, _) | :calm { minutes[at] = :jammed }
+      }
+    }
+
+    first = end
+  }
+
+  found
+}
+
+// The seconds of the petals from north round to west, then of calms, then of excluded time.
+fn tally(minutes: [Minute]) -> List<Int> {
+  var seconds = List.filled(6, 0)
+  for minute in minutes {
+    column = match minute {
+      :wind(degrees, _) => (degrees + 45) / 90 % 4
+      :calm => 4
+      :gap | :incomplete | :jammed => 5
+    }
+
+    seconds[column] += 60
+  }
+
+  seconds
+}
+
+fn tally_of(rose: Rose) -> List<Int> {
+  rose.petals().map(petal => petal.sum()) + [rose.calm, rose.excluded]
+}
+
+// The readings begin `lead` minutes before spring, and `limit` is in minutes. Returns the jams.
+fn expect_model(spells: [Spell], lead: Int, limit: Int) -> List<Jam> {
+  start = spring - 60 * lead
+  (readings, said) = log(spells, start)
+  var minutes = copy said
+  expected = mark_jams(edit minutes, start, limit)
+
+  settings = Settings {
+    unit: :mps,
+    calm_below: 0.5,
+    longest_hold: 60 * hold,
+    sectors: 4,
+    vane_points: 360,
+    jam_limit: 60 * limit,
+    zone: Zone.new_utc(),
+    hemisphere: :north,
+  }
+
+  found = survey.make(readings.reversed(), settings) else panic("the readings cover some time")
+  expect found.jams == expected
+  expect tally_of(found.whole) == tally(minutes)
+  turn_of_season = min(lead, minutes.size)
+  expect found.seasonal.map(tally_of)
+    == [tally(minutes[..turn_of_season]), tally(minutes[turn_of_season..]), tally([]), tally([])]
+
+  (tables, picture) = (text(found), chart.draw(found))
+  for (label, kind) in [
+    ("no readings", Minute.gap),
+    ("incomplete readings", Minute.incomplete),
+    ("a jammed vane", Minute.jammed),
+  ] {
+    seconds = 60 * minutes.count(minute => minute == kind)
+    expect tables.contains("Excluded for {label}: {seconds} s\n")
+    row = picture.cut_text(">Excluded: {label}<").1 else ""
+    expect row.lines()[1].contains(">{seconds.with_commas()} s<")
+  }
+
+  expect tables.count("Jammed at") == expected.size
+  expect picture.count("stuck at") == expected.size and picture.count("'jam'") == expected.size
+  for jam in expected {
+    times = found.describe_times(jam.start, jam.end)
+    expect tables.contains("({jam.bearing / degree}°): {times}\n")
+    expect picture.contains(">{times}, stuck at ")
+  }
+
+  expected
+}
+
+test "the jams that are listed are just the time that's excluded for them" (
+  spells: Spells,
+  lead: Lead,
+  limit: Limit,
+) {
+  _ = expect_model(spells, lead, limit)
+}
+
+test "whatever interrupts a jam across the turn of a season" (between: Spells, limit: Limit) {
+  stuck = Spell { weather: :flickering(4), minutes: 20, readings: 13 }
+  expect not expect_model([stuck] + between + [stuck], 100, limit).is_empty()
+}
+
+test "an outage ends a jam when it's as long as the limit" {
+  stuck = Spell { weather: :steady(0), minutes: 2, readings: 12 }
+  (outage, count) = each((23, 1), (24, 2))
+  spells = [stuck, Spell { weather: :no_speed, minutes: outage, readings: 1 }, stuck]
+  expect expect_model(spells, 0, 24).size == count
+}
