@@ -25,6 +25,12 @@ test "an east wind's petal points right, with its slower class inside" {
   expect picture.contains(">50.0%<") and picture.contains("4 h observed · mean from E (90°)")
 }
 
+test "the arrowhead is at the top for winds either side of north, and turns clockwise" {
+  (first, second, tip) = each((315, 45, "M0,-154 "), (0, 90, "M108.89,-108.89 "))
+  picture = drawn([:wind(1, first * degree), :wind(1, second * degree)])
+  expect picture.lines().count(line => line.contains("'mean'") and line.contains(tip)) == 1
+}
+
 test "a rose with no wind has no petals" {
   (condition, words) =
     each((Condition.calm, ">100.0%<"), (Condition.excluded(:gap), "no usable readings"))

@@ -113,3 +113,54 @@ test "even wind draws a round rose, however the vane is mounted" (
 ) {
   expect_round(points, mounted_at, logger, count)
 }
+
+// An angle from north. Winds much further apart than this nearly cancel, and have no mean.
+type Slant = Int where 1 <= it <= 85 * degree
+type Minutes = Int where 1 <= it <= 60
+type Pairs = List<(Slant, Minutes)> where 1 <= it.size <= 10
+
+test "winds either side of north average to north, however often each is logged" (pairs: Pairs) {
+  var readings = List<Reading>(), at = 0
+  for (slant, minutes) in pairs {
+    // One slow reading from the west of north, many fast ones from the east, and then a calm.
+    readings.push(Reading { at, speed: 1, bearing: turn - slant })
+    for minute in minutes..2 * minutes {
+      readings.push(Reading { at: at + 60 * minute, speed: 20, bearing: slant })
+    }
+
+    readings.push(Reading { at: at + 120 * minutes, speed: 0.4, bearing: 100 * degree })
+    at += 180 * minutes
+  }
+
+  readings.push(Reading { at, speed: none, bearing: none })
+  found = make(readings, settings_with(16)) else panic("the readings cover some time")
+  mean = found.whole.mean_bearing else panic("the winds don't cancel")
+  expect found.seasonal[0].mean_bearing == mean
+
+  // The positions of a vane that's turned are only known to within its logger's rounding.
+  expect if found.bins.vane.offset == 0 { mean == 0 } else { compass.distance(mean, 0) < degree }
+}
+
+test "where the vane pointed in a calm changes nothing" (entries: List<(Entry, Bool, Bearing?)>) {
+  var plain = List<Reading>(), swung = List<Reading>()
+  for (entry, is_calm, other) in entries {
+    speed: Speed? = if is_calm { 0.49 } else { entry.speed }
+    reading = Reading { at: instant(entry.minute), speed, bearing: entry.bearing }
+    plain.push(reading)
+    swung.push(if is_calm { Reading { ..reading, bearing: other } } else { reading })
+  }
+
+  expected = make(plain, settings_with(16)) else return
+  found = make(swung, settings_with(16)) else panic("the times are the same")
+  expect found.bins == expected.bins and found.titled_roses() == expected.titled_roses()
+}
+
+test "the coarser the vane, the more wind it may sit through" {
+  (points, hours) = each((4, 48), (8, 48), (9, 24), (16, 24), (17, 12), (72, 12), (73, 6), (360, 6))
+  settings = Settings { ..settings_with(16), vane_points: points, jam_limit: none }
+  for (short_by, count) in [(0, 1), (1, 0)] {
+    var readings = List.filled_by(hours * 6, i => Reading { at: i * 600, speed: 3, bearing: 0 })
+    readings.push(Reading { at: hours * 3600 - short_by, speed: 3, bearing: 0 })
+    expect make(readings, settings)?.jams.size == count
+  }
+}
