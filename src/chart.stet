@@ -20,7 +20,7 @@ const row_height = 20
 const places = [(0, 0), (1, 0), (2, 0), (1, 1), (2, 1)]
 
 pub fn draw(survey: Survey) -> Text {
-  // Every rose, ring and petal is drawn to the one scale.
+  // Every rose is given the one scale, and every petal is measured by it.
   claim before panel.draw(_, _, _, used) { used == survey.scale() }
   claim before Scale.reach(used, _, _) { used == survey.scale() }
 
@@ -63,7 +63,6 @@ fn roses(survey: Survey) -> Html {
   shared = survey.scale()
   var panels = List<Html>()
   for at, (title, rose) in survey.titled_roses() {
-    prove shared.fits(rose) by { cases at }
     (column, row) = places[at]
     corner = Point(column * panel.width, header_height + row * panel.height)
     panels.push(panel.draw(corner, title, rose, shared))

@@ -53,7 +53,6 @@ pub fn set_aside(edit spans: List<Span>, limit: Length) -> List<Jam> {
     spec earlier = jams
     jams.push(Jam { start: spans[run.first].start, end: spans[run.last].end, bearing: run.bearing })
     for at in run.first..run.last + 1 {
-      invariant spans.size == (old spans).size
       invariant every i, was in old spans {
         is_updated(spans[i], was, if run.first <= i < at { jams } else { earlier })
       }

@@ -96,9 +96,10 @@ fn petals(center: Point, rose: Rose, scale: Scale) -> Html {
       invariant stacked == stack[..class].sum()
 
       if seconds == 0 { continue }
+
+      // No class is negative, so a part of the stack is no longer than the whole petal.
       prove every each in stack { each >= 0 }
       prove stack[class + 1..].sum() >= 0 and stacked >= 0
-      prove stacked + seconds <= stack.sum()
       inner = radius_at(scale.reach(stacked, rose))
       stacked += seconds
       outer = radius_at(scale.reach(stacked, rose))

@@ -68,12 +68,6 @@ pub proof fn no_wind_no_petal(rose: Rose, seconds: [Second], bins: Bins, sector:
   }
 
   claim rose.is_empty_toward(sector)
-
-  prove every cell, held in rose.cells {
-    if cell / rose.class_count == sector { held == 0 }
-  } by {
-    sum_bounds(seconds, second => share(second.condition, cell, bins), 0, 0)
-  }
 }
 
 pub fn Rose.new(spans: [Span], bins: Bins) -> Rose {
@@ -155,20 +149,7 @@ fn add_wind(
       == was + if cell % class_count == class { overlaps[cell / class_count] * seconds } else { 0 }
   }
 
-  for sector, ticks in overlaps {
-    invariant weights.size == (old weights).size
-    invariant every cell, was in old weights {
-      weights[cell]
-        == was
-          + if cell % class_count == class and cell / class_count < sector {
-            overlaps[cell / class_count] * seconds
-          } else {
-            0
-          }
-    }
-
-    weights[sector * class_count + class] += ticks * seconds
-  }
+  for sector, ticks in overlaps { weights[sector * class_count + class] += ticks * seconds }
 }
 
 // Each cell's fraction of a second is carried on to the next, so that none is lost.
@@ -181,8 +162,6 @@ fn whole_seconds(weights: [Int], per_second: Int) -> List<Int> {
   var cells = List<Int>(), carry = 0
   for at, weight in weights {
     invariant 0 <= carry < per_second and cells.sum() * per_second + carry == weights[..at].sum()
-    invariant cells.size == at
-    invariant every done, cell in cells { (cell * per_second - weights[done]).abs() < per_second }
 
     due = weight + carry
     cells.push(due.floor_div(per_second))

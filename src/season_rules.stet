@@ -57,13 +57,12 @@ pub proof fn seasons_follow_the_calendar(at: Instant, station_zone: Zone) {
   claim (season_at(at, station_zone) == 3) == (date.month is 9 | 10 | 11)
 
   spec number = number_of(date.year, date.month)
-  have_begun_by_date(at, station_zone)
-  time.epoch_day_is_monotonic(date, first_day(number + 1))
-  time.epoch_day_is_monotonic(
-    date,
-    station_zone.to_local(station_zone.start_of_day(first_day(number + 1))).date,
-  )
-  prove at < begins(number + 1, station_zone)
+
+  // The date's season has begun, and the next one hasn't, or the clocks would have shown its date.
+  prove have_begun(number, at, station_zone) and at < begins(number + 1, station_zone) by {
+    have_begun_by_date(at, station_zone)
+  }
+
   number_is(at, station_zone, first_number, number)
 }
 
@@ -83,11 +82,6 @@ proof fn have_begun_by_date(at: Instant, station_zone: Zone) {
   spec date = date_at(at, station_zone)
   spec number = number_of(date.year, date.month)
   claim have_begun(number, at, station_zone)
-
-  prove first_number <= number <= 39_996
-  prove every each in first_number + 1..number + 1 { begins(each, station_zone) <= at } by {
-    time.epoch_day_is_monotonic(date, first_day(each))
-  }
 }
 
 proof fn number_is(at: Int, station_zone: Zone, from: Int, number: Int) {

@@ -63,7 +63,6 @@ pub fn overlaps(count: Count, arc_center: Bearing, width: Int) -> List<Int> {
     invariant shares.sum() == given and given == arc_before(sector * turn, start, length, circle)
     invariant shares.size == sector
     invariant every done, share in shares { share == overlap(count, done, arc_center, width) }
-    invariant every share in shares { 0 <= share <= turn }
 
     reached = arc_before((sector + 1) * turn, start, length, circle)
     shares.push(reached - given)

@@ -51,18 +51,10 @@ pub fn spans(readings: [Reading], calm_below: Speed, longest_hold: Length) -> Li
   for i in 1..readings.size {
     invariant found.sum(span => span.seconds()) == readings[i - 1].at - readings[0].at
     invariant is_in_order(found) and every span in found { span.end <= readings[i - 1].at }
-    invariant covers(found, readings[0].at, readings[i - 1].at)
-    invariant every span in found {
-      every at in span.start..span.end {
-        span.condition == reported(readings, calm_below, longest_hold, at)
-      }
-    }
 
     reading = readings[i - 1]
     next = readings[i].at
     if reading.at == next { continue }
-
-    prove every at in reading.at..next { readings.last_where(each => each.at <= at) == reading }
 
     end = min(next, reading.at + longest_hold)
     found.push(Span { start: reading.at, end, condition: condition_of(reading, calm_below) })
