@@ -11,6 +11,9 @@
   with very steady winds may need a longer `--jam`.
 - Was the vane ever replaced? The program takes all the readings to come from one vane. If they
   don't, give `--vane` the coarser one's positions, or its years may draw false spokes.
+- Has the vane more than 360 positions? The program takes it to have 360. If its logger also rounds
+  to whole degrees, some degrees stand for more positions than others, which can leave a slight
+  ripple on a rose with many sectors, against rule 5.
 
 ## Rules that must always hold
 1. Petal time, calm time and excluded time add up to the whole period, to the second.
@@ -32,13 +35,16 @@
 - A reading with no speed, or with wind but no direction, is excluded. A calm needs no direction.
 - The vane is the coarsest of 8, 16, 32, 36, 64 and 72 positions that explains 99% of its moves, or
   else it has 360. Its positions needn't include north, if it has reported over half of them.
-- A coarser vane than that, with any count of positions from 4 up, is recognized once it has reported
-  every one of them, if they make 99% of its moves. Until then, it needs `--vane`.
+- A coarser vane than that, with any count of positions from 4 up, is recognized once it has
+  reported every one of them, if they make 99% of its moves. Until then, it needs `--vane`.
+- `--vane` gives only the count of positions. They start from north, unless the readings show that
+  same vane turned.
 - A direction stands for the whole arc around its position, and each sector gets its part of that
   arc. Each rose is rounded to seconds by itself, so a petal's seasons may sum to a few seconds more
   or less than the whole period's petal.
 - A jam is at least 12 windy readings within 2° of the first, with `--jam` worth of wind in all.
-  Calms don't end one, and nor does an outage that's shorter than `--jam`.
+  Calms don't end one, and nor does an outage that's shorter than `--jam`. The next can only start
+  with the wind that ended the last steady stretch, so a flickering jam may be found a little late.
 - There are at most six speed classes, in the smallest round step that covers 99% of the windy time.
   A speed on a boundary is in the faster class.
 - Seasons are whole months, starting with December to February, and pool all the years.

@@ -42,17 +42,47 @@ It exits with 1 for input that it can't use, 2 for a bad option, and 3 if it can
 All the readings are held in memory. Ten years of one a minute take about 6 seconds and 650 MB.
 
 ## What's proved, and what's tested
-Proved, for every run that finishes:
-- Petal time, calm time and excluded time add up to the seconds from the earliest reading to the
-  latest, both on the whole period's rose and over the four seasons together.
-- A reading is classed as a calm exactly when its speed is below the limit. A rose's petals add up
-  to just the windy time that it's given, so the calms that it's given add nothing to them. That
-  each stretch of time reaches the right rose, still rightly classed, is only tested.
-- Sharing a direction among sectors loses no time and makes none up. That the shares are fair is
-  only tested.
-- A scale's outer ring reaches every petal that it was chosen for. That it's chosen for all five
-  roses, and that they're drawn to it, is only tested.
+The proofs are about runs that finish. They start from the readings and settings once those have
+been read, and end at the roses, jams and scale that are handed on to be printed or drawn. They
+assume Stet's claims about its own libraries, including time zones.
 
-Only tested: reading files, how long each reading lasts (against a minute-by-minute count), that
-winds either side of north average to north, that even wind draws a round rose, recognizing the
-vane, spotting jams, the speed classes, and what the SVG and the tables show.
+Proved:
+- **The account.** Petal time, calm time and excluded time add up to the seconds from the earliest
+  reading to the latest, on the whole period's rose and over the four seasons together. None of
+  them, and no part of a petal, is negative.
+- **Weighting by time.** Each second counts once, as what the latest reading said: a calm, a wind or
+  incomplete. After `--hold` it's an outage, and a wind or a calm inside a listed jam is excluded.
+  Each of the five roses has exactly the windy, calm and excluded seconds that this gives it.
+- **Seasons.** Each second is on the rose of its own season and no other. A season begins at the
+  station's midnight. Up to the year 9997, that's also proved to match the month on the station's
+  calendar, except while the clocks have gone back to an earlier date.
+- **Calms.** A sector that no wind reached has no petal on any rose, wherever the vane pointed in a
+  calm. Only winds are put into a mean direction. Working out the mean is only tested.
+- **Fair shares.** Each speed class of each petal is less than a second from its fair share, which
+  is each wind's time by the part of its arc that's in that sector. An arc is one vane position
+  wide, and centered less than a degree from the reported direction. Arcs that fit together exactly
+  round the compass fill all sectors alike. Finding the vane and its positions is only tested, and
+  so is which class a speed is in.
+- **Jams.** The time that's excluded for jams is just the wind and calm inside the listed ones,
+  which don't overlap. Each begins and ends with a wind, and has at least 12 windy readings and
+  `--jam` worth of wind, all within 2° of its direction. A vane that reports exactly one direction
+  through that much wind, with less than `--jam` of outages and incomplete readings, is always
+  caught. Catching one that flickers, that a long outage ends a jam, and the default limits are only
+  tested.
+- **One scale.** The chart draws the five roses once each, and gives them all the same scale, whose
+  outer ring reaches every petal of all five. Turning shares into lengths on the page, and the rings
+  and their labels, are only tested.
+
+Only tested, besides:
+- Even wind draws a round rose, for each vane from 4 to 360 positions that's found from the
+  readings, with generated mountings, kinds of rounding and counts of sectors. Five vanes go through
+  the command.
+- Winds either side of north average to north, on generated readings. If the vane seems to be
+  turned, that's to within a degree.
+- The jams, the petals and the excluded time agree with a minute-by-minute count on generated
+  weather, and the SVG and the tables list those jams and that excluded time.
+- Reading files and options, choosing the speed classes, the seasons' names, and the rest of what
+  the SVG and the tables show.
+
+Indexes, overflow and the ranges of values aren't all proved. The rest are checked as the program
+runs, and stop it if they fail.
