@@ -213,6 +213,26 @@ test "the readings are never overwritten" with scenarios {
   })
 }
 
+test "--out replaces any file but one of readings, wherever the input came from" with scenarios {
+  (separator, speed_column) = (each(",", ";", "\t"), each("speed", "wind"))
+  input = each("", "\u{feff}") + morning.replace(",", separator).replace("speed", speed_column)
+  options = "{each("", "given.csv", "out")} --speed-column {speed_column}"
+  with_tool(() => {
+    write_file("given.csv", input)
+    write_file("out", input)
+    expect run_command("{options} -o out", input: input).exit_code == 2
+    expect read_file("out") == input
+
+    picture = run_command("given.csv --speed-column {speed_column}").stdout
+    tables = run_command("given.csv --speed-column {speed_column} --table").stdout
+    for held in [picture, tables, "", "time,rain\n", "\"unclosed"] {
+      write_file("other", held)
+      expect run_command("{options} -o other", input: input) == CommandResult {}
+      expect read_file("other") == picture
+    }
+  })
+}
+
 test "damaged input gives a result or a refusal" (position: u16, new_byte: u8?) with scenarios {
   var input = copy morning.bytes
   index = Int(position) % input.size
