@@ -23,6 +23,7 @@
 5. Wind that came evenly from all round draws a round rose, whatever the vane and the sectors.
 6. A jammed vane draws no petal, and the chart says when it was jammed.
 7. All the seasonal roses share one scale, and every petal fits on it.
+8. Saving never overwrites readings, which is any file with the time, speed and direction columns.
 
 ## Other rules
 - A cell that can't be read stops the run, with its file and line. That includes a speed above 500,

@@ -25,7 +25,7 @@ the wind came from.
 
 | Option | What it sets | Default |
 |-|-|-|
-| `-o FILE` | where to save the result | it's printed |
+| `-o FILE` | where to save the result. A file of readings is never replaced | it's printed |
 | `--table` | tables of exact seconds in place of the SVG | |
 | `--unit` | the speeds' unit: `mps`, `kmh`, `mph` or `knots` | `mps` |
 | `--calm SPEED` | anything slower is a calm | 0.5 m/s, 2 km/h, 1 mph or 1 knot |

@@ -60,6 +60,16 @@ fn Options.settings(self) -> Settings {
   }
 }
 
+fn Options.format(self, station_zone: Zone) -> readings.Format {
+  readings.Format {
+    time_column: @time_column,
+    speed_column: @speed_column,
+    direction_column: @direction_column,
+    missing_marks: @missing,
+    zone: station_zone,
+  }
+}
+
 fn read_one(file: cli.File?, format: readings.Format) -> List<Reading> {
   name = file?.text() else "standard input"
   bytes = io.reader_or_stdin(file?.path()).read_all() catch e { fail Failure.bad_input("{e}") }
@@ -73,34 +83,32 @@ fn read_one(file: cli.File?, format: readings.Format) -> List<Reading> {
   }
 }
 
-fn read_all(options: Options, station_zone: Zone) -> List<Reading> {
-  format = readings.Format {
-    time_column: options.time_column,
-    speed_column: options.speed_column,
-    direction_column: options.direction_column,
-    missing_marks: options.missing,
-    zone: station_zone,
-  }
-
-  if options.files.is_empty() { return read_one(none, format) }
-  options.files.flat_map(file => read_one(file, format))
+fn read_all(files: [cli.File], format: readings.Format) -> List<Reading> {
+  if files.is_empty() { return read_one(none, format) }
+  files.flat_map(file => read_one(file, format))
 }
 
-fn save(options: Options, output: Str) {
-  if options.out is some(out)
-      and options.files.any(file => io.is_same_file(file.path(), out.path())) {
-    fail Failure.bad_option("--out would overwrite the readings in {out.text()}")
+// This goes by what a file holds, since there's no telling which file fed a pipe.
+fn holds_readings(path: Path, format: readings.Format) -> Bool {
+  if io.stat(path)?.kind != :file { return false }
+  readings.has_header(io.read(path).utf8_lossy(), format)
+}
+
+fn save(out: cli.File?, output: Str, format: readings.Format) {
+  if out is some(file) and holds_readings(file.path(), format) {
+    fail Failure.bad_option("--out would overwrite the readings in {file.text()}")
   }
 
-  io.save_or_print(options.out?.path(), add => add(output))
+  io.save_or_print(out?.path(), add => add(output))
 }
 
 fn run(options: Options) {
   settings = options.settings()
-  found = survey.make(read_all(options, settings.zone), settings)
+  format = options.format(settings.zone)
+  found = survey.make(read_all(options.files, format), settings)
     else fail Failure.bad_input("a rose needs readings from at least two different times")
   output = if options.table { report.text(found) } else { chart.draw(found) }
-  save(options, output) catch io.Error(e) { fail Failure.lost_output("{e}") }
+  save(options.out, output, format) catch io.Error(e) { fail Failure.lost_output("{e}") }
 }
 
 fn main() -> u8 {

@@ -67,9 +67,18 @@ pub fn parse(text: Str, format: Format) -> List<Reading> {
   readings
 }
 
+// Whether `text` begins as a file of readings does.
+pub fn has_header(text: Str, format: Format) -> Bool {
+  rows = csv.named_reader(text, csv.guess_separator(text)) catch _ { return false }
+  [format.time_column, format.speed_column, format.direction_column].all(
+    wanted => rows.names.any(name => is_called(name, wanted))
+  )
+}
+
+fn is_called(name: Str, wanted: Str) -> Bool { name.trim().equals_no_case_ascii(wanted) }
+
 fn find_column(names: [Text], wanted: Str) -> Size {
-  names.find_where(name => name.trim().equals_no_case_ascii(wanted))
-    else fail Error.no_column(wanted)
+  names.find_where(name => is_called(name, wanted)) else fail Error.no_column(wanted)
 }
 
 // The cell's text, unless it says that nothing was recorded.
