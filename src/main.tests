@@ -267,3 +267,15 @@ test "even wind draws a round rose, whether the vane is found or named" with sce
     expect radii.all(radius => (radius - 113.67).abs() <= second + 0.01)
   })
 }
+
+test "a jam that flickers draws no false spokes on the rest of the rose" with scenarios {
+  var input = even_wind(16, mounted_at: 0)
+  for i in 0..300 { input.add("{1_700_009_600 + i * 600},3,{202 + i % 3}\n") }
+  with_tool(() => {
+    tables = run_command("--sectors 32 --table", input: input).stdout
+    expect tables.lines()[1] == "Vane: 16 positions" and tables.contains("Jammed at SSW (202°)")
+
+    // The whole period and autumn each have 32 petals of five minutes.
+    expect tables.count(" 300\n") == 64
+  })
+}
