@@ -114,6 +114,36 @@ test "even wind draws a round rose, however the vane is mounted" (
   expect_round(points, mounted_at, logger, count)
 }
 
+// Where a stuck vane's reports stray to, within a degree each way.
+type Flicker = List<Stray> where 1 <= it.size <= 8
+type Stray = Int where 0 <= it <= 2 * degree
+
+test "whatever a jammed vane reports, the roses are as if it had reported nothing" (
+  stuck_at: Bearing,
+  flicker: Flicker,
+  logger: Logger,
+) {
+  // The vane goes round once, and after an outage of over two days it's stuck for 50 hours.
+  points = each(8, 12, 16, 36, 256, 360)
+  var jammed = List.filled_by(points + 1, i => {
+    Reading { at: i * 600, speed: 3, bearing: logger.write(i * turn / points) }
+  })
+
+  var blank = copy jammed
+  for i in 0..=300 {
+    at = 500_000 + i * 600
+    bearing = logger.write(stuck_at + flicker[i % flicker.size])
+    jammed.push(Reading { at, speed: 9, bearing })
+    blank.push(Reading { at, speed: 9, bearing: none })
+  }
+
+  settings = Settings { ..settings_with(36), jam_limit: none }
+  found = make(jammed, settings) else panic("the readings cover some time")
+  expected = make(blank, settings) else panic("the times are the same")
+  expect found.jams.size == 1
+  expect found.bins == expected.bins and found.titled_roses() == expected.titled_roses()
+}
+
 // An angle from north. Winds much further apart than this nearly cancel, and have no mean.
 type Slant = Int where 1 <= it <= 85 * degree
 type Minutes = Int where 1 <= it <= 60
