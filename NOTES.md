@@ -38,6 +38,7 @@
   else it has 360. Its positions needn't include north, if it has reported over half of them.
 - A coarser vane than that, with any count of positions from 4 up, is recognized once it has
   reported every one of them, if they make 99% of its moves. Until then, it needs `--vane`.
+- The vane is found twice, and the second time without the jams that the first one gives.
 - `--vane` gives only the count of positions. They start from north, unless the readings show that
   same vane turned.
 - A direction stands for the whole arc around its position, and each sector gets its part of that

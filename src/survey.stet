@@ -9,7 +9,7 @@ import ./seasons { Hemisphere, Season }
 import ./sectors
 import ./speeds { CalmLimit, Unit }
 import ./timeline { Exclusion, Length, Second, Span, seconds_of }
-import ./vane
+import ./vane { Vane }
 
 pub data Settings {
   unit: Unit,
@@ -131,10 +131,9 @@ pub fn make(take readings: List<Reading>, settings: Settings) -> Survey? {
   end = readings[readings.size - 1].at
   if start == end { return none }
 
+  station_vane = find_vane(readings, settings)
   var spans = timeline.spans(readings, settings.calm_below, settings.longest_hold)
-  station_vane = vane.choose(spans, settings.vane_points)
-  jam_limit = settings.jam_limit else jams.usual_limit(station_vane.points).seconds()
-  found_jams = jams.set_aside(edit spans, jam_limit)
+  found_jams = jams.set_aside(edit spans, settings.jam_limit_for(station_vane))
   proof timeline.seconds_are(
     spans,
     start,
@@ -150,6 +149,21 @@ pub fn make(take readings: List<Reading>, settings: Settings) -> Survey? {
   whole = Rose(spans, bins)
   seasonal = roses_of(seasons.split(spans, settings.zone), bins)
   Survey { settings, start, end, spans, jams: found_jams, bins, whole, seasonal }
+}
+
+// What a stuck vane reports says nothing about its positions, but finding the jams takes a guess at
+// those. The readings are in order.
+fn find_vane(readings: [Reading], settings: Settings) -> Vane {
+  claim settings.vane_points is none or settings.vane_points == result.points
+
+  var spans = timeline.spans(readings, settings.calm_below, settings.longest_hold)
+  guess = vane.choose(spans, settings.vane_points)
+  _ = jams.set_aside(edit spans, settings.jam_limit_for(guess))
+  vane.choose(spans, settings.vane_points)
+}
+
+fn Settings.jam_limit_for(self, station_vane: Vane) -> Length {
+  @jam_limit else jams.usual_limit(station_vane.points).seconds()
 }
 
 fn roses_of(parts: [List<Span>], bins: Bins) -> List<Rose> {
