@@ -279,3 +279,32 @@ test "a jam that flickers draws no false spokes on the rest of the rose" with sc
     expect tables.count(" 300\n") == 64
   })
 }
+
+// The seconds of each of the whole period's petals.
+fn petal_totals(tables: Str) -> List<Int> {
+  tables.split_text("\n\n").list()[1].lines()[3..].map(row => {
+    row.words().last()?.to_int() else panic("a row ends with its total")
+  })
+}
+
+test "a named vane that never reported north draws the rest of even wind round" with scenarios {
+  input = even_wind(128, mounted_at: 0).replace(",3,0\n", ",0,0\n")
+  with_tool(() => {
+    totals = petal_totals(run_command("--vane 128 --sectors 64 --table", input: input).stdout)
+    for total in totals[1..] { expect total == 1200 }
+  })
+}
+
+test "a glitch that's commoner than a vane's rarest position draws no spokes" with scenarios {
+  // The wind goes round 60 times, but is only once from the east. The logger twice writes 255.
+  var input = "time,speed,direction\n"
+  for i in 0..=720 {
+    degrees = if i is 15 | 27 { 255 } else if i % 12 == 3 and i > 3 { 0 } else { i % 12 * 30 }
+    input.add("{1_700_000_000 + i * 600},3,{degrees}\n")
+  }
+
+  with_tool(() => {
+    totals = petal_totals(run_command("--sectors 36 --table", input: input).stdout)
+    for total in totals[11..23] { expect total == 12_000 }
+  })
+}
