@@ -84,6 +84,12 @@ fn Logger.write(self, ticks: Int) -> Bearing {
   written % turn
 }
 
+// Petals are rounded to seconds. If arcs aren't whole ticks wide, each edge of a sector can also be
+// a tick out, and a tick is worth up to 0.06 s of a ten-minute reading.
+fn slack(points: vane.Points) -> F64 {
+  1.0 + if turn % points == 0 { 0.0 } else { 2.0 * 600.0 / F64(turn / points) }
+}
+
 // Checks the rose for ten minutes of wind from each position of a vane that `make` has to find.
 fn expect_round(points: vane.Points, mounted_at: Bearing, logger: Logger, count: sectors.Count) {
   readings = List.filled_by(points + 1, i => {
@@ -93,11 +99,8 @@ fn expect_round(points: vane.Points, mounted_at: Bearing, logger: Logger, count:
   found = make(readings, settings_with(count)) else panic("the readings cover some time")
   expect found.bins.vane.points == points
 
-  // Petals are rounded to seconds. If arcs aren't whole ticks wide, each edge of a sector can also
-  // be a tick out, and a tick is worth up to 0.06 s here.
-  slack = 1.0 + if turn % points == 0 { 0.0 } else { 2.0 * 600.0 / F64(turn / points) }
   fair = F64(points * 600) / F64(count)
-  for petal in found.whole.petals() { expect (F64(petal.sum()) - fair).abs() <= slack }
+  for petal in found.whole.petals() { expect (F64(petal.sum()) - fair).abs() <= slack(points) }
 }
 
 test "even wind draws a round rose, for every vane that's found from the readings" {
@@ -112,6 +115,60 @@ test "even wind draws a round rose, however the vane is mounted" (
   count: sectors.Count,
 ) {
   expect_round(points, mounted_at, logger, count)
+}
+
+// Ten minutes of wind from each of these bearings in turn.
+fn survey_of(bearings: [Bearing], settings: Settings) -> Survey {
+  readings = List.filled_by(bearings.size + 1, i => {
+    Reading { at: i * 600, speed: 3, bearing: bearings.get(i) }
+  })
+
+  make(readings, settings) else panic("the readings cover some time")
+}
+
+type Few<T> = List<T> where 1 <= it.size <= 3
+
+test "a named vane draws no spokes, whichever of its positions it never reports" (
+  points: vane.Points,
+  mounted_at: Bearing,
+  logger: Logger,
+  count: sectors.Count,
+  unseen: Few<u16>,
+) {
+  var bearings = List<Bearing>()
+  for i in 0..points {
+    if unseen.any(position => Int(position) % points == i) { continue }
+    bearings.push(logger.write(mounted_at + i * turn / points))
+  }
+
+  found = survey_of(bearings, Settings { ..settings_with(count), vane_points: points })
+
+  // No petal is longer than if the wind had come from every position.
+  fair = F64(points * 600) / F64(count)
+  for petal in found.whole.petals() { expect F64(petal.sum()) <= fair + slack(points) }
+}
+
+// A vane that's any finer has so many whole degrees that a glitch can pass for one more position.
+type Coarse = vane.Points where it <= 300
+
+test "a vane is found among glitches, however rare some of its positions are" (
+  points: Coarse,
+  mounted_at: Bearing,
+  logger: Logger,
+  rare: u16,
+  glitches: Few<Bearing>,
+) {
+  reports = List.filled_by(points, i => logger.write(mounted_at + i * turn / points))
+  common = reports.filter(report => report != reports[Int(rare) % points])
+  var bearings = copy reports
+  for round in 0..1000 / common.size {
+    bearings.extend(common)
+    if round < 2 {
+      bearings.extend(glitches.map(glitch => logger.write(glitch)))
+    }
+  }
+
+  expect survey_of(bearings, settings_with(16)).bins.vane.points == points
 }
 
 // Where a stuck vane's reports stray to, within a degree each way.
