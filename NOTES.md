@@ -39,8 +39,8 @@
 - A coarser vane than that, with any count of positions from 4 up, is recognized once it has
   reported every one of them, if they make 99% of its moves. Until then, it needs `--vane`.
 - The vane is found twice, and the second time without the jams that the first one gives.
-- `--vane` gives only the count of positions. They start from north, unless the readings show that
-  same vane turned.
+- `--vane` gives only the count of positions, and the readings show where they are. If the readings
+  don't fit such a vane, the positions start from north.
 - A direction stands for the whole arc around its position, and each sector gets its part of that
   arc. Each rose is rounded to seconds by itself, so a petal's seasons may sum to a few seconds more
   or less than the whole period's petal.

@@ -148,7 +148,7 @@ test "a named vane draws no spokes, whichever of its positions it never reports"
   for petal in found.whole.petals() { expect F64(petal.sum()) <= fair + slack(points) }
 }
 
-// A vane that's any finer has so many whole degrees that a glitch can pass for one more position.
+// In a vane that's any finer, a glitch can pass for one more position however it's logged.
 type Coarse = vane.Points where it <= 300
 
 test "a vane is found among glitches, however rare some of its positions are" (
@@ -158,8 +158,9 @@ test "a vane is found among glitches, however rare some of its positions are" (
   rare: u16,
   glitches: Few<Bearing>,
 ) {
+  // The rare positions are reported once each, and the glitches twice.
   reports = List.filled_by(points, i => logger.write(mounted_at + i * turn / points))
-  common = reports.filter(report => report != reports[Int(rare) % points])
+  common = reports[1 + Int(rare) % (points - 2)..]
   var bearings = copy reports
   for round in 0..1000 / common.size {
     bearings.extend(common)
@@ -168,7 +169,13 @@ test "a vane is found among glitches, however rare some of its positions are" (
     }
   }
 
-  expect survey_of(bearings, settings_with(16)).bins.vane.points == points
+  // If the common positions are within 2° of one another, they'd otherwise make a jam.
+  settings = Settings { ..settings_with(16), jam_limit: 600 * bearings.size }
+  found = survey_of(bearings, settings).bins.vane.points
+
+  // From 179 positions up, whole degrees and a glitch can be just what a finer vane would report.
+  can_pass = points >= 179 and logger is :nearest_degree | :whole_degrees
+  expect points <= found <= points + if can_pass { glitches.size } else { 0 }
 }
 
 // Where a stuck vane's reports stray to, within a degree each way.

@@ -43,8 +43,12 @@ const least_percent_explained = 99
 
 // Even if the owner says how many positions there are, only the reports show where they are.
 pub fn choose(spans: [Span], known_points: Points?) -> Vane {
+  claim known_points is none or known_points == result.points
+
   found = detect(spans)
-  if known_points is some(points) and points != found.points { Vane { points } } else { found }
+  points = known_points else return found
+  if points == found.points { return found }
+  Ranking(count_visits(spans)).best_fit(points)?.vane else Vane { points }
 }
 
 fn detect(spans: [Span]) -> Vane {
@@ -69,30 +73,64 @@ fn coarsest_usual(visits: Map<Bearing, Int>) -> Vane {
   Vane { points: 360 }
 }
 
-// A vane of any kind shows itself once it has reported all of its positions. The rarest reports are
-// left out one at a time, in case they're glitches.
+// A vane of any kind shows itself once it has reported all of its positions. One that's slightly
+// too coarse can fit nearly as well, and glitches can fill in one that's twice as fine or more.
 fn fully_seen(visits: Map<Bearing, Int>) -> Vane? {
-  moves = visits.values().sum()
-  commonest = visits.entry_list().sorted_by(entry => -entry.value)
-  for points in reverse 4..=min(commonest.size, 360) {
-    kept = commonest[..points]
-    if not is_nearly_all(kept.sum(entry => entry.value), moves) { return none }
-    if evenly_spaced(kept.map(entry => entry.key).sorted()) is some(vane) { return vane }
+  ranking = Ranking(visits)
+  var found: Vane? = none
+  for points in reverse 4..=min(visits.size, 360) {
+    if found is some(finer) and 2 * points > finer.points { continue }
+    if ranking.best_fit(points) is some(fit) and fit.seen == points { found = fit.vane }
   }
 
-  none
+  found
 }
 
-// The vane with a position for each of these rising bearings, if they're as evenly spaced as
-// rounding to whole degrees would leave them.
-fn evenly_spaced(bearings: [Bearing]) -> Vane? {
-  points = try Points.of(bearings.size)
-  offsets = List.filled_by(points, i => bearings[i] - i * turn / points)
-  (least, most) = (try offsets.min(), try offsets.max())
-  if most - least > degree { return none }
+// The commonest bearings with their visits, from the top down. They make `ranked_moves` of `moves`.
+type Ranking { reports: List<(Bearing, Int)>, ranked_moves: Int, moves: Int }
+
+// This leaves room for as many glitches as there can be positions.
+const most_ranked = 720
+
+fn Ranking.new(visits: Map<Bearing, Int>) -> Ranking {
+  var reports = visits.map((bearing, count) => (bearing, count)).sorted_by(report => -report.1)
+  reports.truncate(most_ranked)
+  Ranking { reports, ranked_moves: reports.sum(report => report.1), moves: visits.values().sum() }
+}
+
+// A vane that explains nearly all the moves with one bearing for each of `seen` positions.
+type Fit { vane: Vane, seen: Int }
+
+fn Ranking.best_fit(self, points: Points) -> Fit? {
+  claim if result is some(fit) { fit.vane.points == points }
+
+  @reports
+    .filter_map(((lowest, _)) => @fit_from(lowest, points))
+    .max_by(fit => (fit.seen, -fit.vane.rounding))
+}
+
+// Supposes that `lowest` is the report that was rounded down the most. Each of the others is then
+// up to a degree past a whole number of arcs from it, unless it's a glitch.
+fn Ranking.fit_from(self, lowest: Bearing, points: Points) -> Fit? {
+  claim if result is some(fit) { fit.vane.points == points }
+
+  var is_seen = List.filled(points, false), spread = 0, explained = @ranked_moves
+  for (bearing, count) in @reports {
+    scaled = (bearing - lowest).floor_mod(turn) * points
+    (position, past) = (scaled / turn, scaled % turn / points)
+    if past <= degree and not is_seen[position] {
+      is_seen[position] = true
+      spread = max(spread, past)
+    } else {
+      explained -= count
+    }
+
+    if not is_nearly_all(explained, @moves) { return none }
+  }
 
   // The two extra ticks are for divisions that aren't exact.
-  Vane { points, offset: ((least + most) / 2).floor_mod(turn), rounding: (most - least) / 2 + 2 }
+  vane = Vane { points, offset: (lowest + spread / 2) % turn, rounding: spread / 2 + 2 }
+  Fit { vane, seen: is_seen.count(each => each) }
 }
 
 // Counts how often the vane swung to each bearing. A jam of any length counts once.
