@@ -44,3 +44,20 @@ test "the hour that repeats when the clocks go back keeps its order" {
   found = parse("time,speed,direction\n{rows}", format)
   for i in 1..times.size { expect found[i].at - found[i - 1].at == step }
 }
+
+// The minutes after midnight UTC of these rows, on the day that London's clocks go back at 01:00.
+fn london_minutes(times: [Text]) -> List<Int> {
+  format = Format { zone: tzdata.load("Europe/London") else panic("that's a zone") }
+  rows = times.map(time => "2026-10-25 {time},1,N").join("\n")
+  parse("time,speed,direction\n{rows}", format).map(reading => (reading.at - 1_792_886_400) / 60)
+}
+
+test "a row that's repeated before the clocks go back doesn't lose the hour" {
+  expect london_minutes(["00:30", "01:00", "01:00", "01:30", "01:00", "01:30", "02:00"])
+    == [-30, 0, 0, 30, 60, 90, 120]
+}
+
+test "a file can begin in the hour that repeats" {
+  expect london_minutes(["01:15", "01:45", "02:00"]) == [75, 105, 120]
+  expect london_minutes(["01:30", "01:00", "01:30", "01:00", "00:30"]) == [90, 60, 30, 0, -30]
+}
