@@ -61,3 +61,48 @@ test "a file can begin in the hour that repeats" {
   expect london_minutes(["01:15", "01:45", "02:00"]) == [75, 105, 120]
   expect london_minutes(["01:30", "01:00", "01:30", "01:00", "00:30"]) == [90, 60, 30, 0, -30]
 }
+
+// A zone, when its clocks go back in 2026, and by how many minutes.
+const changes: [(Str, Int, Int); 3] = [
+  ("Europe/London", 1_792_890_000, 60),
+  ("America/Santiago", 1_775_358_000, 60),
+  ("Australia/Lord_Howe", 1_775_314_800, 30),
+]
+
+// A row that's from another export, and nine days away.
+table Stray | seconds: Int {
+  earlier   | -777_600
+  later     | 777_600
+}
+
+test "local times are read as the instants that they were written from" (
+  steps: List<u8>,
+  starts_before: Bool,
+  is_newest_first: Bool,
+  strays: (Stray?, Stray?),
+) {
+  (name, change, minutes) = changes[each(0..3)]
+  station_zone = tzdata.load(name) else panic("that's a zone")
+
+  // One end of the file is just outside the time that repeats, and the other may be anywhere.
+  onward = if starts_before { 60 } else { -60 }
+  var instants: List<Int> = [change - onward * (minutes + 1)]
+  for step in steps {
+    instants.push(instants[instants.size - 1] + onward * (Int(step) % minutes))
+  }
+
+  if starts_before == is_newest_first { instants.reverse() }
+
+  if strays.0 is some(stray) { instants.insert(0, change + stray.seconds) }
+  if strays.1 is some(stray) { instants.push(change + stray.seconds) }
+
+  rows = instants.map(at => station_zone.format("%Y-%m-%d %H:%M,1,N", Moment.from_seconds(at)))
+  found = parse("time,speed,direction\n{rows.join("\n")}", Format { zone: station_zone })
+  expect found.map(reading => reading.at) == instants
+}
+
+test "hourly readings fill both of the hours, even if they're a little late" {
+  expect london_minutes(["00:00", "01:00", "01:00", "02:00"]) == [-60, 0, 60, 120]
+  expect london_minutes(["02:00", "01:00", "01:00", "00:00"]) == [120, 60, 0, -60]
+  expect london_minutes(["00:00", "01:01", "01:02", "02:03"]) == [-60, 1, 62, 123]
+}
