@@ -32,7 +32,8 @@
 - Times are cut to whole seconds, and speeds to hundredths. Unix seconds have 9 or 10 digits.
 - Of readings in the same second, the last one given counts, so overlapping exports do no harm.
 - A local time that happens twice, as the clocks go back, is taken as the one that continues the
-  file's order. One that the clocks skip is read with the offset from before the change.
+  order of the rows around it, so those rows have to be as they were logged, or reversed. One that
+  the clocks skip is read with the offset from before the change.
 - A reading with no speed, or with wind but no direction, is excluded. A calm needs no direction.
 - The vane is the coarsest of 8, 16, 32, 36, 64 and 72 positions that explains 99% of its moves, or
   else it has 360. Its positions needn't include north, if it has reported over half of them.

@@ -1,6 +1,7 @@
 // Reads a station's CSV export.
 import csv
 import zone { Zone }
+import ./clock_changes { Repeat }
 import ./compass { Bearing }
 import ./speeds { Speed }
 
@@ -44,13 +45,14 @@ pub fn parse(text: Str, format: Format) -> List<Reading> {
   speed_column = find_column(rows.names, format.speed_column)
   direction_column = find_column(rows.names, format.direction_column)
 
-  var readings = List<Reading>()
+  var readings = List<Reading>(), repeats = List<Repeat>()
   while rows.next() {
     time_cell = rows.row[time_column].trim()
-    at = parse_time(time_cell, format.zone, readings)
-      else fail Error.bad_cell(rows.line, time_cell, :time)
+    (first, second) =
+      parse_time(time_cell, format.zone) else fail Error.bad_cell(rows.line, time_cell, :time)
+    if first != second { repeats.push(Repeat { row: readings.size, first, second }) }
 
-    var reading = Reading { at, speed: none, bearing: none }
+    var reading = Reading { at: first, speed: none, bearing: none }
     if recorded(rows.row[speed_column], format) is some(cell) {
       reading.speed = speeds.parse(with_decimal_point(cell, separator))
         else fail Error.bad_cell(rows.line, cell, :speed)
@@ -64,6 +66,7 @@ pub fn parse(text: Str, format: Format) -> List<Reading> {
     readings.push(reading)
   }
 
+  clock_changes.resolve(edit readings, repeats)
   readings
 }
 
@@ -94,23 +97,17 @@ fn with_decimal_point(cell: Str, separator: csv.Separator) -> Text {
   if separator == ',' { cell } else { cell.replace(",", ".") }
 }
 
-// `earlier` has the file's readings so far.
-fn parse_time(text: Str, station_zone: Zone, earlier: [Reading]) -> Instant? {
+// The earliest and the latest instant that a time could be. They differ if it happens twice.
+fn parse_time(text: Str, station_zone: Zone) -> (Instant, Instant)? {
   // A shorter number is more likely a date, such as 20260304, than seconds from before 1973.
-  if 9 <= text.size <= 10 and text.parse_digits(10) is some(seconds) { return Instant.of(seconds) }
-
-  match (try zone.parse_iso8601(text)).moment_in(station_zone) {
-    :unique(moment) | :skipped(_, moment) => Instant.of(moment.seconds())
-    :ambiguous(first, second) =>
-      Instant.of(next_in_order(first.seconds(), second.seconds(), earlier))
+  if 9 <= text.size <= 10 and text.parse_digits(10) is some(seconds) {
+    return Instant.of(seconds).map(at => (at, at))
   }
-}
 
-// When the clocks go back, a local time happens twice. This picks the one that continues the file,
-// which may run from old to new or from new to old.
-fn next_in_order(first: Int, second: Int, earlier: [Reading]) -> Int {
-  previous = earlier.last() else return first
-  is_newest_first = previous.at < earlier[0].at
-  is_second = if is_newest_first { second < previous.at } else { first <= previous.at }
-  if is_second { second } else { first }
+  (first, second) = match (try zone.parse_iso8601(text)).moment_in(station_zone) {
+    :unique(moment) | :skipped(_, moment) => (moment, moment)
+    :ambiguous(earlier, later) => (earlier, later)
+  }
+
+  (try Instant.of(first.seconds()), try Instant.of(second.seconds()))
 }
