@@ -106,3 +106,12 @@ test "hourly readings fill both of the hours, even if they're a little late" {
   expect london_minutes(["02:00", "01:00", "01:00", "00:00"]) == [120, 60, 0, -60]
   expect london_minutes(["00:00", "01:01", "01:02", "02:03"]) == [-60, 1, 62, 123]
 }
+
+test "other columns are ignored, even if they share a name" {
+  expect parse("time,temp,speed,temp,direction\n1970-01-01,21,3,8,N", plain())
+    == [Reading { at: 0, speed: 3, bearing: 0 }]
+}
+
+test "it isn't left to chance which of two columns is read" {
+  expect parse("time,Speed,speed,direction\n1970-01-01,0,3,N", plain()) fails _
+}
