@@ -115,3 +115,36 @@ test "other columns are ignored, even if they share a name" {
 test "it isn't left to chance which of two columns is read" {
   expect parse("time,Speed,speed,direction\n1970-01-01,0,3,N", plain()) fails _
 }
+
+// Names and cells that are easy to take for the ones that are read.
+table Extra | heading: Str | cell: Str {
+  temp      | "temp"       | "21"
+  upper     | " Temp"      | "N"
+  unnamed   | ""           | ""
+  gust      | "speed max"  | "9999"
+  quoted    | `"a, ""b"""` | `"1,2"`
+  rival     | "SPEED "     | "7"
+}
+
+test "another column changes nothing, unless it has the name of one that's read" (
+  extras: List<(u8, Extra)>,
+) {
+  var columns: List<(Str, Str)> = [("time", "1970-01-01"), ("speed", "3"), ("direction", "N")]
+  for (at, extra) in extras {
+    columns.insert(Int(at) % (columns.size + 1), (extra.heading, extra.cell))
+  }
+
+  text = "{columns.map(column => column.0).join(",")}\n{columns.map(column => column.1).join(",")}"
+  if extras.any(((_, extra)) => extra is :rival) {
+    expect parse(text, plain()) fails _
+  } else {
+    expect parse(text, plain()) == [Reading { at: 0, speed: 3, bearing: 0 }]
+  }
+}
+
+test "a row with too few or too many cells is refused" {
+  expect parse_rows(each("1970-01-01,3", "1970-01-01,3,5,N")) fails csv.ParseError {
+    line: 2,
+    kind: :wrong_cell_count,
+  }
+}
