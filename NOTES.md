@@ -29,6 +29,7 @@
 - A cell that can't be read stops the run, with its file and line. That includes a speed above 500,
   which no wind reaches in any unit, and a time outside the years 1 to 9998.
 - Cells may be separated by commas, semicolons, tabs or bars. With the last three, 3,5 means 3.5.
+- Columns' names are matched in any case. A name that's needed and matches two columns stops the run.
 - Times are cut to whole seconds, and speeds to hundredths. Unix seconds have 9 or 10 digits.
 - Of readings in the same second, the last one given counts, so overlapping exports do no harm.
 - A local time that happens twice, as the clocks go back, is taken as the one that continues the

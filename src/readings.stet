@@ -20,7 +20,10 @@ pub data Format {
   zone: Zone,
 }
 
-pub type Error = no_column(name: Text) | bad_cell(line: Int, cell: Text, quantity: Quantity)
+pub type Error =
+  | no_column(name: Text)
+  | two_columns(name: Text)
+  | bad_cell(line: Int, cell: Text, quantity: Quantity)
 
 pub table Quantity | expected: Str {
   time             | "a time, such as 2026-03-04 05:06:07"
@@ -31,6 +34,7 @@ pub table Quantity | expected: Str {
 pub fn Error.message(self) -> Text {
   match self {
     :no_column(name) => "no column is called \"{name}\""
+    :two_columns(name) => "more than one column is called \"{name}\""
     :bad_cell(line, cell, quantity) => "line {line}: \"{cell}\" isn't {quantity.expected}"
   }
 }
@@ -40,13 +44,20 @@ const usual_missing_marks: [Str; 8] = ["", "-", "--", "---", "na", "n/a", "nan",
 // Returns the readings in the file's order.
 pub fn parse(text: Str, format: Format) -> List<Reading> {
   separator = csv.guess_separator(text)
-  var rows = csv.named_reader(text, separator)
-  time_column = find_column(rows.names, format.time_column)
-  speed_column = find_column(rows.names, format.speed_column)
-  direction_column = find_column(rows.names, format.direction_column)
+
+  // A `named_reader` would refuse a file for repeating the name of a column that isn't read.
+  var rows = csv.reader(text, separator)
+  names = read_header(edit rows)
+  time_column = find_column(names, format.time_column)
+  speed_column = find_column(names, format.speed_column)
+  direction_column = find_column(names, format.direction_column)
 
   var readings = List<Reading>(), repeats = List<Repeat>()
   while rows.next() {
+    if rows.row.size != names.size {
+      fail csv.ParseError { line: rows.line, kind: :wrong_cell_count }
+    }
+
     time_cell = rows.row[time_column].trim()
     (first, second) =
       parse_time(time_cell, format.zone) else fail Error.bad_cell(rows.line, time_cell, :time)
@@ -72,15 +83,21 @@ pub fn parse(text: Str, format: Format) -> List<Reading> {
 
 // Whether `text` begins as a file of readings does.
 pub fn has_header(text: Str, format: Format) -> Bool {
-  rows = csv.named_reader(text, csv.guess_separator(text)) catch _ { return false }
+  var rows = csv.reader(text, csv.guess_separator(text))
+  names = read_header(edit rows) catch _ { return false }
   [format.time_column, format.speed_column, format.direction_column].all(
-    wanted => rows.names.any(name => is_called(name, wanted))
+    wanted => names.any(name => is_called(name, wanted))
   )
+}
+
+fn read_header(edit rows: csv.Reader) -> List<Text> {
+  if rows.next() { rows.row } else { [] }
 }
 
 fn is_called(name: Str, wanted: Str) -> Bool { name.trim().equals_no_case_ascii(wanted) }
 
 fn find_column(names: [Text], wanted: Str) -> Size {
+  if names.count(name => is_called(name, wanted)) > 1 { fail Error.two_columns(wanted) }
   names.find_where(name => is_called(name, wanted)) else fail Error.no_column(wanted)
 }
 

@@ -113,7 +113,7 @@ test "other columns are ignored, even if they share a name" {
 }
 
 test "it isn't left to chance which of two columns is read" {
-  expect parse("time,Speed,speed,direction\n1970-01-01,0,3,N", plain()) fails _
+  expect parse("time,Speed,speed,direction\n1970-01-01,0,3,N", plain()) fails :two_columns("speed")
 }
 
 // Names and cells that are easy to take for the ones that are read.
@@ -136,7 +136,7 @@ test "another column changes nothing, unless it has the name of one that's read"
 
   text = "{columns.map(column => column.0).join(",")}\n{columns.map(column => column.1).join(",")}"
   if extras.any(((_, extra)) => extra is :rival) {
-    expect parse(text, plain()) fails _
+    expect parse(text, plain()) fails :two_columns("speed")
   } else {
     expect parse(text, plain()) == [Reading { at: 0, speed: 3, bearing: 0 }]
   }
