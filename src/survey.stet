@@ -158,7 +158,7 @@ fn find_vane(readings: [Reading], settings: Settings) -> Vane {
 
   var spans = timeline.spans(readings, settings.calm_below, settings.longest_hold)
   guess = vane.choose(spans, settings.vane_points)
-  _ = jams.set_aside(edit spans, settings.jam_limit_for(guess))
+  if jams.set_aside(edit spans, settings.jam_limit_for(guess)).is_empty() { return guess }
   vane.choose(spans, settings.vane_points)
 }
 
