@@ -117,6 +117,10 @@ test "even wind draws a round rose, however the vane is mounted" (
   expect_round(points, mounted_at, logger, count)
 }
 
+test "positions on both sides of a vane's offset are rounded alike" {
+  expect_round(359, 3_158_260, :nearest_degree, 70)
+}
+
 // Ten minutes of wind from each of these bearings in turn.
 fn survey_of(bearings: [Bearing], settings: Settings) -> Survey {
   readings = List.filled_by(bearings.size + 1, i => {
