@@ -22,7 +22,7 @@ pub fn Vane.arc_width(self) -> Int {
 // The position that a report is a rounding of, as 22° and 23° are of 22.5°.
 fn Vane.position_near(self, reported: Bearing) -> Bearing? {
   steps = ((reported - @offset) * @points + turn / 2).floor_div(turn)
-  position = (@offset + steps * turn / @points).floor_mod(turn)
+  position = (@offset + (steps * turn).floor_div(@points)).floor_mod(turn)
   apart = compass.distance(position, reported)
   is_near = apart < min(degree, @arc_width() / 5) or apart <= @rounding
   if is_near { position } else { none }
