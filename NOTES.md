@@ -7,13 +7,27 @@
   so the last reading only ends the period.
 - Should calms during a jam count as calms? The program excludes them with the rest of the jam,
   since dropping only its winds would make the season look calmer than it was.
-- The default limits for a jam are guesses, and have only been tried on made-up readings. A site
-  with very steady winds may need a longer `--jam`.
-- Was the vane ever replaced? The program takes all the readings to come from one vane. If they
-  don't, give `--vane` the coarser one's positions, or its years may draw false spokes.
+- Are the site's winds very steady? The default limits for a jam are guesses, and have only been
+  tried on made-up readings. In a year of trade wind that strayed by about 10°, they excluded 12% of
+  the time for a sound vane with 16 positions, and 80% with 8. A longer `--jam` avoids that.
+- Should a vane that swings during a calm count as free? The program ignores a calm's direction, as
+  some loggers make it up. So two short winds from one direction can be listed as a jam, along with
+  a fortnight of light air between them.
+- Should a jam outlast a stray reading? One wind that's over 2° away ends it, so a stuck vane whose
+  logger glitches more often than `--jam` is never caught. A flickering jam can also be cut in two,
+  and a part that's shorter than `--jam` is missed. In 600 made-up jams of ten hours, one was missed
+  and ten lost over an hour. Both are against rule 6. A looser rule would flag more steady wind.
+- Was the vane ever replaced or realigned, and does the logger average its directions or round them
+  to tens? The program takes every report to be a position of one vane. If they aren't, it can draw
+  petals over twice too long, with no warning. `--vane` with the coarser vane's positions cures that
+  for a new vane, and leaves a ripple of 3% for a realigned one and 38% for 16 positions in tens.
 - Has the vane more than 360 positions? The program takes it to have 360. If its logger also rounds
-  to whole degrees, some degrees stand for more positions than others, which can leave a slight
-  ripple on a rose with many sectors, against rule 5.
+  to whole degrees, some degrees stand for more positions than others, against rule 5. That's a
+  ripple of up to 2% with 16 sectors and 13% with 72, for vanes of 400 to 4,096 positions.
+- Should `--missing` match a number however it's written, or in just one column? It matches the text
+  in both, so `--missing 255` drops winds from 255°, and leaves a speed of 255.0 as a wind.
+- Does the station write times such as 2026011006, for a date and an hour? Ten digits are read as
+  Unix seconds, which puts that one in 2034.
 
 ## Rules that must always hold
 1. Petal time, calm time and excluded time add up to the whole period, to the second.
@@ -47,8 +61,8 @@
   arc. Each rose is rounded to seconds by itself, so a petal's seasons may sum to a few seconds more
   or less than the whole period's petal.
 - A jam is at least 12 windy readings within 2° of the first, with `--jam` worth of wind in all.
-  Calms don't end one, and nor does an outage that's shorter than `--jam`. The next can only start
-  with the wind that ended the last steady stretch, so a flickering jam may be found a little late.
+  Calms don't end one, and nor do outages that add up to less than `--jam` between two winds. The
+  next can only start with the wind that ended the last steady stretch.
 - There are at most six speed classes, in the smallest round step that covers 99% of the windy time.
   A speed on a boundary is in the faster class.
 - Seasons are whole months, starting with December to February, and pool all the years.

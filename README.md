@@ -14,9 +14,9 @@ Build it, and try it on three years from a made-up station:
     tmp/windrose tmp/readings.csv --sectors 36 > tmp/fine.svg
     tmp/windrose tmp/readings.csv --table
 
-It reads any number of CSV files, or standard input. Rows can be in any order, and other columns are
-ignored. Times are ISO 8601 or Unix seconds. Directions are degrees or compass points, and say where
-the wind came from.
+It reads any number of CSV files, or standard input. Rows can be in any order, apart from local times
+that happen twice as the clocks go back, and other columns are ignored. Times are ISO 8601 or Unix
+seconds. Directions are degrees or compass points, and say where the wind came from.
 
     time,speed,direction
     2026-01-10 06:00,1.2,315
@@ -29,7 +29,7 @@ the wind came from.
 | `--table` | tables of exact seconds in place of the SVG | |
 | `--unit` | the speeds' unit: `mps`, `kmh`, `mph` or `knots` | `mps` |
 | `--calm SPEED` | anything slower is a calm | 0.5 m/s, 2 km/h, 1 mph or 1 knot |
-| `--hold TIME` | the longest that one reading lasts. The rest of a gap is excluded | `1h` |
+| `--hold TIME` | the longest that one reading lasts. The rest of a gap is excluded, so raise it if the station logs less often | `1h` |
 | `--sectors N` | how many petals a rose has, from 4 to 72 | 16 |
 | `--vane N` | how many positions the vane has, from 4 to 360 | found from the readings |
 | `--jam TIME` | how much wind a vane must sit through to seem jammed | `48h` for up to 8 positions, `24h` up to 16, `12h` up to 72, or else `6h` |
@@ -68,7 +68,7 @@ Proved:
   `--jam` worth of wind, all within 2° of its direction. A vane that reports exactly one direction
   through that much wind, with less than `--jam` of outages and incomplete readings, is always
   caught. Catching one that flickers, that a long outage ends a jam, and the default limits are only
-  tested.
+  tested. A listed jam isn't proof that the vane was stuck, since a very steady wind looks the same.
 - **One scale.** The chart draws the five roses once each, and gives them all the same scale, whose
   outer ring reaches every petal of all five. Turning shares into lengths on the page, and the rings
   and their labels, are only tested.
@@ -77,10 +77,13 @@ Only tested, besides:
 - Even wind draws a round rose, for each vane from 4 to 360 positions that's found from the
   readings, with generated mountings, kinds of rounding and counts of sectors. Five vanes go through
   the command.
+- A vane is found among glitches, a named one draws no spokes if it misses some positions, and what
+  a jammed one reports changes no rose.
 - Winds either side of north average to north, on generated readings. If the vane seems to be
   turned, that's to within a degree.
 - The jams, the petals and the excluded time agree with a minute-by-minute count on generated
   weather, and the SVG and the tables list those jams and that excluded time.
+- Local times are read rightly when the clocks go back, and saving never replaces readings.
 - Reading files and options, choosing the speed classes, the seasons' names, and the rest of what
   the SVG and the tables show.
 
