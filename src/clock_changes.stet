@@ -1,5 +1,4 @@
-// When the clocks go back, some local times happen twice. Only the rows around one show which it
-// is.
+// When the clocks go back, some local times happen twice. The rows around one show which it is.
 import ./readings { Instant, Reading }
 
 // A row of a file, with the two instants that its time could be.
