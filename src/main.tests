@@ -308,3 +308,70 @@ test "a glitch that's commoner than a vane's rarest position draws no spokes" wi
     for total in totals[11..23] { expect total == 12_000 }
   })
 }
+
+// A wind of 3 m/s every ten minutes from midnight, with each of these directions in turn.
+fn winds_from(directions: [Int]) -> Text {
+  var text = "time,speed,direction\n"
+  for i, degrees in directions {
+    text.add("2026-01-10 {(i / 6).zero_pad(2)}:{i % 6}0,3,{degrees}\n")
+  }
+
+  text
+}
+
+// Checks the lines on jams, the whole period's account and its four petals.
+fn expect_jams(input: Str, vane_points: Int, jams: [Text], account: Str, petals: [Int]) {
+  with_tool(() => {
+    tables = run_command("--table --sectors 4 --vane {vane_points} --jam 3h", input: input).stdout
+    expect tables.lines().filter_map(line => line.strip_prefix("Jammed at ")).join("\n")
+      == jams.join("\n")
+    expect tables.contains("Whole period: {account}\n")
+    expect petal_totals(tables) == petals
+  })
+}
+
+test "a stray doesn't end a jam, and is excluded with it" with scenarios {
+  stuck = List.filled(12, 200)
+  expect_jams(
+    winds_from([90] + stuck + [0] + stuck + [300, 200, 90, 90]),
+    360,
+    ["SSW (200°): 2026-01-10 00:10 to 2026-01-10 04:40"],
+    "17400 s = 1200 s of petals + 0 s calm + 16200 s excluded",
+    [0, 1200, 0, 0],
+  )
+}
+
+test "a wind that's just 45° away is no stray" with scenarios {
+  steady = List.filled(12, 180)
+  expect_jams(
+    winds_from(steady + [225] + steady + [90, 90]),
+    8,
+    [],
+    "15600 s = 15600 s of petals + 0 s calm + 0 s excluded",
+    [0, 600, 14_700, 300],
+  )
+}
+
+test "a wind after only 11 readings is no stray, and nor are two together" with scenarios {
+  steady = List.filled(12, 200)
+  expect_jams(
+    winds_from(steady[1..] + [0] + steady + [0, 0] + steady + [90, 90]),
+    360,
+    [],
+    "23400 s = 23400 s of petals + 0 s calm + 0 s excluded",
+    [1800, 600, 21_000, 0],
+  )
+}
+
+test "ten days of a jam draw no petal, though the logger glitches every five hours" with scenarios {
+  var input = "time,speed,direction\n"
+  for i in 0..=2880 {
+    input.add("{1_768_003_200 + i * 300},3,{if i % 60 == 30 { 0 } else { 200 }}\n")
+  }
+
+  with_tool(() => {
+    tables = run_command("--table", input: input).stdout
+    expect tables.contains("Jammed at SSW (200°): 2026-01-10 00:00 to 2026-01-20 00:00\n")
+    expect tables.contains("Whole period: 864000 s = 0 s of petals + 0 s calm + 864000 s excluded")
+  })
+}
