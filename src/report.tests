@@ -6,10 +6,11 @@ import ./jams { Jam }
 import ./readings { Reading }
 import ./survey { Settings }
 
-// Some are within 2° of one another across north. None is near the edge of one of four sectors.
-const headings = [0, 1, 2, 3, 358, 90, 180]
+// Some are within 2° of one another across north, and some are about 45° from those. None has an
+// arc that crosses the edge of one of four sectors.
+const headings = [0, 1, 2, 3, 358, 90, 180, 43, 46]
 
-type Heading = Int where 0 <= it < 7
+type Heading = Int where 0 <= it < 9
 type Weather = steady(Heading) | flickering(Heading) | still(Heading) | no_direction | no_speed
 type Pace = Int where 1 <= it <= 45
 type Repeats = Int where 1 <= it <= 16
@@ -59,18 +60,37 @@ fn windy(at: Int, degrees: Int) -> (Reading, Minute) {
   (Reading { at, speed: 0.5, bearing: degrees * degree }, :wind(degrees, true))
 }
 
-// The minute after the last wind that continues the one at `first`.
-fn steady_until(minutes: [Minute], first: Int, degrees: Int, limit: Int) -> Int {
-  var end = first
-  for at in first..minutes.size {
-    :wind(other, _) = minutes[at] else continue
-    is_near = (other - degrees).floor_mod(360) is 358 | 359 | 0 | 1 | 2
-    outage = minutes[end..at].count(minute => minute is :gap | :incomplete)
-    if not is_near or outage >= limit { break }
+fn apart(a: Int, b: Int) -> Int { min((a - b).floor_mod(360), (b - a).floor_mod(360)) }
+
+// Whether the first windy reading in these minutes is within 2° of `degrees`.
+fn comes_back(minutes: [Minute], degrees: Int) -> Bool {
+  minutes.first_where(minute => minute is :wind(_, true)) is some(:wind(next, _))
+    and apart(next, degrees) <= 2
+}
+
+// The stretch that begins with these minutes, up to its last wind. Its strays are made calms.
+fn stretch_of(minutes: [Minute], degrees: Int, limit: Int) -> List<Minute> {
+  var stretch = copy minutes, end = 0, readings = 0, is_stray = false
+  for at, minute in minutes {
+    :wind(other, is_new) = minute else continue
+    if is_new {
+      is_stray =
+        apart(other, degrees) > 45 and readings >= 12 and comes_back(minutes[at + 1..], degrees)
+      readings = if is_stray { 0 } else { readings + 1 }
+    }
+
+    if is_stray {
+      stretch[at] = :calm
+      continue
+    }
+
+    outage = minutes[end..at].count(earlier => earlier is :gap | :incomplete)
+    if apart(other, degrees) > 2 or outage >= limit { break }
     end = at + 1
   }
 
-  end
+  stretch.truncate(end)
+  stretch
 }
 
 fn mark_jams(edit minutes: List<Minute>, start: Int, limit: Int) -> List<Jam> {
@@ -81,9 +101,10 @@ fn mark_jams(edit minutes: List<Minute>, start: Int, limit: Int) -> List<Jam> {
       continue
     }
 
-    end = steady_until(minutes, first, degrees, limit)
-    if minutes[first..end].count(minute => minute is :wind(_, _)) >= limit
-        and minutes[first..end].count(minute => minute is :wind(_, true)) >= 12 {
+    stretch = stretch_of(minutes[first..], degrees, limit)
+    end = first + stretch.size
+    if stretch.count(minute => minute is :wind(_, _)) >= limit
+        and stretch.count(minute => minute is :wind(_, true)) >= 12 {
       found.push(Jam {
         start: start + 60 * first,
         end: start + 60 * end,
@@ -187,4 +208,25 @@ test "an outage ends a jam when it's as long as the limit" {
   (outage, count) = each((23, 1), (24, 2))
   spells = [stuck, Spell { weather: :no_speed, minutes: outage, readings: 1 }, stuck]
   expect expect_model(spells, 0, 24).size == count
+}
+
+// Steady wind near north, for about as long as a stray needs, and then one odd reading.
+data Glitch { steady: NearNorth, readings: AboutTwelve, odd: Weather, minutes: Pace }
+
+type NearNorth = Heading where it < 5
+type AboutTwelve = Int where 10 <= it <= 14
+type Glitches = List<Glitch> where 2 <= it.size <= 6
+
+test "a jam outlasts its strays, and no other wind" (glitches: Glitches, limit: Limit) {
+  spells = glitches.flat_map(glitch => [
+    Spell { weather: :steady(glitch.steady), minutes: 5, readings: glitch.readings },
+    Spell { weather: glitch.odd, minutes: glitch.minutes, readings: 1 },
+  ])
+  _ = expect_model(spells, 100, limit)
+}
+
+test "whatever comes on either side of a stray" (before: Spell, after: Spell, limit: Limit) {
+  stuck = Spell { weather: :flickering(0), minutes: 10, readings: 12 }
+  stray = Spell { weather: :steady(each(5, 7, 8)), minutes: 10, readings: 1 }
+  _ = expect_model([stuck, before, stray, after, stuck], 100, limit)
 }
