@@ -61,8 +61,11 @@
   arc. Each rose is rounded to seconds by itself, so a petal's seasons may sum to a few seconds more
   or less than the whole period's petal.
 - A jam is at least 12 windy readings within 2° of the first, with `--jam` worth of wind in all.
-  Calms don't end one, and nor do outages that add up to less than `--jam` between two winds. The
-  next can only start with the wind that ended the last steady stretch.
+  Calms and strays don't end one, and nor do outages that add up to less than `--jam` between two of
+  its winds. The next can only start with the wind that ended the last steady stretch.
+- A stray is one windy reading over 45° from a jam's direction, if the next is back within 2° and the
+  jam has had 12 since its start or its last stray. It's treated as a calm in the jam: it's excluded,
+  counts toward neither the 12 readings nor `--jam`, and the outages on either side of it add up.
 - There are at most six speed classes, in the smallest round step that covers 99% of the windy time.
   A speed on a boundary is in the faster class.
 - Seasons are whole months, starting with December to February, and pool all the years.

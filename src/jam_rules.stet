@@ -20,29 +20,76 @@ pub spec fn is_jam_in(jam: Jam, spans: [Span], limit: Int) -> Bool {
     any last in first..spans.size {
       jam.start == spans[first].start
         and jam.end == spans[last].end
-        and is_steady(spans[first..last + 1], jam.bearing)
-        and is_enough(spans[first..last + 1], limit)
+        and is_stuck(spans, first, last, jam.bearing, limit)
     }
   }
 }
 
-// Whether the spans begin and end with a wind, and have none that's over 2° from `bearing`.
-spec fn is_steady(spans: [Span], bearing: Bearing) -> Bool {
-  spans.size > 0
-    and spans[0].condition is :wind(_, _)
-    and spans[spans.size - 1].condition is :wind(_, _)
-    and every span in spans {
-      if span.condition is :wind(_, other) {
-        (other - bearing).abs() <= 2 * degree or (other - bearing).abs() >= 358 * degree
-      }
-    }
+// Whether the spans from `first` to `last` would do for a jam. Its direction is its first wind's.
+spec fn is_stuck(spans: [Span], first: Int, last: Int, bearing: Bearing, limit: Int) -> Bool {
+  0 <= first <= last < spans.size
+    and is_from(spans[first], bearing)
+    and is_near(spans[last], bearing)
+    and is_unbroken(spans, first, last + 1, bearing, limit)
+    and near_seconds(spans[first..last + 1], bearing) >= limit
+    and near_count(spans[first..last + 1], bearing) >= 12
+}
+
+// Whether each wind is within 2° and follows no long outage, or else is over 45° away and follows
+// 12 that are within 2°. So the next wind after such a stray has to be back.
+spec fn is_unbroken(spans: [Span], first: Int, end: Int, bearing: Bearing, limit: Int) -> Bool {
+  0 <= first <= end <= spans.size
+    and every at in first..end { carries_on(spans, first, at, bearing, limit) }
+}
+
+spec fn carries_on(spans: [Span], first: Int, at: Int, bearing: Bearing, limit: Int) -> Bool {
+  if not 0 <= first <= at < spans.size { return false }
+  :wind(_, other) = spans[at].condition else return true
+  if apart(other, bearing) <= 2 * degree { return outage(spans, first, at, bearing) < limit }
+  apart(other, bearing) > 45 * degree and streak(spans, first, at, bearing) >= 12
+}
+
+// The winds before the span at `end`, since the one at `first` or the last that was over 2° away.
+spec fn streak(spans: [Span], first: Int, end: Int, bearing: Bearing) -> Int {
+  decreases end - first
+
+  if not 0 <= first < end <= spans.size or is_astray(spans[end - 1], bearing) { return 0 }
+  streak(spans, first, end - 1, bearing) + if is_near(spans[end - 1], bearing) { 1 } else { 0 }
+}
+
+// The excluded time before the span at `end`, since the last wind that was within 2°.
+spec fn outage(spans: [Span], first: Int, end: Int, bearing: Bearing) -> Int {
+  decreases end - first
+
+  if not 0 <= first < end <= spans.size or is_near(spans[end - 1], bearing) { return 0 }
+  outage(spans, first, end - 1, bearing) + excluded_seconds(spans[end - 1])
+}
+
+spec fn apart(a: Bearing, b: Bearing) -> Int { min((a - b).abs(), 360 * degree - (a - b).abs()) }
+
+spec fn is_from(span: Span, bearing: Bearing) -> Bool {
+  span.condition is :wind(_, other) and other == bearing
+}
+
+spec fn is_near(span: Span, bearing: Bearing) -> Bool {
+  span.condition is :wind(_, other) and apart(other, bearing) <= 2 * degree
+}
+
+spec fn is_astray(span: Span, bearing: Bearing) -> Bool {
+  span.condition is :wind(_, other) and apart(other, bearing) > 2 * degree
+}
+
+spec fn near_seconds(spans: [Span], bearing: Bearing) -> Int {
+  spans.sum(span => if is_near(span, bearing) { span.end - span.start } else { 0 })
+}
+
+spec fn near_count(spans: [Span], bearing: Bearing) -> Int {
+  spans.count(span => is_near(span, bearing))
 }
 
 spec fn is_enough(spans: [Span], limit: Int) -> Bool {
-  spans.sum(windy_seconds) >= limit and wind_count(spans) >= 12
+  spans.sum(windy_seconds) >= limit and spans.count(span => span.condition is :wind(_, _)) >= 12
 }
-
-spec fn wind_count(spans: [Span]) -> Int { spans.count(span => span.condition is :wind(_, _)) }
 
 // Whether each stretch in which the vane sat quite still through enough wind is inside a jam.
 pub spec fn lists_plain_jams(jams: [Jam], spans: [Span], limit: Int) -> Bool {
@@ -83,19 +130,8 @@ spec fn are_stuck(runs: [Run], spans: [Span], end: Int, limit: Int) -> Bool {
   end <= spans.size
     and (every i in 1..runs.size { runs[i - 1].last < runs[i].first })
     and every run in runs {
-      run.first <= run.last < end
-        and is_steady(spans[run.first..run.last + 1], run.bearing)
-        and is_enough(spans[run.first..run.last + 1], limit)
+      run.last < end and is_stuck(spans, run.first, run.last, run.bearing, limit)
     }
-}
-
-// Whether the run is rightly added up, and has the last wind before the span at `end`.
-spec fn is_latest(run: Run, spans: [Span], end: Int) -> Bool {
-  run.first <= run.last < end <= spans.size
-    and is_steady(spans[run.first..run.last + 1], run.bearing)
-    and run.windy_seconds == spans[run.first..run.last + 1].sum(windy_seconds)
-    and run.readings == wind_count(spans[run.first..run.last + 1])
-    and every i in run.last + 1..end { spans[i].condition is not :wind(_, _) }
 }
 
 spec fn is_dealt_with(stuck: [Run], spans: [Span], first: Int, last: Int, limit: Int) -> Bool {

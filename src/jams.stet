@@ -23,11 +23,22 @@ const flicker = 2 * degree
 // Fewer readings than this can agree by chance, however far apart they are.
 const least_readings = 12
 
-// Winds from one bearing, from the span at `first` to the one at `last`.
-type Run { first: Size, last: Size, bearing: Bearing, windy_seconds: Int, readings: Int }
+// A lone wind that's further away than this is taken for a logger's glitch. One that's no further
+// may be the next position of a sound vane.
+const stray_angle = 45 * degree
 
-// Excludes each jam from the timeline. Its calms go too, since keeping them while dropping its
-// winds would make the season look calmer than it was.
+// Winds from one bearing, from the span at `first` to the one at `last`. Strays aren't counted.
+type Run {
+  first: Size,
+  last: Size,
+  bearing: Bearing,
+  windy_seconds: Int = 0,
+  readings: Int = 0,
+  streak: Int = 0,  // The readings since the start or the last stray.
+}
+
+// Excludes each jam from the timeline, with its strays. Its calms go too, since keeping them while
+// dropping its winds would make the season look calmer than it was.
 pub fn set_aside(edit spans: List<Span>, limit: Length) -> List<Jam> {
   proved require timeline.is_in_order(spans)
   claim spans.sum(span => span.seconds()) == (old spans).sum(span => span.seconds())
@@ -64,8 +75,6 @@ pub fn set_aside(edit spans: List<Span>, limit: Length) -> List<Jam> {
   jams
 }
 
-// A calm says nothing about the vane, so it neither ends a run nor counts toward the limit. The
-// same goes for an outage, unless it's so long that the vane could have done anything.
 fn stuck_runs(spans: [Span], limit: Length) -> List<Run> {
   claim are_stuck(result, spans, spans.size, limit)
   claim every first in 0..spans.size {
@@ -74,51 +83,44 @@ fn stuck_runs(spans: [Span], limit: Length) -> List<Run> {
     }
   }
 
-  var stuck = List<Run>(), current: Run? = none, unobserved = 0
-  for at, span in spans {
-    invariant if current is some(run) {
-      is_latest(run, spans, at)
-        and are_stuck(stuck, spans, run.first, limit)
-        and unobserved == spans[run.last + 1..at].sum(excluded_seconds)
-    } else {
-      stuck.is_empty() and every i in 0..at { spans[i].condition is not :wind(_, _) }
-    }
+  var stuck = List<Run>(), free = 0
+  for first, span in spans {
+    :wind(_, bearing) = span.condition else continue
+    if first < free { continue }
 
-    invariant every first in 0..at {
-      every last in first..at {
-        if is_frozen(spans, first, last, limit) and current is some(run) {
-          run.holds(first, last)
-            or (last < run.first and is_dealt_with(stuck, spans, first, last, limit))
-        }
-      }
-    }
+    var run = Run { first, last: first, bearing }
+    run.follow(spans, limit)
+    if run.windy_seconds >= limit and run.readings >= least_readings { stuck.push(run) }
+    free = run.last + 1
+  }
 
+  stuck
+}
+
+// A calm says nothing about the vane, so it neither ends a run nor counts toward the limit. The
+// same goes for a stray, and for an outage, unless it's so long that the vane could have done
+// anything. If the wind doesn't come back after a stray, the run's last wind is still before it.
+fn Run.follow(edit self, spans: [Span], limit: Length) {
+  var unobserved = 0
+  for at in @first..spans.size {
+    span = spans[at]
     match span.condition {
       :calm => {}
       :excluded(_) => unobserved += span.seconds()
       :wind(_, bearing) => {
-        if edit current is some(run)
-            and unobserved < limit
-            and compass.distance(run.bearing, bearing) <= flicker {
-          run.last = at
-          run.windy_seconds += span.seconds()
-          run.readings += 1
+        apart = compass.distance(@bearing, bearing)
+        if apart <= flicker and unobserved < limit {
+          @last = at
+          @windy_seconds += span.seconds()
+          @readings += 1
+          @streak += 1
+          unobserved = 0
+        } else if apart > stray_angle and @streak >= least_readings {
+          @streak = 0
         } else {
-          keep_if_stuck(edit stuck, current, limit)
-          current = Run { first: at, last: at, bearing, windy_seconds: span.seconds(), readings: 1 }
+          return
         }
-
-        unobserved = 0
       }
     }
-  }
-
-  keep_if_stuck(edit stuck, current, limit)
-  stuck
-}
-
-fn keep_if_stuck(edit stuck: List<Run>, ended: Run?, limit: Length) {
-  if ended is some(run) and run.windy_seconds >= limit and run.readings >= least_readings {
-    stuck.push(run)
   }
 }

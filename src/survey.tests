@@ -182,13 +182,14 @@ test "a vane is found among glitches, however rare some of its positions are" (
   expect points <= found <= points + if can_pass { glitches.size } else { 0 }
 }
 
-// Where a stuck vane's reports stray to, within a degree each way.
-type Flicker = List<Stray> where 1 <= it.size <= 8
-type Stray = Int where 0 <= it <= 2 * degree
+// Where a stuck vane's reports wander to, within a degree each way.
+type Flicker = List<Wobble> where 1 <= it.size <= 8
+type Wobble = Int where 0 <= it <= 2 * degree
 
 test "whatever a jammed vane reports, the roses are as if it had reported nothing" (
   stuck_at: Bearing,
   flicker: Flicker,
+  has_strays: Bool,
   logger: Logger,
 ) {
   // The vane goes round once, and after an outage of over two days it's stuck for 50 hours.
@@ -200,7 +201,8 @@ test "whatever a jammed vane reports, the roses are as if it had reported nothin
   var blank = copy jammed
   for i in 0..=300 {
     at = 500_000 + i * 600
-    bearing = logger.write(stuck_at + flicker[i % flicker.size])
+    glitch = if has_strays and i % 50 == 20 { 100 * degree + i * degree / 2 } else { 0 }
+    bearing = logger.write(stuck_at + flicker[i % flicker.size] + glitch)
     jammed.push(Reading { at, speed: 9, bearing })
     blank.push(Reading { at, speed: 9, bearing: none })
   }
