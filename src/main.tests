@@ -375,3 +375,16 @@ test "ten days of a jam draw no petal, though the logger glitches every five hou
     expect tables.contains("Whole period: 864000 s = 0 s of petals + 0 s calm + 864000 s excluded")
   })
 }
+
+test "a wind just before a flickering jam doesn't hide it" with scenarios {
+  flicker = [
+    200, 199, 200, 200, 199, 200, 200, 199, 200, 201, 200, 200, 200, 200, 200, 200, 200, 200,
+  ]
+  expect_jams(
+    winds_from(List.filled(1, 198) + flicker + [90, 90]),
+    360,
+    ["SSW (200°): 2026-01-10 00:10 to 2026-01-10 03:10"],
+    "12000 s = 1200 s of petals + 0 s calm + 10800 s excluded",
+    [0, 600, 600, 0],
+  )
+}
