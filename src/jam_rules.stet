@@ -114,6 +114,33 @@ spec fn is_frozen(spans: [Span], first: Int, last: Int, limit: Int) -> Bool {
     }
 }
 
+// Whether each stretch in which the vane stayed within a degree of one direction, through enough
+// wind, has a jam in it.
+pub spec fn notes_flickering_jams(jams: [Jam], spans: [Span], limit: Int) -> Bool {
+  every first in 0..spans.size {
+    every last in first..spans.size {
+      every center: Bearing {
+        if is_flickering(spans, first, last, center, limit)
+            and is_enough(spans[first..last + 1], limit) {
+          jams.any(jam => jam.start < spans[last].end and spans[first].start < jam.end)
+        }
+      }
+    }
+  }
+}
+
+// Whether the winds from the span at `first` to the one at `last` are all within a degree of
+// `center`, and have less than `limit` of outages among them.
+spec fn is_flickering(spans: [Span], first: Int, last: Int, center: Bearing, limit: Int) -> Bool {
+  0 <= first <= last < spans.size
+    and spans[first].condition is :wind(_, _)
+    and spans[last].condition is :wind(_, _)
+    and spans[first..last + 1].sum(excluded_seconds) < limit
+    and every i in first..last + 1 {
+      if spans[i].condition is :wind(_, other) { apart(other, center) <= degree }
+    }
+}
+
 // The rest are only for the steps of the proofs.
 
 spec fn Run.holds(self, first: Int, last: Int) -> Bool { @first <= first and last <= @last }

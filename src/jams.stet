@@ -54,6 +54,9 @@ pub fn set_aside(edit spans: List<Span>, limit: Length) -> List<Jam> {
   // A vane that doesn't move at all is always caught.
   claim lists_plain_jams(result, old spans, limit)
 
+  // So is one that flickers, whatever came before.
+  claim notes_flickering_jams(result, old spans, limit)
+
   var jams = List<Jam>()
   runs = stuck_runs(spans, limit)
   for done, run in runs {

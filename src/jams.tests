@@ -50,3 +50,18 @@ test "a jam takes the calms inside it, and leaves outages and everything around 
   expect spans
     == hourly(around + hours_of(13, jammed) + [:excluded(:gap)] + hours_of(12, jammed) + around)
 }
+
+type Offset = Int where -4 <= it <= 4
+type Wobble = Int where -1 <= it <= 1
+
+test "a vane that stays within a degree for a day is caught, whatever came before" (
+  before: List<Offset>,
+  wobbles: [Wobble; 24],
+) {
+  center = each(0, 200)
+  found = jams_in(
+    before.map(offset => wind_from(center + offset))
+      + wobbles.map(wobble => wind_from(center + wobble))
+  )
+  expect found.any(((_, end, _)) => end > before.size)
+}

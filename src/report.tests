@@ -93,10 +93,11 @@ fn stretch_of(minutes: [Minute], degrees: Int, limit: Int) -> List<Minute> {
   stretch
 }
 
+// Tries each windy reading in turn. One that's in an earlier jam is no longer a wind by then.
 fn mark_jams(edit minutes: List<Minute>, start: Int, limit: Int) -> List<Jam> {
   var found = List<Jam>(), first = 0
   while first < minutes.size {
-    :wind(degrees, _) = minutes[first] else {
+    :wind(degrees, true) = minutes[first] else {
       first += 1
       continue
     }
@@ -116,7 +117,7 @@ fn mark_jams(edit minutes: List<Minute>, start: Int, limit: Int) -> List<Jam> {
       }
     }
 
-    first = end
+    first += 1
   }
 
   found
