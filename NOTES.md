@@ -62,7 +62,9 @@
   or less than the whole period's petal.
 - A jam is at least 12 windy readings within 2° of the first, with `--jam` worth of wind in all.
   Calms and strays don't end one, and nor do outages that add up to less than `--jam` between two of
-  its winds. The next can only start with the wind that ended the last steady stretch.
+  its winds. Any other wind does.
+- Any windy reading that isn't in an earlier jam may begin one. The earliest that does is taken, with
+  its direction, and the jam runs as far as it goes.
 - A stray is one windy reading over 45° from a jam's direction, if the next is back within 2° and the
   jam has had 12 since its start or its last stray. It's treated as a calm in the jam: it's excluded,
   counts toward neither the 12 readings nor `--jam`, and the outages on either side of it add up.

@@ -78,6 +78,7 @@ pub fn set_aside(edit spans: List<Span>, limit: Length) -> List<Jam> {
   jams
 }
 
+// Any wind that isn't in an earlier jam may begin one.
 fn stuck_runs(spans: [Span], limit: Length) -> List<Run> {
   claim are_stuck(result, spans, spans.size, limit)
   claim every first in 0..spans.size {
@@ -93,8 +94,10 @@ fn stuck_runs(spans: [Span], limit: Length) -> List<Run> {
 
     var run = Run { first, last: first, bearing }
     run.follow(spans, limit)
-    if run.windy_seconds >= limit and run.readings >= least_readings { stuck.push(run) }
-    free = run.last + 1
+    if run.windy_seconds >= limit and run.readings >= least_readings {
+      stuck.push(run)
+      free = run.last + 1
+    }
   }
 
   stuck
