@@ -37,6 +37,11 @@ pub fn distance(a: Bearing, b: Bearing) -> Int {
   min(apart, turn - apart)
 }
 
+// The same angle, but negative if `to` is counterclockwise of `from`.
+pub fn clockwise_from(from: Bearing, to: Bearing) -> Int {
+  (to - from + turn / 2).floor_mod(turn) - turn / 2
+}
+
 // The nearest compass point and whole degree, as in "SW (227°)".
 pub fn describe(bearing: Bearing) -> Text {
   name = point_names[(bearing + point_width / 2) / point_width % 16]

@@ -1,5 +1,5 @@
 // Spots a stuck vane: the wind keeps blowing, but its direction never changes.
-part jam_rules
+part jam_rules, jam_lookout
 
 import ./compass { Bearing, degree }
 import ./readings { Instant }
@@ -27,14 +27,17 @@ const least_readings = 12
 // may be the next position of a sound vane.
 const stray_angle = 45 * degree
 
-// Winds from one bearing, from the span at `first` to the one at `last`. Strays aren't counted.
+// Winds from one bearing, from the span at `first` to the one at `last`. Strays aren't counted. It
+// has been followed up to the span at `end`.
 type Run {
   first: Size,
   last: Size,
+  end: Size,
   bearing: Bearing,
   windy_seconds: Int = 0,
   readings: Int = 0,
-  streak: Int = 0,  // The readings since the start or the last stray.
+  streak: Int = 0,      // The readings since the start or the last stray.
+  unobserved: Int = 0,  // The excluded seconds since the span at `last`.
 }
 
 // Excludes each jam from the timeline, with its strays. Its calms go too, since keeping them while
@@ -78,7 +81,9 @@ pub fn set_aside(edit spans: List<Span>, limit: Length) -> List<Jam> {
   jams
 }
 
-// Any wind that isn't in an earlier jam may begin one.
+// Any wind that isn't in an earlier jam may begin one. Following each from its start would be slow
+// in steady wind. But a wind inside a run that fell short can only do better by getting as far, so
+// if it would, it takes that run over and carries on from its end.
 fn stuck_runs(spans: [Span], limit: Length) -> List<Run> {
   claim are_stuck(result, spans, spans.size, limit)
   claim every first in 0..spans.size {
@@ -87,46 +92,78 @@ fn stuck_runs(spans: [Span], limit: Length) -> List<Run> {
     }
   }
 
-  var stuck = List<Run>(), free = 0
+  var stuck = List<Run>(), latest: Run? = none, lookout = Lookout {}
   for first, span in spans {
     :wind(_, bearing) = span.condition else continue
-    if first < free { continue }
+    if stuck.last() is some(jam) and first <= jam.last { continue }
+    if not opens_steadily(spans, first, bearing) { continue }
 
-    var run = Run { first, last: first, bearing }
-    run.follow(spans, limit)
-    if run.windy_seconds >= limit and run.readings >= least_readings {
-      stuck.push(run)
-      free = run.last + 1
+    var run = Run { first, last: first, end: first, bearing }
+    if latest is some(short) and first <= short.last {
+      if not lookout.is_clear(spans, first, short.end, bearing) { continue }
+      run = short.restarted(spans, first, bearing)
     }
+
+    run.follow(spans, limit)
+    if run.windy_seconds >= limit and run.readings >= least_readings { stuck.push(run) }
+    latest = run
   }
 
   stuck
+}
+
+// Whether no wind is away from `bearing` before there are enough readings to allow a stray.
+fn opens_steadily(spans: [Span], first: Size, bearing: Bearing) -> Bool {
+  var readings = 0
+  for at in first..spans.size {
+    :wind(_, other) = spans[at].condition else continue
+    if compass.distance(bearing, other) > flicker { return false }
+    readings += 1
+    if readings == least_readings { break }
+  }
+
+  true
+}
+
+// The part of the run from one of its later winds, for which the same winds have to be strays.
+fn Run.restarted(self, spans: [Span], first: Size, bearing: Bearing) -> Run {
+  var run = Run { ..self, first, bearing }
+  for at in @first..first {
+    if spans[at].condition is :wind(_, other) and compass.distance(@bearing, other) <= flicker {
+      run.windy_seconds -= spans[at].seconds()
+      run.readings -= 1
+    }
+  }
+
+  run.streak = min(@streak, run.readings)
+  run
 }
 
 // A calm says nothing about the vane, so it neither ends a run nor counts toward the limit. The
 // same goes for a stray, and for an outage, unless it's so long that the vane could have done
 // anything. If the wind doesn't come back after a stray, the run's last wind is still before it.
 fn Run.follow(edit self, spans: [Span], limit: Length) {
-  var unobserved = 0
-  for at in @first..spans.size {
-    span = spans[at]
+  while @end < spans.size {
+    span = spans[@end]
     match span.condition {
       :calm => {}
-      :excluded(_) => unobserved += span.seconds()
+      :excluded(_) => @unobserved += span.seconds()
       :wind(_, bearing) => {
-        apart = compass.distance(@bearing, bearing)
-        if apart <= flicker and unobserved < limit {
-          @last = at
+        angle = compass.distance(@bearing, bearing)
+        if angle <= flicker and @unobserved < limit {
+          @last = @end
           @windy_seconds += span.seconds()
           @readings += 1
           @streak += 1
-          unobserved = 0
-        } else if apart > stray_angle and @streak >= least_readings {
+          @unobserved = 0
+        } else if angle > stray_angle and @streak >= least_readings {
           @streak = 0
         } else {
           return
         }
       }
     }
+
+    @end += 1
   }
 }

@@ -65,3 +65,31 @@ test "a vane that stays within a degree for a day is caught, whatever came befor
   )
   expect found.any(((_, end, _)) => end > before.size)
 }
+
+test "a wind that takes over a short stretch has strays of its own" {
+  side = each(1, -1)
+  (glitch, expected) = each((47, 0), (48, 1))
+
+  // The first wind's stretch has the glitch for a stray, and is ended by the wind from 3°.
+  steady = hours_of(12, wind_from(2 * side))
+  found = jams_in(
+    [wind_from(0)]
+      + steady
+      + [wind_from(glitch * side)]
+      + steady[2..]
+      + hours_of(2, wind_from(3 * side))
+  )
+  expect found.size == expected
+}
+
+test "a wind that takes over a short stretch needs 12 readings of its own before a stray" {
+  (before, expected) = each((11, 0), (12, 1))
+  found = jams_in(
+    [wind_from(0)]
+      + hours_of(before, wind_from(2))
+      + [wind_from(90)]
+      + hours_of(2, wind_from(2))
+      + hours_of(20, wind_from(3))
+  )
+  expect found.size == expected
+}

@@ -11,7 +11,8 @@ from xml.etree import ElementTree
 
 
 def windrose(arguments):
-    return subprocess.check_output([os.environ["PROGRAM"], *arguments.split()], encoding="utf-8")
+    command = [os.environ["PROGRAM"], *arguments.split()]
+    return subprocess.check_output(command, encoding="utf-8", timeout=120)
 
 
 def check_accounts(file, options):
@@ -40,6 +41,17 @@ assert any("16 vane positions shared among 36 sectors" in line for line in words
 # Ten frosts and one spider, and no false alarms.
 jams = [line[:10] for line in words if "stuck at" in line]
 assert jams == sorted([f"{year}-01-18" for year in range(2023, 2033)] + ["2024-07-18"]), jams
+
+# A wind that creeps round by 2° a year, with strays. Each reading begins a stretch of its own that
+# falls just short of the limit, and following them all would take far longer than the timeout.
+with open("steady.csv", "w") as out:
+    out.write("time,speed,direction\n")
+    for i in range(1_000_000):
+        degrees = (350 + i // 5 / 10_000 + (90 if i % 20 == 19 else 0)) % 360
+        out.write(f"{1_400_000_000 + i * 300},3,{degrees:.4f}\n")
+
+assert "Jammed at" not in windrose("steady.csv --table --jam 8000h")
+assert windrose("steady.csv --table --jam 7900h").count("Jammed at") == 10
 
 Path("ages.csv").write_text("time,speed,direction\n0001-01-01,500,359\n9998-12-31 23:59:59,0,0\n")
 extremes = "--hold 99999999h --vane 4 --sectors 72"

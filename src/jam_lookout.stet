@@ -1,0 +1,60 @@
+// Tells whether a run would get through some spans if it had another bearing. The spans that are
+// asked about slide forward, and each is only read about twice, however often it's asked about.
+part of jams
+
+// Any two of a run's winds are this close.
+const spread = 2 * flicker
+
+// The bearings from `low` to `high` ticks clockwise of some pivot.
+type Arc { low: Int = -spread, high: Int = spread }
+
+fn Arc.has(self, offset: Int) -> Bool { @low <= offset <= @high }
+
+// Keeps the bearings for which the span has no wind that's too far to count and too near to stray.
+fn Arc.narrowed(self, span: Span, pivot: Bearing) -> Arc {
+  :wind(_, bearing) = span.condition else return self
+  offset = compass.clockwise_from(pivot, bearing)
+  if offset > spread + flicker {
+    Arc { low: @low, high: min(@high, offset - stray_angle - 1) }
+  } else if offset < -spread - flicker {
+    Arc { low: max(@low, offset + stray_angle + 1), high: @high }
+  } else {
+    Arc { low: max(@low, offset - flicker), high: min(@high, offset + flicker) }
+  }
+}
+
+// An arc can't be widened again as spans are left behind, so they're kept in two parts. `behind`
+// has an arc for the last span before `middle`, then one for the last two, and so on. `ahead` is
+// for all those from `middle` to `end`.
+type Lookout {
+  pivot: Bearing = 0,
+  middle: Size = 0,
+  end: Size = 0,
+  behind: List<Arc> = [],
+  ahead: Arc = Arc {},
+}
+
+fn Lookout.new(spans: [Span], first: Size, end: Size, pivot: Bearing) -> Lookout {
+  var behind = List<Arc>(), arc = Arc {}
+  for at in reverse first..end {
+    arc = arc.narrowed(spans[at], pivot)
+    behind.push(arc)
+  }
+
+  Lookout { pivot, middle: end, end, behind }
+}
+
+// Whether each wind from the span at `first` to the one before `end` is near enough to `bearing` to
+// count, or far enough to be a stray.
+fn Lookout.is_clear(edit self, spans: [Span], first: Size, end: Size, bearing: Bearing) -> Bool {
+  can_answer = @middle - @behind.size <= first < @middle
+    and @end <= end
+    and compass.distance(@pivot, bearing) <= spread
+  if not can_answer { self = Lookout(spans, first, end, bearing) }
+
+  for at in @end..end { @ahead = @ahead.narrowed(spans[at], @pivot) }
+  @end = end
+
+  offset = compass.clockwise_from(@pivot, bearing)
+  @behind[@middle - 1 - first].has(offset) and @ahead.has(offset)
+}
