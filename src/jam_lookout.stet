@@ -12,6 +12,12 @@ fn Arc.has(self, offset: Int) -> Bool { @low <= offset <= @high }
 
 // Keeps the bearings for which the span has no wind that's too far to count and too near to stray.
 fn Arc.narrowed(self, span: Span, pivot: Bearing) -> Arc {
+  claim every other: Bearing {
+    if apart(other, pivot) <= spread {
+      result.admits(other, pivot) == (@admits(other, pivot) and not blocks(span, other))
+    }
+  }
+
   :wind(_, bearing) = span.condition else return self
   offset = compass.clockwise_from(pivot, bearing)
   if offset > spread + flicker {
@@ -35,8 +41,16 @@ type Lookout {
 }
 
 fn Lookout.new(spans: [Span], first: Size, end: Size, pivot: Bearing) -> Lookout {
+  proved require first <= end <= spans.size
+  claim result.describes(spans)
+  claim result.pivot == pivot and result.middle == end and result.end == end
+  claim result.behind.size == end - first
+
   var behind = List<Arc>(), arc = Arc {}
   for at in reverse first..end {
+    invariant behind.size == end - at and arc.describes(spans, at, end, pivot)
+    invariant every i, each in behind { each.describes(spans, end - 1 - i, end, pivot) }
+
     arc = arc.narrowed(spans[at], pivot)
     behind.push(arc)
   }
@@ -47,12 +61,21 @@ fn Lookout.new(spans: [Span], first: Size, end: Size, pivot: Bearing) -> Lookout
 // Whether each wind from the span at `first` to the one before `end` is near enough to `bearing` to
 // count, or far enough to be a stray.
 fn Lookout.is_clear(edit self, spans: [Span], first: Size, end: Size, bearing: Bearing) -> Bool {
+  proved require first < end <= spans.size and @describes(spans)
+  claim result == is_unblocked(spans, first, end, bearing)
+  claim @describes(spans)
+
   can_answer = @middle - @behind.size <= first < @middle
     and @end <= end
     and compass.distance(@pivot, bearing) <= spread
   if not can_answer { self = Lookout(spans, first, end, bearing) }
 
-  for at in @end..end { @ahead = @ahead.narrowed(spans[at], @pivot) }
+  for at in @end..end {
+    invariant @ahead.describes(spans, @middle, at, @pivot)
+
+    @ahead = @ahead.narrowed(spans[at], @pivot)
+  }
+
   @end = end
 
   offset = compass.clockwise_from(@pivot, bearing)

@@ -14,15 +14,33 @@ spec fn is_updated(span: Span, was: Span, jams: [Jam]) -> Bool {
     and every at in was.start..was.end { span.condition == after_jams(was.condition, jams, at) }
 }
 
-// Whether the spans show that the vane was stuck for just this time.
+// Whether the spans show that the vane was stuck for just this time, and no longer.
 pub spec fn is_jam_in(jam: Jam, spans: [Span], limit: Int) -> Bool {
   any first in 0..spans.size {
     any last in first..spans.size {
       jam.start == spans[first].start
         and jam.end == spans[last].end
         and is_stuck(spans, first, last, jam.bearing, limit)
+        and every later in last + 1..spans.size {
+          not is_stuck(spans, first, later, jam.bearing, limit)
+        }
     }
   }
+}
+
+// Whether each wind that could begin a jam is in one, which is its own or an earlier one.
+pub spec fn misses_no_start(jams: [Jam], spans: [Span], limit: Int) -> Bool {
+  every first in 0..spans.size {
+    if could_begin(spans, first, limit) {
+      jams.any(jam => jam.start <= spans[first].start and spans[first].end <= jam.end)
+    }
+  }
+}
+
+spec fn could_begin(spans: [Span], first: Int, limit: Int) -> Bool {
+  0 <= first < spans.size
+    and spans[first].condition is :wind(_, bearing)
+    and any last in first..spans.size { is_stuck(spans, first, last, bearing, limit) }
 }
 
 // Whether the spans from `first` to `last` would do for a jam. Its direction is its first wind's.
@@ -139,32 +157,4 @@ spec fn is_flickering(spans: [Span], first: Int, last: Int, center: Bearing, lim
     and every i in first..last + 1 {
       if spans[i].condition is :wind(_, other) { apart(other, center) <= degree }
     }
-}
-
-// The rest are only for the steps of the proofs.
-
-spec fn Run.holds(self, first: Int, last: Int) -> Bool { @first <= first and last <= @last }
-
-spec fn is_jam_of(jam: Jam, run: Run, spans: [Span]) -> Bool {
-  run.first <= run.last < spans.size
-    and jam.start == spans[run.first].start
-    and jam.end == spans[run.last].end
-    and jam.bearing == run.bearing
-}
-
-// Whether the runs are in order, end before the span at `end`, and each have their evidence.
-spec fn are_stuck(runs: [Run], spans: [Span], end: Int, limit: Int) -> Bool {
-  end <= spans.size
-    and (every i in 1..runs.size { runs[i - 1].last < runs[i].first })
-    and every run in runs {
-      run.last < end and is_stuck(spans, run.first, run.last, run.bearing, limit)
-    }
-}
-
-spec fn is_dealt_with(stuck: [Run], spans: [Span], first: Int, last: Int, limit: Int) -> Bool {
-  if 0 <= first <= last < spans.size and is_enough(spans[first..last + 1], limit) {
-    stuck.any(run => run.holds(first, last))
-  } else {
-    true
-  }
 }

@@ -1,5 +1,5 @@
 // Spots a stuck vane: the wind keeps blowing, but its direction never changes.
-part jam_rules, jam_lookout
+part jam_rules, jam_lookout, jam_proofs
 
 import ./compass { Bearing, degree }
 import ./readings { Instant }
@@ -54,6 +54,9 @@ pub fn set_aside(edit spans: List<Span>, limit: Length) -> List<Jam> {
   // Good wind isn't thrown away: each jam has its evidence.
   claim every jam in result { is_jam_in(jam, old spans, limit) }
 
+  // No jam is missed, and none starts late.
+  claim misses_no_start(result, old spans, limit)
+
   // A vane that doesn't move at all is always caught.
   claim lists_plain_jams(result, old spans, limit)
 
@@ -78,6 +81,10 @@ pub fn set_aside(edit spans: List<Span>, limit: Length) -> List<Jam> {
     }
   }
 
+  proof jams_have_evidence(jams, runs, old spans, limit)
+  proof jams_hold_starts(jams, runs, old spans, limit)
+  proof frozen_is_caught(jams, runs, old spans, limit)
+  proof flickering_is_caught(jams, old spans, limit)
   jams
 }
 
@@ -85,26 +92,45 @@ pub fn set_aside(edit spans: List<Span>, limit: Length) -> List<Jam> {
 // in steady wind. But a wind inside a run that fell short can only do better by getting as far, so
 // if it would, it takes that run over and carries on from its end.
 fn stuck_runs(spans: [Span], limit: Length) -> List<Run> {
-  claim are_stuck(result, spans, spans.size, limit)
-  claim every first in 0..spans.size {
-    every last in first..spans.size {
-      if is_frozen(spans, first, last, limit) { is_dealt_with(result, spans, first, last, limit) }
-    }
-  }
+  claim are_stuck(result, spans, limit) and hold_starts(result, spans, spans.size, limit)
 
   var stuck = List<Run>(), latest: Run? = none, lookout = Lookout {}
   for first, span in spans {
+    invariant are_stuck(stuck, spans, limit) and hold_starts(stuck, spans, first, limit)
+    invariant lookout.describes(spans)
+    invariant if stuck.last() is some(jam) { jam.first < first }
+    invariant if latest is some(run) {
+      run.is_whole(spans, limit)
+        and run.first < first
+        and (not run.is_long(limit) or stuck.last() == run)
+    }
+
     :wind(_, bearing) = span.condition else continue
     if stuck.last() is some(jam) and first <= jam.last { continue }
+
+    proof jams_open_steadily(spans, first, bearing, limit)
     if not opens_steadily(spans, first, bearing) { continue }
 
     var run = Run { first, last: first, end: first, bearing }
     if latest is some(short) and first <= short.last {
+      prove is_near(span, short.bearing) by {
+        if is_astray(span, short.bearing) {
+          stray_is_alone(short, spans, first, short.last + 1, bearing, limit)
+        }
+      }
+
+      proof blocked_falls_short(short, spans, first, bearing, limit)
       if not lookout.is_clear(spans, first, short.end, bearing) { continue }
+
       run = short.restarted(spans, first, bearing)
+      prove run.is_true(spans, limit) by {
+        gets_as_far(short, spans, first, bearing, limit)
+        same_winds_count(short, spans, first, short.end, bearing, limit)
+      }
     }
 
     run.follow(spans, limit)
+    proof whole_run_decides(run, spans, limit)
     if run.windy_seconds >= limit and run.readings >= least_readings { stuck.push(run) }
     latest = run
   }
@@ -114,12 +140,24 @@ fn stuck_runs(spans: [Span], limit: Length) -> List<Run> {
 
 // Whether no wind is away from `bearing` before there are enough readings to allow a stray.
 fn opens_steadily(spans: [Span], first: Size, bearing: Bearing) -> Bool {
+  proved require first <= spans.size
+  claim result == has_steady_opening(spans, first, bearing)
+
   var readings = 0
   for at in first..spans.size {
+    invariant readings == near_count(spans[first..at], bearing) and readings < 12
+    invariant every i in first..at { not is_astray(spans[i], bearing) }
+
     :wind(_, other) = spans[at].condition else continue
     if compass.distance(bearing, other) > flicker { return false }
     readings += 1
-    if readings == least_readings { break }
+    if readings == least_readings {
+      prove every i in at + 1..spans.size { near_count(spans[first..i], bearing) >= 12 } by {
+        totals_grow(spans, first, first, at + 1, i, bearing)
+      }
+
+      break
+    }
   }
 
   true
@@ -127,8 +165,21 @@ fn opens_steadily(spans: [Span], first: Size, bearing: Bearing) -> Bool {
 
 // The part of the run from one of its later winds, for which the same winds have to be strays.
 fn Run.restarted(self, spans: [Span], first: Size, bearing: Bearing) -> Run {
+  proved require @first <= first <= spans.size
+  claim result.first == first
+    and result.bearing == bearing
+    and result.last == @last
+    and result.end == @end
+    and result.unobserved == @unobserved
+  claim result.windy_seconds == @windy_seconds - near_seconds(spans[@first..first], @bearing)
+  claim result.readings == @readings - near_count(spans[@first..first], @bearing)
+  claim result.streak == min(@streak, result.readings)
+
   var run = Run { ..self, first, bearing }
   for at in @first..first {
+    invariant run.windy_seconds == @windy_seconds - near_seconds(spans[@first..at], @bearing)
+    invariant run.readings == @readings - near_count(spans[@first..at], @bearing)
+
     if spans[at].condition is :wind(_, other) and compass.distance(@bearing, other) <= flicker {
       run.windy_seconds -= spans[at].seconds()
       run.readings -= 1
@@ -143,7 +194,12 @@ fn Run.restarted(self, spans: [Span], first: Size, bearing: Bearing) -> Run {
 // same goes for a stray, and for an outage, unless it's so long that the vane could have done
 // anything. If the wind doesn't come back after a stray, the run's last wind is still before it.
 fn Run.follow(edit self, spans: [Span], limit: Length) {
+  proved require @is_true(spans, limit)
+  claim @is_whole(spans, limit) and @first == old @first
+
   while @end < spans.size {
+    invariant @is_true(spans, limit) and @first == old @first
+
     span = spans[@end]
     match span.condition {
       :calm => {}

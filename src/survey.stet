@@ -120,7 +120,8 @@ pub fn make(take readings: List<Reading>, settings: Settings) -> Survey? {
   claim if result is some(survey) {
     said = timeline.spans(in_order, settings.calm_below, settings.longest_hold)
     limit = settings.jam_limit else jams.usual_limit(survey.bins.vane.points).seconds()
-    jams.lists_plain_jams(survey.jams, said, limit)
+    jams.misses_no_start(survey.jams, said, limit)
+      and jams.lists_plain_jams(survey.jams, said, limit)
       and jams.notes_flickering_jams(survey.jams, said, limit)
       and survey.jams.all(jam => jams.is_jam_in(jam, said, limit))
       and every i in 1..survey.jams.size { survey.jams[i - 1].end <= survey.jams[i].start }
