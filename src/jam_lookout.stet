@@ -49,7 +49,6 @@ fn Lookout.new(spans: [Span], first: Size, end: Size, pivot: Bearing) -> Lookout
   var behind = List<Arc>(), arc = Arc {}
   for at in reverse first..end {
     invariant behind.size == end - at and arc.describes(spans, at, end, pivot)
-    invariant every i, each in behind { each.describes(spans, end - 1 - i, end, pivot) }
 
     arc = arc.narrowed(spans[at], pivot)
     behind.push(arc)

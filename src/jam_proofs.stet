@@ -113,17 +113,10 @@ proof fn whole_run_decides(run: Run, spans: [Span], limit: Int) {
     not is_stuck(spans, run.first, later, run.bearing, limit)
   }
 
-  prove near_count(spans[run.last + 1..run.end], run.bearing) == 0
-  prove near_seconds(spans[run.last + 1..run.end], run.bearing) == 0
-  prove run.readings == near_count(spans[run.first..run.last + 1], run.bearing)
-  prove run.windy_seconds == near_seconds(spans[run.first..run.last + 1], run.bearing)
   prove every last in run.first..spans.size {
     if is_stuck(spans, run.first, last, run.bearing, limit) {
       last <= run.last and run.is_long(limit)
     }
-  } by {
-    prove last < run.end
-    totals_grow(spans, run.first, run.first, last + 1, run.end, run.bearing)
   }
 }
 
@@ -144,13 +137,7 @@ proof fn stray_is_alone(
   claim near_count(spans[first..end], bearing) == 1
   claim not is_near(spans[end - 1], run.bearing)
 
-  if first + 1 < end {
-    stray_is_alone(run, spans, first, end - 1, bearing, limit)
-    prove carries_on(spans, run.first, first, run.bearing, limit)
-    prove carries_on(spans, run.first, end - 1, run.bearing, limit)
-    prove not is_astray(spans[end - 1], bearing)
-    prove spans[end - 1].condition is not :wind(_, _)
-  }
+  if first + 1 < end { stray_is_alone(run, spans, first, end - 1, bearing, limit) }
 }
 
 // A wind inside a run that fell short begins no jam, unless it gets to the end of that run.
@@ -162,13 +149,8 @@ proof fn blocked_falls_short(run: Run, spans: [Span], first: Int, bearing: Beari
   prove every last in first..spans.size {
     if is_stuck(spans, first, last, bearing, limit) { is_unblocked(spans, first, run.end, bearing) }
   } by {
-    prove every at in first..last + 1 { not blocks(spans[at], bearing) } by {
-      prove carries_on(spans, first, at, bearing, limit)
-    }
-
     if last < run.end {
       same_winds_count(run, spans, first, last + 1, bearing, limit)
-      totals_grow(spans, run.first, first, last + 1, run.end, run.bearing)
     }
   }
 }
@@ -193,15 +175,11 @@ proof fn same_winds_count(
   claim streak(spans, first, end, bearing)
     == min(streak(spans, run.first, end, run.bearing), near_count(spans[first..end], bearing))
 
-  prove carries_on(spans, run.first, end - 1, run.bearing, limit)
-  prove not blocks(spans[end - 1], bearing)
-  prove is_near(spans[end - 1], bearing) == is_near(spans[end - 1], run.bearing)
-  prove is_astray(spans[end - 1], bearing) == is_astray(spans[end - 1], run.bearing)
-
   streak_is_counted(spans, run.first, end - 1, run.bearing)
   if first + 1 < end { same_winds_count(run, spans, first, end - 1, bearing, limit) }
 }
 
+// If it's never blocked, and has its own 12 readings before a stray, it gets to the run's end.
 proof fn gets_as_far(run: Run, spans: [Span], first: Int, bearing: Bearing, limit: Int) {
   require limit >= 1 and run.is_whole(spans, limit) and run.first <= first <= run.last
   require is_from(spans[first], bearing) and is_near(spans[first], run.bearing)
@@ -211,20 +189,12 @@ proof fn gets_as_far(run: Run, spans: [Span], first: Int, bearing: Bearing, limi
     is_near(spans[at], bearing) == is_near(spans[at], run.bearing)
   }
 
-  prove every at in first..run.end {
-    is_near(spans[at], bearing) == is_near(spans[at], run.bearing)
-  } by {
-    same_winds_count(run, spans, first, at + 1, bearing, limit)
-  }
-
   prove every at in first..run.end { carries_on(spans, first, at, bearing, limit) } by {
-    prove carries_on(spans, run.first, at, run.bearing, limit)
-    prove not blocks(spans[at], bearing)
     if first < at { same_winds_count(run, spans, first, at, bearing, limit) }
   }
 }
 
-// If the last wind before `first` counted, or the span there does, no earlier outage matters.
+// An outage doesn't reach back past a wind that counts.
 proof fn outage_is_within(spans: [Span], first: Int, from: Int, end: Int, bearing: Bearing) {
   require 0 <= first <= from <= end <= spans.size and from < spans.size
   require is_near(spans[from], bearing) and (first == from or from < end)
@@ -246,12 +216,9 @@ proof fn steady_could_begin(spans: [Span], first: Int, last: Int, bearing: Beari
 
   prove every at in first..last + 1 { carries_on(spans, first, at, bearing, limit) } by {
     outage_is_within(spans, first, first, at, bearing)
-    prove spans[first..at].sum(excluded_seconds) < limit
   }
 
-  prove near_count(spans[first..last + 1], bearing) >= 12
   prove near_seconds(spans[first..last + 1], bearing) >= limit
-  prove is_stuck(spans, first, last, bearing, limit)
 }
 
 // A run doesn't end while the vane is quite still.
@@ -261,12 +228,10 @@ proof fn outlasts_frozen(run: Run, spans: [Span], first: Int, last: Int, limit: 
   claim last <= run.last
 
   if run.last < last {
-    prove every at in run.last..last + 1 { not is_astray(spans[at], run.bearing) }
     prove is_near(spans[last], run.bearing)
     prove run.end <= last
     outage_is_within(spans, run.first, run.last, run.end, run.bearing)
     prove spans[run.last..run.end].sum(excluded_seconds) < limit
-    prove carries_on(spans, run.first, run.end, run.bearing, limit)
   }
 }
 
@@ -287,16 +252,6 @@ proof fn jams_hold_starts(jams: [Jam], runs: [Run], spans: [Span], limit: Int) {
   require timeline.is_in_order(spans) and are_jams_of(jams, runs, spans)
   require hold_starts(runs, spans, spans.size, limit)
   claim misses_no_start(jams, spans, limit)
-
-  prove every first in 0..spans.size {
-    if could_begin(spans, first, limit) {
-      jams.any(jam => jam.start <= spans[first].start and spans[first].end <= jam.end)
-    }
-  } by {
-    if runs.find_where(run => run.first <= first <= run.last) is some(i) {
-      prove jams[i].start <= spans[first].start and spans[first].end <= jams[i].end
-    }
-  }
 }
 
 proof fn flickering_is_caught(jams: [Jam], spans: [Span], limit: Int) {
@@ -314,7 +269,6 @@ proof fn flickering_is_caught(jams: [Jam], spans: [Span], limit: Int) {
     }
   } by {
     if spans[first].condition is :wind(_, bearing) {
-      prove every at in first..last + 1 { not is_astray(spans[at], bearing) }
       steady_could_begin(spans, first, last, bearing, limit)
     }
   }
@@ -338,7 +292,6 @@ proof fn frozen_is_caught(jams: [Jam], runs: [Run], spans: [Span], limit: Int) {
 
     if runs.find_where(run => run.first <= first <= run.last) is some(i) {
       outlasts_frozen(runs[i], spans, first, last, limit)
-      prove jams[i].start <= spans[first].start and spans[last].end <= jams[i].end
     }
   }
 }

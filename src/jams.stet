@@ -51,7 +51,7 @@ pub fn set_aside(edit spans: List<Span>, limit: Length) -> List<Jam> {
   claim every i, was in old spans { is_updated(spans[i], was, result) }
   claim every i in 1..result.size { result[i - 1].end <= result[i].start }
 
-  // Good wind isn't thrown away: each jam has its evidence.
+  // Good wind isn't thrown away: each jam has its evidence. It runs as far as that goes.
   claim every jam in result { is_jam_in(jam, old spans, limit) }
 
   // No jam is missed, and none starts late.
@@ -68,7 +68,6 @@ pub fn set_aside(edit spans: List<Span>, limit: Length) -> List<Jam> {
   for done, run in runs {
     invariant spans.size == (old spans).size and jams.size == done
     invariant every i, was in old spans { is_updated(spans[i], was, jams) }
-    invariant every i, jam in jams { is_jam_of(jam, runs[i], old spans) }
 
     spec earlier = jams
     jams.push(Jam { start: spans[run.first].start, end: spans[run.last].end, bearing: run.bearing })
@@ -96,8 +95,8 @@ fn stuck_runs(spans: [Span], limit: Length) -> List<Run> {
 
   var stuck = List<Run>(), latest: Run? = none, lookout = Lookout {}
   for first, span in spans {
+    // Each wind so far is settled: it's in a jam, or it can't begin one.
     invariant are_stuck(stuck, spans, limit) and hold_starts(stuck, spans, first, limit)
-    invariant lookout.describes(spans)
     invariant if stuck.last() is some(jam) { jam.first < first }
     invariant if latest is some(run) {
       run.is_whole(spans, limit)
@@ -146,18 +145,11 @@ fn opens_steadily(spans: [Span], first: Size, bearing: Bearing) -> Bool {
   var readings = 0
   for at in first..spans.size {
     invariant readings == near_count(spans[first..at], bearing) and readings < 12
-    invariant every i in first..at { not is_astray(spans[i], bearing) }
 
     :wind(_, other) = spans[at].condition else continue
     if compass.distance(bearing, other) > flicker { return false }
     readings += 1
-    if readings == least_readings {
-      prove every i in at + 1..spans.size { near_count(spans[first..i], bearing) >= 12 } by {
-        totals_grow(spans, first, first, at + 1, i, bearing)
-      }
-
-      break
-    }
+    if readings == least_readings { break }
   }
 
   true
@@ -177,9 +169,6 @@ fn Run.restarted(self, spans: [Span], first: Size, bearing: Bearing) -> Run {
 
   var run = Run { ..self, first, bearing }
   for at in @first..first {
-    invariant run.windy_seconds == @windy_seconds - near_seconds(spans[@first..at], @bearing)
-    invariant run.readings == @readings - near_count(spans[@first..at], @bearing)
-
     if spans[at].condition is :wind(_, other) and compass.distance(@bearing, other) <= flicker {
       run.windy_seconds -= spans[at].seconds()
       run.readings -= 1
