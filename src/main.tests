@@ -388,3 +388,51 @@ test "a wind just before a flickering jam doesn't hide it" with scenarios {
     [0, 600, 600, 0],
   )
 }
+
+const marked = """
+  time,speed,direction
+  2026-01-10 00:00,3,255
+  2026-01-10 00:10,255.0,90
+  2026-01-10 00:20,3,0.0
+  2026-01-10 00:30,0,0
+  2026-01-10 00:40,3,360
+  2026-01-10 00:50,3,N
+  2026-01-10 01:00,3,90
+  """
+
+test "each column can have its own marks" with scenarios {
+  options = "--table --sectors 4 --vane 360 --missing-speed 255 --missing-direction 0"
+  with_tool(() => {
+    tables = run_command(options, input: marked).stdout
+    expect tables.contains("Excluded for incomplete readings: 1200 s\n")
+    expect tables.contains("Whole period: 3600 s = 1800 s of petals + 600 s calm + 1200 s excluded")
+    expect petal_totals(tables) == [1200, 0, 0, 600]
+  })
+}
+
+test "marks add up, whichever options give them" with scenarios {
+  options = each(
+    "--missing 0 --missing-speed 255 --missing-direction 255 --missing-direction n",
+    "--missing 255 --missing-speed 0 --missing-speed -1 --missing-direction 0 --missing N",
+  )
+  with_tool(() => {
+    tables = run_command("--table {options}", input: marked).stdout
+    expect tables.contains("Whole period: 3600 s = 600 s of petals + 0 s calm + 3000 s excluded")
+  })
+}
+
+test "a mark that's a number matches it in both columns, however it's written" with scenarios {
+  input = """
+    time;speed;direction
+    2026-01-10 00:00;3,0;90
+    2026-01-10 00:10;255,0;90
+    2026-01-10 00:20;3,0;255
+    2026-01-10 00:30;3,0;-9999.00
+    2026-01-10 00:40;3,0;90
+    """
+  with_tool(() => {
+    tables = run_command("--table --sectors 4 --missing 255 --missing -9999", input: input).stdout
+    expect tables.contains("Excluded for incomplete readings: 1800 s\n")
+    expect petal_totals(tables) == [0, 600, 0, 0]
+  })
+}
