@@ -436,3 +436,67 @@ test "a mark that's a number matches it in both columns, however it's written" w
     expect petal_totals(tables) == [0, 600, 0, 0]
   })
 }
+
+// Numbers that would do for a speed or a direction, and that rounding or a turn could confuse.
+table Value | whole: Str | fraction: Str {
+  zero      | "0"        | ""
+  full_turn | "360"      | ""
+  byte      | "255"      | ""
+  tenth     | "25"       | "5"
+  close     | "255"      | "00001"
+  closer    | "255"      | "00000000000000000001"
+}
+
+type Spelling = shortest | padded | signed | bare_point | exponent
+data Written { value: Value, spelling: Spelling, has_comma: Bool }
+
+fn Written.text(self, allows_comma: Bool) -> Text {
+  (whole, fraction) = (@value.whole, @value.fraction)
+  text = match @spelling {
+    :shortest => if fraction == "" { "{whole}" } else { "{whole}.{fraction}" }
+    :padded => "0{whole}.{fraction}00"
+    :signed => "+{whole}.{fraction}0"
+    :bare_point => "{whole}.{fraction}"
+    :exponent => ".{whole}{fraction}E{whole.size}"
+  }
+
+  if allows_comma and @has_comma { text.replace(".", ",") } else { text }
+}
+
+table Scope | option: Str {
+  both      | "--missing"
+  speed     | "--missing-speed"
+  direction | "--missing-direction"
+}
+
+type Few<T> = List<T> where 1 <= it.size <= 6
+
+test "a mark is the same as a blank in each cell that has its value, in its own columns" (
+  marks: Few<(Scope, Written)>,
+  rows: Few<(Written, Written)>,
+  allows_comma: Bool,
+) with scenarios {
+  header: List<Text> = ["time", "speed", "direction"]
+  separator = if allows_comma { ";" } else { "," }
+  var input = header.join(separator), blanked = header.join(separator)
+  for i, (speed, direction) in rows + rows {
+    time = "\n{1_700_000_000 + i * 600}"
+    input.add(time)
+    blanked.add(time)
+    for (column, cell) in [(Scope.speed, speed), (Scope.direction, direction)] {
+      is_marked = marks.any(((scope, mark)) => {
+        (scope == column or scope is :both) and mark.value == cell.value
+      })
+
+      input.add("{separator}{cell.text(allows_comma)}")
+      blanked.add(if is_marked { "{separator}" } else { "{separator}{cell.text(allows_comma)}" })
+    }
+  }
+
+  options = marks.map(((scope, mark)) => "{scope.option} {mark.text(allows_comma)}").join(" ")
+  with_tool(() => {
+    expected = run_command("--table --sectors 4", input: blanked)
+    expect expected.exit_code == 0
+    expect run_command("--table --sectors 4 {options}", input: input) == expected
+  })
+}
