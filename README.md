@@ -36,7 +36,8 @@ seconds. Directions are degrees or compass points, and say where the wind came f
 | `--zone NAME` | the station's time zone, for seasons and for times with no offset | `UTC` |
 | `--hemisphere` | `north` or `south`, for the seasons' names | `north` |
 | `--time-column`, `--speed-column`, `--direction-column` | the columns' names | `time`, `speed`, `direction` |
-| `--missing TEXT` | another mark for "no value", such as `-9999`. It can be repeated | blank, `-` to `---`, `NA`, `N/A`, `NaN`, `null` |
+| `--missing TEXT` | another mark for "no value", such as `-9999`. A number matches that value however it's written. It can be repeated | blank, `-` to `---`, `NA`, `N/A`, `NaN`, `null` |
+| `--missing-speed TEXT`, `--missing-direction TEXT` | the same for one column alone, such as a speed of `255`. All the marks add up | |
 
 It exits with 1 for input that it can't use, 2 for a bad option, and 3 if it can't save the result.
 All the readings are held in memory. Ten years of one a minute take about 6 seconds and 650 MB.

@@ -30,7 +30,9 @@ data Options {
   time_column: Text = "time",
   speed_column: Text = "speed",
   direction_column: Text = "direction",
-  missing: List<Text>,  // what the station writes for no value, such as -9999
+  missing: List<Text>,            // what the station writes for no value, such as -9999
+  missing_speed: List<Text>,      // the same, for speeds alone
+  missing_direction: List<Text>,  // the same, for directions alone
 }
 
 Options is cli.Cli {
@@ -65,7 +67,8 @@ fn Options.format(self, station_zone: Zone) -> readings.Format {
     time_column: @time_column,
     speed_column: @speed_column,
     direction_column: @direction_column,
-    missing_marks: @missing,
+    missing_speeds: @missing + @missing_speed,
+    missing_directions: @missing + @missing_direction,
     zone: station_zone,
   }
 }

@@ -1,5 +1,6 @@
 // Reads a station's CSV export.
 import csv
+import decimal
 import zone { Zone }
 import ./clock_changes { Repeat }
 import ./compass { Bearing }
@@ -16,7 +17,8 @@ pub data Format {
   time_column: Text = "time",
   speed_column: Text = "speed",
   direction_column: Text = "direction",
-  missing_marks: List<Text> = [],
+  missing_speeds: List<Text> = [],
+  missing_directions: List<Text> = [],
   zone: Zone,
 }
 
@@ -51,6 +53,8 @@ pub fn parse(text: Str, format: Format) -> List<Reading> {
   time_column = find_column(names, format.time_column)
   speed_column = find_column(names, format.speed_column)
   direction_column = find_column(names, format.direction_column)
+  speed_marks = Marks(format.missing_speeds, separator)
+  direction_marks = Marks(format.missing_directions, separator)
 
   var readings = List<Reading>(), repeats = List<Repeat>()
   while rows.next() {
@@ -64,12 +68,12 @@ pub fn parse(text: Str, format: Format) -> List<Reading> {
     if first != second { repeats.push(Repeat { row: readings.size, first, second }) }
 
     var reading = Reading { at: first, speed: none, bearing: none }
-    if recorded(rows.row[speed_column], format) is some(cell) {
+    if recorded(rows.row[speed_column], speed_marks) is some(cell) {
       reading.speed = speeds.parse(with_decimal_point(cell, separator))
         else fail Error.bad_cell(rows.line, cell, :speed)
     }
 
-    if recorded(rows.row[direction_column], format) is some(cell) {
+    if recorded(rows.row[direction_column], direction_marks) is some(cell) {
       reading.bearing = compass.parse(with_decimal_point(cell, separator))
         else fail Error.bad_cell(rows.line, cell, :direction)
     }
@@ -101,11 +105,29 @@ fn find_column(names: [Text], wanted: Str) -> Size {
   names.find_where(name => is_called(name, wanted)) else fail Error.no_column(wanted)
 }
 
+// A column's marks for "no value" in one file. Those that are numbers are kept exactly, since a
+// speed or a bearing is rounded, and a bearing of 360° is 0°.
+type Marks { texts: List<Text>, numbers: List<decimal.Unbounded>, separator: csv.Separator }
+
+fn Marks.new(texts: [Text], separator: csv.Separator) -> Marks {
+  Marks { texts, numbers: texts.filter_map(text => exact_number(text, separator)), separator }
+}
+
+fn Marks.has(self, text: Str) -> Bool {
+  if @texts.any(mark => mark.equals_no_case_ascii(text)) { return true }
+  not @numbers.is_empty()
+    and exact_number(text, @separator) is some(number)
+    and @numbers.has(number)
+}
+
+fn exact_number(text: Str, separator: csv.Separator) -> decimal.Unbounded? {
+  decimal.Unbounded.read(with_decimal_point(text, separator))
+}
+
 // The cell's text, unless it says that nothing was recorded.
-fn recorded(cell: Str, format: Format) -> Str? {
+fn recorded(cell: Str, marks: Marks) -> Str? {
   text = cell.trim()
-  is_missing = usual_missing_marks.any(mark => mark.equals_no_case_ascii(text))
-    or format.missing_marks.any(mark => mark.equals_no_case_ascii(text))
+  is_missing = usual_missing_marks.any(mark => mark.equals_no_case_ascii(text)) or marks.has(text)
   if is_missing { none } else { text }
 }
 

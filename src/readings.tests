@@ -18,13 +18,22 @@ test "a value that wasn't recorded is none" {
 }
 
 test "a station's own columns, separator and marks" {
-  format = Format { ..plain(), speed_column: "wind", missing_marks: ["-9999"] }
+  format = Format { ..plain(), speed_column: "wind", missing_directions: ["-9999"] }
   text =
     "Direction;Rain; Wind ;Time\r\n22,5;0;1,25;1970-01-01 00:01\r\n-9999;0;2;1970-01-01 00:02\r\n"
   expect parse(text, format) == [
     Reading { at: 60, speed: 1.25, bearing: 225_000 },
     Reading { at: 120, speed: 2, bearing: none },
   ]
+}
+
+test "a mark that's no number matches its text, in any case" {
+  format = Format { ..plain(), missing_speeds: ["err", "9,9"], missing_directions: ["n"] }
+  header = "time,speed,direction\n1970-01-01"
+  expect parse("{header},{each("ERR", `"9,9"`)}, N", format)
+    == [Reading { at: 0, speed: none, bearing: none }]
+  expect parse("{header},9.9,0", format) == [Reading { at: 0, speed: 9.9, bearing: 0 }]
+  expect parse("{header},1,err", format) fails :bad_cell(2, "err", :direction)
 }
 
 test "a bad cell is refused, with its line" {
