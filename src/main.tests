@@ -500,3 +500,23 @@ test "a mark is the same as a blank in each cell that has its value, in its own 
     expect run_command("--table --sectors 4 {options}", input: input) == expected
   })
 }
+
+test "dates and hours aren't read as Unix seconds" with scenarios {
+  message = "its times look like YYYYMMDDHH. Write them in a form such as 2026-03-04 05:00"
+  input = "time,speed,direction\n2026011022,3,90\n2026011023,3,90\n2026011100,3,90\n"
+  with_tool(() => {
+    write_file("hours.csv", input)
+    expect run_command("--table {each("hours.csv", "in.csv hours.csv")}")
+      == refused(1, "hours.csv: {message}")
+    expect run_command("", input: input) == refused(1, "standard input: {message}")
+  })
+}
+
+test "one time that's no date and hour shows that a file has Unix seconds" with scenarios {
+  input = "time,speed,direction\n2026011006,3,90\n2026014606,3,90\n"
+  with_tool(() => {
+    tables = run_command("--table --sectors 4", input: input).stdout
+    expect tables.starts_with("Period: 2034-03-15 04:50 to 2034-03-15 05:50\n")
+    expect petal_totals(tables) == [0, 3600, 0, 0]
+  })
+}
