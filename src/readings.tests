@@ -157,3 +157,51 @@ test "a row with too few or too many cells is refused" {
     kind: :wrong_cell_count,
   }
 }
+
+// Ten digits that are a date and an hour, or only just aren't.
+data Digits { year: Year, month: Month, day: Day, hour: Hour }
+
+type Year = Int where it is 1899 | 1900 | 2000 | 2026 | 2028 | 2099 | 2100
+type Month = Int where 0 <= it <= 13
+type Day = Int where 0 <= it <= 32
+type Hour = Int where 0 <= it <= 25
+
+fn Digits.number(self) -> Int { @year * 1_000_000 + @month * 10_000 + @day * 100 + @hour }
+
+fn Digits.is_real(self) -> Bool {
+  february = if @year is 2000 | 2028 { 29 } else { 28 }
+  days = [0, 31, february, 31, 30, 31, 30, 31, 31, 30, 31, 30, 31, 0][@month]
+  1900 <= @year <= 2099 and 1 <= @day <= days and @hour <= 24
+}
+
+fn expect_seconds_or_refusal(times: [Digits]) {
+  rows = times.map(digits => " {digits.number()} ,3,N\n").join("")
+  if not times.is_empty() and times.all(digits => digits.is_real()) {
+    expect parse_rows(rows) fails Error(_)
+  } else {
+    expect parse_rows(rows).map(reading => reading.at) == times.map(digits => digits.number())
+  }
+}
+
+test "ten digits are Unix seconds, unless all of a file's are dates and hours" (
+  times: List<Digits>,
+) {
+  expect_seconds_or_refusal(times)
+  expect_seconds_or_refusal(times.filter(digits => digits.is_real()))
+}
+
+test "each end of a month, a day and the two centuries" {
+  year = each(1899, 1900, 2000, 2026, 2028, 2099, 2100)
+  for month in 0..=13 {
+    for day in [0, 1, 28, 29, 30, 31, 32] {
+      for hour in [0, 24, 25] {
+        expect_seconds_or_refusal([Digits { year, month, day, hour }])
+      }
+    }
+  }
+}
+
+test "a time in any other form shows that a file's aren't dates and hours" {
+  other = each("2026-01-10", "202601100", "0202601100")
+  expect parse_rows("2026011022,3,N\n{other},3,N\n2026011023,3,N").size == 3
+}
