@@ -48,6 +48,9 @@
   decimal comma, so may a mark. Any other mark matches its text, in any case.
 - Columns' names are matched in any case. A name that's needed and matches two columns stops the run.
 - Times are cut to whole seconds, and speeds to hundredths. Unix seconds have 9 or 10 digits.
+- A file with readings is refused if every time in it is ten digits that make a real date from 1900
+  to 2099 and an hour from 00 to 24. Each file is judged alone. In any other file, ten digits are
+  Unix seconds, even if they were meant as YYMMDDHHMM.
 - Of readings in the same second, the last one given counts, so overlapping exports do no harm.
 - A local time that happens twice, as the clocks go back, is taken as the one that continues the
   order of the rows around it, so those rows have to be as they were logged, or reversed. One that

@@ -1,6 +1,7 @@
 // Reads a station's CSV export.
 import csv
 import decimal
+import time
 import zone { Zone }
 import ./clock_changes { Repeat }
 import ./compass { Bearing }
@@ -26,6 +27,7 @@ pub type Error =
   | no_column(name: Text)
   | two_columns(name: Text)
   | bad_cell(line: Int, cell: Text, quantity: Quantity)
+  | dates_and_hours
 
 pub table Quantity | expected: Str {
   time             | "a time, such as 2026-03-04 05:06:07"
@@ -38,6 +40,8 @@ pub fn Error.message(self) -> Text {
     :no_column(name) => "no column is called \"{name}\""
     :two_columns(name) => "more than one column is called \"{name}\""
     :bad_cell(line, cell, quantity) => "line {line}: \"{cell}\" isn't {quantity.expected}"
+    :dates_and_hours =>
+      "its times look like YYYYMMDDHH. Write them in a form such as 2026-03-04 05:00"
   }
 }
 
@@ -56,7 +60,7 @@ pub fn parse(text: Str, format: Format) -> List<Reading> {
   speed_marks = Marks(format.missing_speeds, separator)
   direction_marks = Marks(format.missing_directions, separator)
 
-  var readings = List<Reading>(), repeats = List<Repeat>()
+  var readings = List<Reading>(), repeats = List<Repeat>(), are_dates_and_hours = true
   while rows.next() {
     if rows.row.size != names.size {
       fail csv.ParseError { line: rows.line, kind: :wrong_cell_count }
@@ -66,6 +70,7 @@ pub fn parse(text: Str, format: Format) -> List<Reading> {
     (first, second) =
       parse_time(time_cell, format.zone) else fail Error.bad_cell(rows.line, time_cell, :time)
     if first != second { repeats.push(Repeat { row: readings.size, first, second }) }
+    are_dates_and_hours = are_dates_and_hours and is_date_and_hour(time_cell)
 
     var reading = Reading { at: first, speed: none, bearing: none }
     if recorded(rows.row[speed_column], speed_marks) is some(cell) {
@@ -81,6 +86,7 @@ pub fn parse(text: Str, format: Format) -> List<Reading> {
     readings.push(reading)
   }
 
+  if are_dates_and_hours and not readings.is_empty() { fail Error.dates_and_hours }
   clock_changes.resolve(edit readings, repeats)
   readings
 }
@@ -149,4 +155,14 @@ fn parse_time(text: Str, station_zone: Zone) -> (Instant, Instant)? {
   }
 
   (try Instant.of(first.seconds()), try Instant.of(second.seconds()))
+}
+
+// Such a time, as in 2026011022, passes for Unix seconds from the 2030s. Real ones that go on for
+// long can't all look like this.
+fn is_date_and_hour(text: Str) -> Bool {
+  if text.size != 10 { return false }
+  digits = text.parse_digits(10) else return false
+  (year, month, day, hour) =
+    (digits / 1_000_000, digits / 10_000 % 100, digits / 100 % 100, digits % 100)
+  1900 <= year <= 2099 and time.Date.of(year, month, day) is not none and hour <= 24
 }

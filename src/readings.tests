@@ -177,7 +177,7 @@ fn Digits.is_real(self) -> Bool {
 fn expect_seconds_or_refusal(times: [Digits]) {
   rows = times.map(digits => " {digits.number()} ,3,N\n").join("")
   if not times.is_empty() and times.all(digits => digits.is_real()) {
-    expect parse_rows(rows) fails Error(_)
+    expect parse_rows(rows) fails :dates_and_hours
   } else {
     expect parse_rows(rows).map(reading => reading.at) == times.map(digits => digits.number())
   }
