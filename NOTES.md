@@ -1,43 +1,22 @@
 # Notes
 
 ## Open questions
-- SPEC.md names no file format. The program reads CSV with a time, a speed and a direction in each
-  row. Does the station export something else?
-- Does a reading describe the time after it or the time before it? The program takes the time after,
-  so the last reading only ends the period.
-- Should calms during a jam count as calms? The program excludes them with the rest of the jam,
-  since dropping only its winds would make the season look calmer than it was.
-- Are the site's winds very steady? The default limits for a jam are guesses, and have only been
-  tried on made-up readings. In a year of trade wind that strayed by about 10°, they excluded 12% of
-  the time for a sound vane with 16 positions, and 80% with 8. A longer `--jam` avoids that.
-- Should a vane that swings during a calm count as free? The program ignores a calm's direction, as
-  some loggers make it up. So two short winds from one direction can be listed as a jam, along with
-  a fortnight of light air between them.
-- Should a jam outlast a stray reading? One wind that's over 2° away ends it, so a stuck vane whose
-  logger glitches more often than `--jam` is never caught. A flickering jam can also be cut in two,
-  and a part that's shorter than `--jam` is missed. In 600 made-up jams of ten hours, one was missed
-  and ten lost over an hour. Both are against rule 6. A looser rule would flag more steady wind.
-- Was the vane ever replaced or realigned, and does the logger average its directions or round them
-  to tens? The program takes every report to be a position of one vane. If they aren't, it can draw
-  petals over twice too long, with no warning. `--vane` with the coarser vane's positions cures that
-  for a new vane, and leaves a ripple of 3% for a realigned one and 38% for 16 positions in tens.
-- Has the vane more than 360 positions? The program takes it to have 360. If its logger also rounds
-  to whole degrees, some degrees stand for more positions than others, against rule 5. That's a
-  ripple of up to 2% with 16 sectors and 13% with 72, for vanes of 400 to 4,096 positions.
-- Should `--missing` match a number however it's written, or in just one column? It matches the text
-  in both, so `--missing 255` drops winds from 255°, and leaves a speed of 255.0 as a wind.
-- Does the station write times such as 2026011006, for a date and an hour? Ten digits are read as
-  Unix seconds, which puts that one in 2034.
+None.
 
 ## Rules that must always hold
 1. Petal time, calm time and excluded time add up to the whole period, to the second.
 2. A reading counts for as long as it lasted, however often the station was logging.
 3. A calm never adds to any direction.
 4. Winds just either side of north average to north.
-5. Wind that came evenly from all round draws a round rose, whatever the vane and the sectors.
-6. A jammed vane draws no petal, and the chart says when it was jammed.
+5. Wind that came evenly from all round draws a round rose, for one vane of 4 to 360 positions and
+   any count of sectors.
+6. A jam, as it's defined below, draws no petal, and the chart says when it was.
 7. All the seasonal roses share one scale, and every petal fits on it.
 8. Saving never overwrites readings, which is any file with the time, speed and direction columns.
+9. A vane that stays within a degree of one direction through 12 windy readings and `--jam` of wind,
+   with no outages or incomplete readings, has a jam listed in that time, whatever came before.
+10. Every wind in a listed jam is within 2° of its direction or is a stray, and none draws a petal.
+11. A mark for one column never changes how the other is read.
 
 ## Other rules
 - A cell that can't be read stops the run, with its file and line. That includes a speed above 500,
@@ -51,6 +30,7 @@
 - A file with readings is refused if every time in it is ten digits that make a real date from 1900
   to 2099 and an hour from 00 to 24. Each file is judged alone. In any other file, ten digits are
   Unix seconds, even if they were meant as YYMMDDHHMM.
+- A reading describes the time after it, so the last one only ends the period.
 - Of readings in the same second, the last one given counts, so overlapping exports do no harm.
 - A local time that happens twice, as the clocks go back, is taken as the one that continues the
   order of the rows around it, so those rows have to be as they were logged, or reversed. One that
@@ -71,6 +51,7 @@
   its winds. Any other wind does.
 - Any windy reading that isn't in an earlier jam may begin one. The earliest that does is taken, with
   its direction, and the jam runs as far as it goes.
+- A jam's calms are excluded with it. A calm's direction is ignored, even when finding jams.
 - A stray is one windy reading over 45° from a jam's direction, if the next is back within 2° and the
   jam has had 12 since its start or its last stray. It's treated as a calm in the jam: it's excluded,
   counts toward neither the 12 readings nor `--jam`, and the outages on either side of it add up.

@@ -42,6 +42,18 @@ seconds. Directions are degrees or compass points, and say where the wind came f
 It exits with 1 for input that it can't use, 2 for a bad option, and 3 if it can't save the result.
 All the readings are held in memory. Ten years of one a minute take about 6 seconds and 650 MB.
 
+## Limits
+- Steady wind can pass for a jam, and so can a long calm between two winds from one direction. Raise
+  `--jam` if the listed jams are real weather.
+- A jam outlasts a stray, which is a lone wind over 45° away after 12 steady ones. Other glitches can
+  hide a jam, and one that flickers can lose its tail. Give the glitch's value to
+  `--missing-direction`, lower `--jam`, or blank the directions for that time.
+- A replaced or realigned vane can draw spokes, so chart the readings before and after separately.
+  So can a logger that averages or rounds to tens, or a vane of over 360 positions. Use fewer
+  `--sectors`, or export the vane's own directions.
+- A file whose times all look like YYYYMMDDHH is refused, and a very short file of Unix seconds from
+  the 2030s can look like that. Write its times as ISO 8601.
+
 ## What's proved, and what's tested
 The proofs are about runs that finish. They start from the readings and settings once those have
 been read, and end at the roses, jams and scale that are handed on to be printed or drawn. They
@@ -66,10 +78,12 @@ Proved:
   so is which class a speed is in.
 - **Jams.** The time that's excluded for jams is just the wind and calm inside the listed ones,
   which don't overlap. Each begins and ends with a wind, and has at least 12 windy readings and
-  `--jam` worth of wind, all within 2° of its direction. A vane that reports exactly one direction
-  through that much wind, with less than `--jam` of outages and incomplete readings, is always
-  caught. Catching one that flickers, that a long outage ends a jam, and the default limits are only
-  tested. A listed jam isn't proof that the vane was stuck, since a very steady wind looks the same.
+  `--jam` worth of wind within 2° of the first. Its other winds are strays, and it has no outage as
+  long as `--jam`. It runs as far as those rules allow, and every wind that could begin a jam is in
+  one. So a vane that stays within a degree of one direction through that much wind, with less than
+  `--jam` of outages and incomplete readings, has a jam listed in that time. If it doesn't move at
+  all, the jam covers all of it. The default limits and the search's speed are only tested. A listed
+  jam isn't proof that the vane was stuck, since a very steady wind looks the same.
 - **One scale.** The chart draws the five roses once each, and gives them all the same scale, whose
   outer ring reaches every petal of all five. Turning shares into lengths on the page, and the rings
   and their labels, are only tested.
@@ -85,6 +99,8 @@ Only tested, besides:
 - The jams, the petals and the excluded time agree with a minute-by-minute count on generated
   weather, and the SVG and the tables list those jams and that excluded time.
 - Local times are read rightly when the clocks go back, and saving never replaces readings.
+- A mark for "no value" blanks just the cells with its value, in its own columns, and a file of
+  dates and hours is refused.
 - Reading files and options, choosing the speed classes, the seasons' names, and the rest of what
   the SVG and the tables show.
 
