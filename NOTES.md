@@ -52,9 +52,10 @@ None.
 - Any windy reading that isn't in an earlier jam may begin one. The earliest that does is taken, with
   its direction, and the jam runs as far as it goes.
 - A jam's calms are excluded with it. A calm's direction is ignored, even when finding jams.
-- A stray is one windy reading over 45° from a jam's direction, if the next is back within 2° and the
-  jam has had 12 since its start or its last stray. It's treated as a calm in the jam: it's excluded,
-  counts toward neither the 12 readings nor `--jam`, and the outages on either side of it add up.
+- A stray is one windy reading over 45° from a jam's direction, if the next is back within 2° and
+  the jam has had 12 since its start or its last stray. The period's last reading can't be that next
+  one. A stray is treated as a calm in the jam: it's excluded, counts toward neither the 12 readings
+  nor `--jam`, and the outages on either side of it add up.
 - There are at most six speed classes, in the smallest round step that covers 99% of the windy time.
   A speed on a boundary is in the faster class.
 - Seasons are whole months, starting with December to February, and pool all the years.
