@@ -8,15 +8,20 @@ None.
 2. A reading counts for as long as it lasted, however often the station was logging.
 3. A calm never adds to any direction.
 4. Winds just either side of north average to north.
-5. Wind that came evenly from all round draws a round rose, for one vane of 4 to 360 positions and
-   any count of sectors.
+5. Wind that came evenly from all round in each era draws a round rose, for vanes of 4 to 360
+   positions, any turns and any count of sectors.
 6. A jam, as it's defined below, draws no petal, and the chart says when it was.
 7. All the seasonal roses share one scale, and every petal fits on it.
-8. Saving never overwrites readings, which is any file with the time, speed and direction columns.
+8. Saving never overwrites the history that was given, or readings, which is any file with the time,
+   speed and direction columns.
 9. A vane that stays within a degree of one direction through 12 windy readings and `--jam` of wind,
-   with no outages or incomplete readings, has a jam listed in that time, whatever came before.
+   in one era and with no outages, skips or incomplete readings, has a jam listed in that time,
+   whatever came before.
 10. Every wind in a listed jam is within 2° of its direction or is a stray, and none draws a petal.
 11. A mark for one column never changes how the other is read.
+12. The speeds and directions reported during a skip change nothing in the result.
+13. No turn changes the petal time, the calm time or the excluded time.
+14. Each part of a petal is within a second of its fair share, however many vanes there were.
 
 ## Other rules
 - A cell that can't be read stops the run, with its file and line. That includes a speed above 500,
@@ -36,8 +41,9 @@ None.
   order of the rows around it, so those rows have to be as they were logged, or reversed. One that
   the clocks skip is read with the offset from before the change.
 - A reading with no speed, or with wind but no direction, is excluded. A calm needs no direction.
-- The vane is the coarsest of 8, 16, 32, 36, 64 and 72 positions that explains 99% of its moves, or
-  else it has 360. Its positions needn't include north, if it has reported over half of them.
+- An era's vane is the coarsest of 8, 16, 32, 36, 64 and 72 positions that explains 99% of its
+  moves, or else it has 360. Its positions needn't include north, if it has reported over half of
+  them.
 - A coarser vane than that, with any count of positions from 4 up, is recognized once it has
   reported every one of them, if they make 99% of its moves. Until then, it needs `--vane`.
 - The vane is found twice, and the second time without the jams that the first one gives.
@@ -62,3 +68,25 @@ None.
 - A petal's length from the hub is its share of the time on its rose that wasn't excluded.
 - The mean direction is weighted by time and not by speed. None is given if the winds nearly cancel,
   leaving a mean vector of 5% or less.
+- A reading belongs to the era in which it was taken, for as long as it lasts. So a jam's last
+  reading can take it past the end of its era.
+- Each era's vane and jams are found from its own readings as reported, by its own vane's limit
+  unless `--jam` is given. Its turn is then added in petals, means and listed jams. An era with no
+  wind is listed with 360 positions, unless a count was given.
+- A skipped second counts once, as skipped, even in an outage, a jam or another skip. When finding
+  jams, it's an outage.
+- A skip ends the reading that's running, and from its end to the next reading is "no readings".
+  Readings inside it are ignored, but must be readable, and can still begin or end the period.
+- In a history, a date alone is the start of that day, and a time that happens twice is the earlier.
+  Times may be in the years 0 to 9999, and are cut to whole seconds before they're compared.
+- `vane` and `skip` are in lower case. A turn has no exponent, and no third decimal, even a 0. A
+  comment may be indented. Bytes that aren't UTF-8 are read as U+FFFD.
+- A history is refused, with its file and line, for an unknown entry, a missing, extra or bad field,
+  a blank reason, a skip that doesn't end after it starts, or a second vane entry at one instant.
+- With a history, even an empty one, the tables and the SVG list the eras and the skips, and give
+  the skipped time. Both lists go by the starts that were given, with ties in the file's order.
+  Their times are cut to the period, and any with no time in it is left out.
+- The SVG's time bar marks skips and changes of vane. If it lists several eras, its subtitle counts
+  them in place of the vane's positions.
+- The tables give a reason as it was written. The SVG wraps a long one, and shows U+FFFD for each
+  control character or mark that changes the direction of text.
