@@ -7,7 +7,6 @@ import ./scale { Scale }
 import ./speeds
 import ./survey { Survey }
 import ./svg { Point }
-import ./timeline { Exclusion }
 
 const style: Html = embed "style.html"
 
@@ -96,7 +95,7 @@ fn key(corner: Point, survey: Survey) -> Html {
 fn time_account(corner: Point, survey: Survey) -> Html {
   period = survey.end - survey.start
   var rows: List<(Text, Int)> = [("Petals", survey.whole.petal_time()), ("Calm", survey.whole.calm)]
-  for reason in Exclusion.all {
+  for reason in survey.exclusions() {
     rows.push(("Excluded: {reason.label}", survey.excluded_for(reason)))
   }
 

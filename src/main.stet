@@ -6,6 +6,7 @@ import system
 import tzdata
 import zone { Zone }
 import ./chart
+import ./history { History }
 import ./readings { Reading }
 import ./report
 import ./seasons { Hemisphere }
@@ -19,6 +20,7 @@ data Options {
   files: List<cli.File>,
   out: cli.File?,  // where to save the result, in place of printing it
   table: Bool,  // give tables of seconds in place of the SVG
+  history: cli.File?,  // the station's changes of vane, and times to skip
   unit: Unit = :mps,  // the unit that the speeds are in
   calm: CalmLimit?,  // slower winds are calms (default: about 0.5 m/s)
   hold: Wait = 1h,  // the longest that one reading can last
@@ -38,6 +40,7 @@ data Options {
 Options is cli.Cli {
   files as "FILE",
   out as "-o --out FILE",
+  history as "--history FILE",
   unit as "--unit",
   calm as "--calm SPEED",
   zone as "--zone NAME",
@@ -50,6 +53,8 @@ type Wait = Duration where it >= 1s, "must be at least 1s"
 type Failure = bad_option(Text) | bad_input(Text) | lost_output(Text)
 
 fn Options.settings(self) -> Settings {
+  station_zone =
+    tzdata.load(@zone) else fail Failure.bad_option("no time zone is called \"{@zone}\"")
   Settings {
     unit: @unit,
     calm_below: @calm else @unit.calm_below,
@@ -58,7 +63,9 @@ fn Options.settings(self) -> Settings {
     vane_points: @vane,
     jam_limit: @jam?.seconds(),
     hemisphere: @hemisphere,
-    zone: tzdata.load(@zone) else fail Failure.bad_option("no time zone is called \"{@zone}\""),
+    zone: station_zone,
+    history: if @history is some(file) { read_history(file, station_zone) } else { History {} },
+    shows_history: @history is not none,
   }
 }
 
@@ -70,6 +77,13 @@ fn Options.format(self, station_zone: Zone) -> readings.Format {
     missing_speeds: @missing + @missing_speed,
     missing_directions: @missing + @missing_direction,
     zone: station_zone,
+  }
+}
+
+fn read_history(file: cli.File, station_zone: Zone) -> History {
+  bytes = io.read(file.path()) catch e { fail Failure.bad_input("{e}") }
+  history.parse(bytes.utf8_lossy(), station_zone) catch e {
+    fail Failure.bad_input("{file.text()}: {e.message()}")
   }
 }
 
@@ -97,12 +111,18 @@ fn holds_readings(path: Path, format: readings.Format) -> Bool {
   readings.has_header(io.read(path).utf8_lossy(), format)
 }
 
-fn save(out: cli.File?, output: Str, format: readings.Format) {
-  if out is some(file) and holds_readings(file.path(), format) {
-    fail Failure.bad_option("--out would overwrite the readings in {file.text()}")
+fn save(options: Options, output: Str, format: readings.Format) {
+  if options.out is some(file) {
+    if holds_readings(file.path(), format) {
+      fail Failure.bad_option("--out would overwrite the readings in {file.text()}")
+    }
+
+    if options.history is some(given) and io.is_same_file(file.path(), given.path()) {
+      fail Failure.bad_option("--out would overwrite the history in {given.text()}")
+    }
   }
 
-  io.save_or_print(out?.path(), add => add(output))
+  io.save_or_print(options.out?.path(), add => add(output))
 }
 
 fn run(options: Options) {
@@ -111,7 +131,7 @@ fn run(options: Options) {
   found = survey.make(read_all(options.files, format), settings)
     else fail Failure.bad_input("a rose needs readings from at least two different times")
   output = if options.table { report.text(found) } else { chart.draw(found) }
-  save(options.out, output, format) catch io.Error(e) { fail Failure.lost_output("{e}") }
+  save(options, output, format) catch io.Error(e) { fail Failure.lost_output("{e}") }
 }
 
 fn main() -> u8 {

@@ -520,3 +520,101 @@ test "one time that's no date and hour shows that a file has Unix seconds" with 
     expect petal_totals(tables) == [0, 3600, 0, 0]
   })
 }
+
+// Checks the tables' opening lines, and the whole period's account, mean and petals.
+fn expect_history(options: Str, entries: Str, input: Str, opening: Str, petals: [Int]) {
+  with_tool(() => {
+    write_file("history.txt", entries)
+    tables = run_command("--table --history history.txt {options}", input: input).stdout
+    expect tables.cut_text("\n  From").0 == opening
+    expect petal_totals(tables) == petals
+  })
+}
+
+test "skips may overlap one another, an outage and the ends of the period" with scenarios {
+  entries = """
+    skip,2026-01-10 00:35,2026-01-10 01:00,ice, then a <ladder> & rope
+    skip,2026-01-10 00:20,2026-01-10 00:45,cups frozen
+    skip,2026-01-09,2026-01-10 00:10,on the bench
+    skip,2026-01-10 02:30,2026-01-10 02:40,new battery
+    skip,2026-01-10 03:25,2026-01-10 03:30,a crow
+    skip,2026-01-10 03:50,2026-01-11,mast down
+    """
+  input = """
+    time,speed,direction
+    2026-01-10 00:00,40,13
+    2026-01-10 00:10,1,90
+    2026-01-10 00:30,0,
+    2026-01-10 00:40,,
+    2026-01-10 00:50,40,201
+    2026-01-10 01:10,1,180
+    2026-01-10 03:20,1,270
+    2026-01-10 03:50,1,0
+    """
+  opening = """
+    Period: 2026-01-10 00:00 to 2026-01-10 03:50
+    Vane: 8 positions
+    Calm: below 0.5 m/s
+    Excluded for no readings: 5400 s
+    Excluded for incomplete readings: 0 s
+    Excluded for a jammed vane: 0 s
+    Excluded for skipped time: 3900 s
+    Skipped: 2026-01-10 00:00 to 2026-01-10 00:10, on the bench
+    Skipped: 2026-01-10 00:20 to 2026-01-10 00:45, cups frozen
+    Skipped: 2026-01-10 00:35 to 2026-01-10 01:00, ice, then a <ladder> & rope
+    Skipped: 2026-01-10 02:30 to 2026-01-10 02:40, new battery
+    Skipped: 2026-01-10 03:25 to 2026-01-10 03:30, a crow
+
+    Whole period: 13800 s = 4500 s of petals + 0 s calm + 9300 s excluded
+    Mean direction: S (175°)
+    """
+  expect_history("--sectors 4", entries, input, opening, [0, 600, 3600, 300])
+}
+
+test "to a jam, a skip is an outage" with scenarios {
+  entries = """
+    skip,2026-01-10 01:00,2026-01-10 01:20,turned by hand
+    skip,2026-01-10 02:20,2026-01-10 04:20,mast down
+    """
+  input = winds_from(List.filled(6, 200) + [90, 90] + List.filled(22, 200))
+  opening = """
+    Period: 2026-01-10 00:00 to 2026-01-10 04:50
+    Vane: 360 positions
+    Calm: below 0.5 m/s
+    Excluded for no readings: 0 s
+    Excluded for incomplete readings: 0 s
+    Excluded for a jammed vane: 7200 s
+    Excluded for skipped time: 8400 s
+    Jammed at SSW (200°): 2026-01-10 00:00 to 2026-01-10 02:20
+    Skipped: 2026-01-10 01:00 to 2026-01-10 01:20, turned by hand
+    Skipped: 2026-01-10 02:20 to 2026-01-10 04:20, mast down
+
+    Whole period: 17400 s = 1800 s of petals + 0 s calm + 15600 s excluded
+    Mean direction: SSW (200°)
+    """
+  expect_history("--sectors 4 --vane 360 --jam 2h", entries, input, opening, [0, 0, 1800, 0])
+}
+
+test "a history has to be readable, and so do the readings that it skips" with scenarios {
+  with_tool(() => {
+    expect run_command("in.csv --history h") == refused(1, `"h": no such file or folder`)
+
+    write_file("h", "vane,2026-01-10,16,\nvane,2026-01-10T01:00:00+01:00,8,\n")
+    expect run_command("in.csv --history h")
+      == refused(1, "h: line 2: line 1 has a vane entry at the same instant")
+
+    write_file("h", "skip,2026-01-10,2026-01-11,ice")
+    expect run_command("--history h", input: morning.replace("1.2", "x"))
+      == refused(1, `standard input: line 2: "x" isn't a speed from 0 to 500`)
+  })
+}
+
+test "the history is never overwritten" with scenarios {
+  with_tool(() => {
+    write_file("history.txt", "vane,2026-01-10,16,\n")
+    expect run_command("in.csv --history history.txt -o ./history.txt")
+      == refused(2, "--out would overwrite the history in history.txt")
+    expect read_file("history.txt") == "vane,2026-01-10,16,\n"
+    expect run_command("in.csv --history history.txt -o out") == CommandResult {}
+  })
+}

@@ -5,7 +5,6 @@ import ./rose { Rose }
 import ./sectors
 import ./speeds
 import ./survey { Survey }
-import ./timeline { Exclusion }
 
 pub fn text(survey: Survey) -> Text {
   settings = survey.settings
@@ -15,7 +14,7 @@ pub fn text(survey: Survey) -> Text {
     Calm: below {speeds.format(settings.calm_below)} {settings.unit.symbol}
 
     """
-  for reason in Exclusion.all {
+  for reason in survey.exclusions() {
     report.add("Excluded for {reason.label}: {survey.excluded_for(reason)} s\n")
   }
 
@@ -23,6 +22,10 @@ pub fn text(survey: Survey) -> Text {
     report.add(
       "Jammed at {compass.describe(jam.bearing)}: {survey.describe_times(jam.start, jam.end)}\n"
     )
+  }
+
+  for skip in survey.listed_skips() {
+    report.add("Skipped: {survey.describe_times(skip.start, skip.end)}, {skip.reason}\n")
   }
 
   for (title, rose) in survey.titled_roses() { report.add(section(title, rose, survey)) }

@@ -1,6 +1,7 @@
 // Everything that the program finds out from the readings, ready to print or draw.
 import zone { Zone }
 import ./classes
+import ./history { History, Skip }
 import ./jams { Jam }
 import ./readings { Instant, Reading }
 import ./rose { Bins, Rose, accounted_seconds, is_rose_of }
@@ -20,6 +21,8 @@ pub data Settings {
   jam_limit: Length?,         // This depends on the vane if it's none.
   zone: Zone,
   hemisphere: Hemisphere,
+  history: History = History {},
+  shows_history: Bool = false,  // One that was given is shown even if it's empty.
 }
 
 pub data Survey {
@@ -35,7 +38,7 @@ pub data Survey {
 
 // What became of each second of the period: what the latest reading said, unless a listed jam
 // excludes it. The readings are in order.
-spec fn history(readings: [Reading], survey: Survey) -> [Second] {
+spec fn each_second(readings: [Reading], survey: Survey) -> [Second] {
   range_list(survey.start, survey.end).map(at => {
     Second { at, condition: condition_at(readings, survey.settings, survey.jams, at) }
   })
@@ -47,7 +50,8 @@ spec fn condition_at(
   listed: [Jam],
   at: Int,
 ) -> timeline.Condition {
-  said = timeline.reported(readings, settings.calm_below, settings.longest_hold, at)
+  said =
+    timeline.reported(readings, settings.calm_below, settings.longest_hold, settings.history, at)
   jams.after_jams(said, listed, at)
 }
 
@@ -63,7 +67,7 @@ spec fn Survey.shows(self, seconds: [Second]) -> Bool {
 
 // If only calms pointed toward a sector, it has no petal on any rose.
 pub proof fn calms_draw_nothing(readings: [Reading], survey: Survey, sector: Int) {
-  require survey.shows(history(readings, survey))
+  require survey.shows(each_second(readings, survey))
   require every reading in readings {
     if reading.speed is some(speed)
         and speed >= survey.settings.calm_below
@@ -75,7 +79,7 @@ pub proof fn calms_draw_nothing(readings: [Reading], survey: Survey, sector: Int
   claim survey.whole.is_empty_toward(sector)
   claim every each in survey.seasonal { each.is_empty_toward(sector) }
 
-  spec seconds = history(readings, survey)
+  spec seconds = each_second(readings, survey)
   prove every second in seconds {
     if second.condition is :wind(_, bearing) { not survey.bins.reaches(bearing, sector) }
   }
@@ -109,7 +113,7 @@ pub fn make(take readings: List<Reading>, settings: Settings) -> Survey? {
 
   // The sort is stable, so of readings in the same second, the last one given is the latest.
   spec in_order = (old readings).sorted_by(reading => reading.at)
-  claim if result is some(survey) { survey.shows(history(in_order, survey)) }
+  claim if result is some(survey) { survey.shows(each_second(in_order, survey)) }
   claim if result is some(survey) {
     identical(survey.settings, settings)
       and survey.bins.sectors == settings.sectors
@@ -118,7 +122,7 @@ pub fn make(take readings: List<Reading>, settings: Settings) -> Survey? {
 
   // The jams are judged on these readings, by the owner's limit if there is one.
   claim if result is some(survey) {
-    said = timeline.spans(in_order, settings.calm_below, settings.longest_hold)
+    said = timeline.spans(in_order, settings.calm_below, settings.longest_hold, settings.history)
     limit = settings.jam_limit else jams.usual_limit(survey.bins.vane.points).seconds()
     jams.misses_no_start(survey.jams, said, limit)
       and jams.lists_plain_jams(survey.jams, said, limit)
@@ -134,7 +138,7 @@ pub fn make(take readings: List<Reading>, settings: Settings) -> Survey? {
   if start == end { return none }
 
   station_vane = find_vane(readings, settings)
-  var spans = timeline.spans(readings, settings.calm_below, settings.longest_hold)
+  var spans = timeline.spans(readings, settings.calm_below, settings.longest_hold, settings.history)
   found_jams = jams.set_aside(edit spans, settings.jam_limit_for(station_vane))
   proof timeline.seconds_are(
     spans,
@@ -158,7 +162,7 @@ pub fn make(take readings: List<Reading>, settings: Settings) -> Survey? {
 fn find_vane(readings: [Reading], settings: Settings) -> Vane {
   claim settings.vane_points is none or settings.vane_points == result.points
 
-  var spans = timeline.spans(readings, settings.calm_below, settings.longest_hold)
+  var spans = timeline.spans(readings, settings.calm_below, settings.longest_hold, settings.history)
   guess = vane.choose(spans, settings.vane_points)
   if jams.set_aside(edit spans, settings.jam_limit_for(guess)).is_empty() { return guess }
   vane.choose(spans, settings.vane_points)
@@ -201,6 +205,11 @@ pub fn Survey.scale(self) -> Scale {
   scale.fitting([@whole] + @seasonal)
 }
 
+// The reasons that the tables and the chart account for.
+pub fn Survey.exclusions(self) -> List<Exclusion> {
+  Exclusion.all.filter(reason => reason is not :skipped or @settings.shows_history)
+}
+
 pub fn Survey.excluded_for(self, reason: Exclusion) -> Int {
   claim result == seconds_of(@spans).count(second => second.condition == :excluded(reason))
 
@@ -211,6 +220,19 @@ pub fn Survey.excluded_for(self, reason: Exclusion) -> Int {
   })
 
   @spans.sum(span => if span.condition == :excluded(reason) { span.seconds() } else { 0 })
+}
+
+// The part of each skip that's in the period.
+pub fn Survey.listed_skips(self) -> List<Skip> {
+  @settings.history.skips.filter_map(skip => {
+    (start, end) = try @cut_to_period(skip.start, skip.end)
+    Skip { ..skip, start, end }
+  })
+}
+
+fn Survey.cut_to_period(self, from: Int, to: Int) -> (Instant, Instant)? {
+  (start, end) = (max(from, @start), min(to, @end))
+  if start < end { (start, end) } else { none }
 }
 
 pub fn Survey.describe_times(self, start: Instant, end: Instant) -> Text {

@@ -2,6 +2,7 @@
 part timeline_rules
 
 import ./compass { Bearing }
+import ./history { History }
 import ./readings { Instant, Reading }
 import ./speeds { Speed }
 
@@ -10,6 +11,7 @@ pub table Exclusion | label: Str {
   gap               | "no readings"
   incomplete        | "incomplete readings"
   jammed            | "a jammed vane"
+  skipped           | "skipped time"
 }
 
 pub type Condition = wind(speed: Speed, bearing: Bearing) | calm | excluded(Exclusion)
@@ -33,9 +35,15 @@ fn condition_of(reading: Reading, calm_below: Speed) -> Condition {
   :wind(speed, bearing)
 }
 
-// Each reading lasts until the next one, or for `longest_hold` if that's sooner, so that the last
-// reading before an outage doesn't stand for all of it. The last reading only ends the period.
-pub fn spans(readings: [Reading], calm_below: Speed, longest_hold: Length) -> List<Span> {
+// Each reading lasts until the next one or a skip, or for `longest_hold` if that's sooner, so that
+// the last reading before an outage doesn't stand for all of it. The last reading only ends the
+// period.
+pub fn spans(
+  readings: [Reading],
+  calm_below: Speed,
+  longest_hold: Length,
+  history: History,
+) -> List<Span> {
   require readings.size > 0
   require every i in 1..readings.size { readings[i - 1].at <= readings[i].at }
   claim result.sum(span => span.seconds()) == readings[readings.size - 1].at - readings[0].at
@@ -43,24 +51,31 @@ pub fn spans(readings: [Reading], calm_below: Speed, longest_hold: Length) -> Li
   claim covers(result, readings[0].at, readings[readings.size - 1].at)
   claim every span in result {
     every at in span.start..span.end {
-      span.condition == reported(readings, calm_below, longest_hold, at)
+      span.condition == reported(readings, calm_below, longest_hold, history, at)
     }
   }
 
-  var found = List<Span>()
-  for i in 1..readings.size {
-    invariant found.sum(span => span.seconds()) == readings[i - 1].at - readings[0].at
-    invariant is_in_order(found) and every span in found { span.end <= readings[i - 1].at }
+  var found = List<Span>(), start = readings[0].at, latest = 0, next_skip = 0
+  while start < readings[readings.size - 1].at {
+    while readings[latest + 1].at <= start { latest += 1 }
+    while history.skips.get(next_skip) is some(skip) and skip.end <= start { next_skip += 1 }
 
-    reading = readings[i - 1]
-    next = readings[i].at
-    if reading.at == next { continue }
-
-    end = min(next, reading.at + longest_hold)
-    found.push(Span { start: reading.at, end, condition: condition_of(reading, calm_below) })
-    if end < next {
-      found.push(Span { start: end, end: next, condition: :excluded(:gap) })
+    reading = readings[latest]
+    var end = readings[latest + 1].at, condition = Condition.excluded(:gap)
+    if reading.at == start {
+      (end, condition) = (min(end, start + longest_hold), condition_of(reading, calm_below))
     }
+
+    if history.skips.get(next_skip) is some(skip) {
+      if skip.start <= start {
+        (end, condition) = (min(end, skip.end), :excluded(:skipped))
+      } else {
+        end = min(end, skip.start)
+      }
+    }
+
+    found.push(Span { start, end, condition })
+    start = end
   }
 
   found

@@ -24,10 +24,19 @@ pub spec fn seconds_of(spans: [Span]) -> [Second] {
   spans.flat_map(span => seconds_in(span.start, span.end, span.condition))
 }
 
-// What the station last said, as of one second. The readings are in order.
-pub spec fn reported(readings: [Reading], calm_below: Speed, hold: Int, at: Int) -> Condition {
+// What the station last said, as of one second, if no time has been skipped since. The readings are
+// in order.
+pub spec fn reported(
+  readings: [Reading],
+  calm_below: Speed,
+  hold: Int,
+  history: History,
+  at: Int,
+) -> Condition {
+  if history.skips.any(skip => skip.start <= at < skip.end) { return :excluded(:skipped) }
   latest = readings.last_where(reading => reading.at <= at) else return :excluded(:gap)
   if at - latest.at >= hold { return :excluded(:gap) }
+  if history.skips.any(skip => skip.start <= at and latest.at < skip.end) { return :excluded(:gap) }
   match (latest.speed, latest.bearing) {
     (some(speed), _) if speed < calm_below => :calm
     (some(speed), some(bearing)) => :wind(speed, bearing)

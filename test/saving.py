@@ -26,3 +26,14 @@ for command in [
 ]:
     result = shell(command)
     assert (result.returncode, result.stdout) == (0, picture), (command, result.stderr)
+
+HISTORY = "vane,2026-01-10,16,\n"
+Path("history.txt").write_text(HISTORY)
+for command in [
+    'ln -s history.txt soft; "$PROGRAM" in.csv --history history.txt -o soft',
+    '"$PROGRAM" in.csv --history soft -o history.txt',
+    '"$PROGRAM" in.csv --history /dev/stdin -o history.txt < history.txt',
+]:
+    result = shell(command)
+    assert Path("history.txt").read_text() == HISTORY, f"{command} overwrote the history"
+    assert result.returncode == 2, result
