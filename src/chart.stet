@@ -43,7 +43,7 @@ pub fn draw(survey: Survey) -> Text {
 
 fn header(survey: Survey) -> Html {
   period = survey.describe_times(survey.start, survey.end)
-  sharing = "{survey.bins.vane.points} vane positions shared among {survey.bins.sectors} sectors"
+  sharing = "{survey.bins.mountings[0].vane.points} vane positions shared among {survey.bins.sectors} sectors"
   title = svg.text(Point(margin, 46), "title", "Where the wind came from")
   subtitle = svg.text(Point(margin, 70), "note", "{period} · {sharing} · all roses on one scale")
   "{title}{subtitle}"

@@ -30,7 +30,7 @@ pub fn choose(spans: [Span], calm_below: Speed) -> Classes {
 fn strongest_usual_speed(spans: [Span]) -> Speed? {
   var seconds_at = Map<Speed, Int>()
   for span in spans {
-    if span.condition is :wind(speed, _) { seconds_at.get_or_insert(speed, 0) += span.seconds() }
+    if span.condition is :wind(speed, _, _) { seconds_at.get_or_insert(speed, 0) += span.seconds() }
   }
 
   windy = seconds_at.values().sum()

@@ -1,7 +1,7 @@
 import ./helpers { hourly }
 
 fn classes_for(winds: [Speed], calm_below: Speed) -> Classes {
-  choose(hourly(winds.map(speed => :wind(speed, 0))), calm_below)
+  choose(hourly(winds.map(speed => :wind(speed, 0, 0))), calm_below)
 }
 
 test "the classes suit the site" {
@@ -12,8 +12,8 @@ test "the classes suit the site" {
 }
 
 test "a short gale doesn't stretch the classes, however many readings it has" {
-  var spans = List.filled_by(50, i => Span { start: i, end: i + 1, condition: :wind(40, 0) })
-  spans.push(Span { start: 50, end: 9000, condition: :wind(2.2, 0) })
+  var spans = List.filled_by(50, i => Span { start: i, end: i + 1, condition: :wind(40, 0, 0) })
+  spans.push(Span { start: 50, end: 9000, condition: :wind(2.2, 0, 0) })
   expect choose(spans, 0.5).floors == [0.5, 1, 1.5, 2]
 }
 

@@ -3,7 +3,7 @@ import unicode
 import zone { Zone }
 import ./vane { Points }
 
-type Degrees = Decimal(2)
+pub type Degrees = Decimal(2)
 
 // What's added to the directions that a vane reported.
 pub type Turn = Degrees where -180 <= it <= 180
@@ -17,6 +17,15 @@ pub data Skip { start: Int, end: Int, reason: Text } where start < end
 pub data History { changes: List<Change> = [], skips: List<Skip> = [] }
   where every i in 1..changes.size { changes[i - 1].at <= changes[i].at },
     every i in 1..skips.size { skips[i - 1].start <= skips[i].start }
+
+// Era 0 is the time before the first change.
+pub fn History.era_at(self, at: Int) -> Size {
+  claim result <= @changes.size
+  claim result == 0 or @changes[result - 1].at <= at
+  claim result == @changes.size or at < @changes[result].at
+
+  @changes.partition_point(change => change.at <= at)
+}
 
 pub data Error { line: Int, problem: Problem }
 

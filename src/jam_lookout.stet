@@ -18,7 +18,7 @@ fn Arc.narrowed(self, span: Span, pivot: Bearing) -> Arc {
     }
   }
 
-  :wind(_, bearing) = span.condition else return self
+  :wind(_, bearing, _) = span.condition else return self
   offset = compass.clockwise_from(pivot, bearing)
   if offset > spread + flicker {
     Arc { low: @low, high: min(@high, offset - stray_angle - 1) }

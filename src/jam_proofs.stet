@@ -49,7 +49,7 @@ spec fn has_steady_opening(spans: [Span], first: Int, bearing: Bearing) -> Bool 
 
 // Whether the span ends any run that has this bearing.
 spec fn blocks(span: Span, bearing: Bearing) -> Bool {
-  span.condition is :wind(_, other) and 2 * degree < apart(other, bearing) <= 45 * degree
+  span.condition is :wind(_, other, _) and 2 * degree < apart(other, bearing) <= 45 * degree
 }
 
 spec fn is_unblocked(spans: [Span], first: Int, end: Int, bearing: Bearing) -> Bool {
@@ -209,7 +209,7 @@ proof fn outage_is_within(spans: [Span], first: Int, from: Int, end: Int, bearin
 // Winds that are all near the first of them would do for a jam, if there are enough.
 proof fn steady_could_begin(spans: [Span], first: Int, last: Int, bearing: Bearing, limit: Int) {
   require 0 <= first <= last < spans.size and is_from(spans[first], bearing)
-  require spans[last].condition is :wind(_, _) and is_enough(spans[first..last + 1], limit)
+  require spans[last].condition is :wind(_, _, _) and is_enough(spans[first..last + 1], limit)
   require spans[first..last + 1].sum(excluded_seconds) < limit
   require every at in first..last + 1 { not is_astray(spans[at], bearing) }
   claim could_begin(spans, first, limit)
@@ -268,7 +268,7 @@ proof fn flickering_is_caught(jams: [Jam], spans: [Span], limit: Int) {
       }
     }
   } by {
-    if spans[first].condition is :wind(_, bearing) {
+    if spans[first].condition is :wind(_, bearing, _) {
       steady_could_begin(spans, first, last, bearing, limit)
     }
   }
@@ -286,7 +286,7 @@ proof fn frozen_is_caught(jams: [Jam], runs: [Run], spans: [Span], limit: Int) {
       }
     }
   } by {
-    if spans[first].condition is :wind(_, bearing) {
+    if spans[first].condition is :wind(_, bearing, _) {
       steady_could_begin(spans, first, last, bearing, limit)
     }
 

@@ -39,7 +39,7 @@ pub spec fn misses_no_start(jams: [Jam], spans: [Span], limit: Int) -> Bool {
 
 spec fn could_begin(spans: [Span], first: Int, limit: Int) -> Bool {
   0 <= first < spans.size
-    and spans[first].condition is :wind(_, bearing)
+    and spans[first].condition is :wind(_, bearing, _)
     and any last in first..spans.size { is_stuck(spans, first, last, bearing, limit) }
 }
 
@@ -62,7 +62,7 @@ spec fn is_unbroken(spans: [Span], first: Int, end: Int, bearing: Bearing, limit
 
 spec fn carries_on(spans: [Span], first: Int, at: Int, bearing: Bearing, limit: Int) -> Bool {
   if not 0 <= first <= at < spans.size { return false }
-  :wind(_, other) = spans[at].condition else return true
+  :wind(_, other, _) = spans[at].condition else return true
   if apart(other, bearing) <= 2 * degree { return outage(spans, first, at, bearing) < limit }
   apart(other, bearing) > 45 * degree and streak(spans, first, at, bearing) >= 12
 }
@@ -86,15 +86,15 @@ spec fn outage(spans: [Span], first: Int, end: Int, bearing: Bearing) -> Int {
 spec fn apart(a: Bearing, b: Bearing) -> Int { min((a - b).abs(), 360 * degree - (a - b).abs()) }
 
 spec fn is_from(span: Span, bearing: Bearing) -> Bool {
-  span.condition is :wind(_, other) and other == bearing
+  span.condition is :wind(_, other, _) and other == bearing
 }
 
 spec fn is_near(span: Span, bearing: Bearing) -> Bool {
-  span.condition is :wind(_, other) and apart(other, bearing) <= 2 * degree
+  span.condition is :wind(_, other, _) and apart(other, bearing) <= 2 * degree
 }
 
 spec fn is_astray(span: Span, bearing: Bearing) -> Bool {
-  span.condition is :wind(_, other) and apart(other, bearing) > 2 * degree
+  span.condition is :wind(_, other, _) and apart(other, bearing) > 2 * degree
 }
 
 spec fn near_seconds(spans: [Span], bearing: Bearing) -> Int {
@@ -106,7 +106,7 @@ spec fn near_count(spans: [Span], bearing: Bearing) -> Int {
 }
 
 spec fn is_enough(spans: [Span], limit: Int) -> Bool {
-  spans.sum(windy_seconds) >= limit and spans.count(span => span.condition is :wind(_, _)) >= 12
+  spans.sum(windy_seconds) >= limit and spans.count(span => span.condition is :wind(_, _, _)) >= 12
 }
 
 // Whether each stretch in which the vane sat quite still through enough wind is inside a jam.
@@ -124,11 +124,11 @@ pub spec fn lists_plain_jams(jams: [Jam], spans: [Span], limit: Int) -> Bool {
 // have less than `limit` of outages among them.
 spec fn is_frozen(spans: [Span], first: Int, last: Int, limit: Int) -> Bool {
   if not 0 <= first <= last < spans.size { return false }
-  :wind(_, bearing) = spans[first].condition else return false
-  spans[last].condition is :wind(_, _)
+  :wind(_, bearing, _) = spans[first].condition else return false
+  spans[last].condition is :wind(_, _, _)
     and spans[first..last + 1].sum(excluded_seconds) < limit
     and every i in first..last + 1 {
-      if spans[i].condition is :wind(_, other) { other == bearing }
+      if spans[i].condition is :wind(_, other, _) { other == bearing }
     }
 }
 
@@ -151,10 +151,10 @@ pub spec fn notes_flickering_jams(jams: [Jam], spans: [Span], limit: Int) -> Boo
 // `center`, and have less than `limit` of outages among them.
 spec fn is_flickering(spans: [Span], first: Int, last: Int, center: Bearing, limit: Int) -> Bool {
   0 <= first <= last < spans.size
-    and spans[first].condition is :wind(_, _)
-    and spans[last].condition is :wind(_, _)
+    and spans[first].condition is :wind(_, _, _)
+    and spans[last].condition is :wind(_, _, _)
     and spans[first..last + 1].sum(excluded_seconds) < limit
     and every i in first..last + 1 {
-      if spans[i].condition is :wind(_, other) { apart(other, center) <= degree }
+      if spans[i].condition is :wind(_, other, _) { apart(other, center) <= degree }
     }
 }

@@ -104,7 +104,7 @@ fn stuck_runs(spans: [Span], limit: Length) -> List<Run> {
         and (not run.is_long(limit) or stuck.last() == run)
     }
 
-    :wind(_, bearing) = span.condition else continue
+    :wind(_, bearing, _) = span.condition else continue
     if stuck.last() is some(jam) and first <= jam.last { continue }
 
     proof jams_open_steadily(spans, first, bearing, limit)
@@ -146,7 +146,7 @@ fn opens_steadily(spans: [Span], first: Size, bearing: Bearing) -> Bool {
   for at in first..spans.size {
     invariant readings == near_count(spans[first..at], bearing) and readings < 12
 
-    :wind(_, other) = spans[at].condition else continue
+    :wind(_, other, _) = spans[at].condition else continue
     if compass.distance(bearing, other) > flicker { return false }
     readings += 1
     if readings == least_readings { break }
@@ -169,7 +169,7 @@ fn Run.restarted(self, spans: [Span], first: Size, bearing: Bearing) -> Run {
 
   var run = Run { ..self, first, bearing }
   for at in @first..first {
-    if spans[at].condition is :wind(_, other) and compass.distance(@bearing, other) <= flicker {
+    if spans[at].condition is :wind(_, other, _) and compass.distance(@bearing, other) <= flicker {
       run.windy_seconds -= spans[at].seconds()
       run.readings -= 1
     }
@@ -193,7 +193,7 @@ fn Run.follow(edit self, spans: [Span], limit: Length) {
     match span.condition {
       :calm => {}
       :excluded(_) => @unobserved += span.seconds()
-      :wind(_, bearing) => {
+      :wind(_, bearing, _) => {
         angle = compass.distance(@bearing, bearing)
         if angle <= flicker and @unobserved < limit {
           @last = @end

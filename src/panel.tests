@@ -1,19 +1,25 @@
 import ./classes { Classes }
 import ./compass { degree }
 import ./helpers { hourly }
+import ./mounting { Mounting }
 import ./rose { Bins }
 import ./timeline { Condition }
 import ./vane { Vane }
 
 // Draws a rose around (0, 0), with its outer ring at 50%.
 fn drawn(conditions: [Condition]) -> Text {
-  bins = Bins { sectors: 8, classes: Classes { floors: [0.5, 5] }, vane: Vane { points: 8 } }
+  bins = Bins {
+    sectors: 8,
+    classes: Classes { floors: [0.5, 5] },
+    mountings: [Mounting { vane: Vane { points: 8 } }],
+  }
+
   scale = Scale { percent_per_ring: 10, rings: 5 }
   draw(Point(-200, -242), "Test", Rose(hourly(conditions), bins), scale).into_text()
 }
 
 test "an east wind's petal points right, with its slower class inside" {
-  picture = drawn([:wind(9, 90 * degree), :wind(1, 90 * degree), :calm, :calm])
+  picture = drawn([:wind(9, 90 * degree, 0), :wind(1, 90 * degree, 0), :calm, :calm])
   wedges = picture.lines().filter(line => line.contains("speed"))
 
   // The petal begins at 70.2°, and 25% of the time reaches 88 from the center.
@@ -27,7 +33,7 @@ test "an east wind's petal points right, with its slower class inside" {
 
 test "the arrowhead is at the top for winds either side of north, and turns clockwise" {
   (first, second, tip) = each((315, 45, "M0,-154 "), (0, 90, "M108.89,-108.89 "))
-  picture = drawn([:wind(1, first * degree), :wind(1, second * degree)])
+  picture = drawn([:wind(1, first * degree, 0), :wind(1, second * degree, 0)])
   expect picture.lines().count(line => line.contains("'mean'") and line.contains(tip)) == 1
 }
 

@@ -10,7 +10,7 @@ pub fn text(survey: Survey) -> Text {
   settings = survey.settings
   var report = """
     Period: {survey.describe_times(survey.start, survey.end)}
-    Vane: {survey.bins.vane.points} positions
+    Vane: {survey.bins.mountings[0].vane.points} positions
     Calm: below {speeds.format(settings.calm_below)} {settings.unit.symbol}
 
     """

@@ -1,12 +1,13 @@
 // Adds up stretches of time into one wind rose.
+import big
 import ./classes { Classes }
 import ./compass { Bearing }
+import ./mounting { Mounting, multiple_of_widths }
 import ./sectors
 import ./timeline { Condition, Second, Span, calm_seconds, seconds_of, windy_seconds }
-import ./vane { Vane }
 
-// What all the roses of a chart have in common.
-pub data Bins { sectors: sectors.Count, classes: Classes, vane: Vane }
+// What all the roses of a chart have in common. There's a mounting for each era.
+pub data Bins { sectors: sectors.Count, classes: Classes, mountings: List<Mounting> }
 
 // All times are in seconds.
 pub type Rose {
@@ -25,8 +26,8 @@ pub spec fn accounted_seconds(rose: Rose) -> Int { rose.cells.sum() + rose.calm 
 // Whether a rose shows just these seconds. Its totals are exact, and each cell is less than a
 // second from its fair share. So a cell that no wind reached is empty.
 pub spec fn is_rose_of(rose: Rose, seconds: [Second], bins: Bins) -> Bool {
-  one_second = bins.vane.arc_width() * bins.sectors
-  rose.cells.sum() == seconds.count(second => second.condition is :wind(_, _))
+  one_second = multiple_of_widths(bins.mountings) * bins.sectors
+  rose.cells.sum() == seconds.count(second => second.condition is :wind(_, _, _))
     and rose.calm == seconds.count(second => second.condition is :calm)
     and rose.excluded == seconds.count(second => second.condition is :excluded(_))
     and rose.class_count == bins.classes.floors.size
@@ -37,22 +38,33 @@ pub spec fn is_rose_of(rose: Rose, seconds: [Second], bins: Bins) -> Bool {
     }
 }
 
-// What one second adds to a cell, in the unit of `sectors.overlap`. Only a wind adds anything.
+// What one second adds to a cell, in a unit that makes a second weigh the same in every era. Only a
+// wind adds anything.
 spec fn share(condition: Condition, cell: Int, bins: Bins) -> Int {
-  :wind(speed, reported) = condition else return 0
+  :wind(_, _, era) = condition else return 0
+  mounted = bins.mountings.get(era) else return 0
+  multiple_of_widths(bins.mountings) / mounted.vane.arc_width()
+    * arc_share(condition, cell, bins, mounted)
+}
+
+// The same for one vane, in the unit of `sectors.overlap`.
+spec fn arc_share(condition: Condition, cell: Int, bins: Bins, mounted: Mounting) -> Int {
+  :wind(speed, reported, _) = condition else return 0
   class_count = bins.classes.floors.size
   if cell % class_count != bins.classes.index_of(speed) { return 0 }
   sectors.overlap(
     bins.sectors,
     cell / class_count,
-    bins.vane.arc_center(reported),
-    bins.vane.arc_width(),
+    mounted.arc_center(reported),
+    mounted.vane.arc_width(),
   )
 }
 
 // Whether the arc that a report stands for has any part in a sector.
-pub spec fn Bins.reaches(self, reported: Bearing, sector: Int) -> Bool {
-  sectors.overlap(@sectors, sector, @vane.arc_center(reported), @vane.arc_width()) != 0
+pub spec fn Bins.reaches(self, reported: Bearing, era: Size, sector: Int) -> Bool {
+  @mountings.get(era) is some(mounted)
+    and sectors.overlap(@sectors, sector, mounted.arc_center(reported), mounted.vane.arc_width())
+      != 0
 }
 
 pub spec fn Rose.is_empty_toward(self, sector: Int) -> Bool {
@@ -64,7 +76,7 @@ pub spec fn Rose.is_empty_toward(self, sector: Int) -> Bool {
 pub proof fn no_wind_no_petal(rose: Rose, seconds: [Second], bins: Bins, sector: Int) {
   require is_rose_of(rose, seconds, bins)
   require every second in seconds {
-    if second.condition is :wind(_, reported) { not bins.reaches(reported, sector) }
+    if second.condition is :wind(_, reported, era) { not bins.reaches(reported, era, sector) }
   }
 
   claim rose.is_empty_toward(sector)
@@ -81,56 +93,89 @@ pub fn Rose.new(spans: [Span], bins: Bins) -> Rose {
   // Nor does a calm count toward the mean direction.
   claim before compass.Mean.add(_, bearing, seconds) {
     any span in spans {
-      span.condition is :wind(_, reported)
-        and bearing == bins.vane.arc_center(reported)
+      span.condition is :wind(_, reported, era)
+        and bins.mountings.get(era) is some(mounted)
+        and bearing == mounted.arc_center(reported)
         and seconds == span.end - span.start
     }
   }
 
-  class_count = bins.classes.count()
-  width = bins.vane.arc_width()
-
-  // Weights count exact fractions of a second, so that nothing is rounded until the end.
-  weight_per_second = width * bins.sectors
-  var weights = List.filled(bins.sectors * class_count, 0)
   var calm = 0, excluded = 0, mean = compass.Mean()
-  for at, span in spans {
-    invariant weights.sum() == spans[..at].sum(windy_seconds) * weight_per_second
-    invariant calm == spans[..at].sum(calm_seconds)
-    invariant spans[..at].sum(windy_seconds) + calm + excluded
-      == spans[..at].sum(done => done.seconds())
-    invariant weights.size == bins.sectors * class_count and calm >= 0 and excluded >= 0
-    invariant every weight in weights { weight >= 0 }
-    invariant every cell, weight in weights {
-      weight == spans[..at].sum(done => share(done.condition, cell, bins) * (done.end - done.start))
-    }
-
+  for span in spans {
     match span.condition {
-      :wind(speed, reported) => {
-        center = bins.vane.arc_center(reported)
-        overlaps = sectors.overlaps(bins.sectors, center, width)
-        add_wind(edit weights, overlaps, bins.classes.index_of(speed), class_count, span.seconds())
-        mean.add(center, span.seconds())
-      }
+      :wind(_, _, _) => {}
       :calm => calm += span.seconds()
       :excluded(_) => excluded += span.seconds()
     }
   }
 
+  common_width = mounting.common_width(bins.mountings)
+  weights = weigh_eras(spans, bins, common_width, edit mean)
+
   proof timeline.count_by_seconds(spans)
   prove every cell, weight in weights {
-    weight == seconds_of(spans).sum(second => share(second.condition, cell, bins))
+    weight.value() == seconds_of(spans).sum(second => share(second.condition, cell, bins))
   } by {
     timeline.sum_by_seconds(spans, condition => share(condition, cell, bins))
   }
 
   Rose {
-    cells: whole_seconds(weights, weight_per_second),
-    class_count,
+    cells: whole_seconds(weights, common_width.mul_int(bins.sectors)),
+    class_count: bins.classes.count(),
     calm,
     excluded,
     mean_bearing: mean.bearing(),
   }
+}
+
+// Weights count exact fractions of a second, so that nothing is rounded until the end. Rounding
+// each era by itself could put a cell a second out for each.
+fn weigh_eras(
+  spans: [Span],
+  bins: Bins,
+  common_width: big.Integer,
+  edit mean: compass.Mean,
+) -> List<big.Integer> {
+  var weights = List.filled(bins.sectors * bins.classes.count(), big.Integer.from_int(0)), at = 0
+  while at < spans.size {
+    var end = at + 1
+    if spans[at].condition is :wind(_, _, era) {
+      while end < spans.size and fits_era(spans[end], era) { end += 1 }
+      mounted = bins.mountings[era]
+      added = weigh(spans[at..end], bins, mounted, edit mean)
+      add_scaled(edit weights, added, mounted.arcs_in(common_width).quotient)
+    }
+
+    at = end
+  }
+
+  weights
+}
+
+fn fits_era(span: Span, era: Size) -> Bool {
+  :wind(_, _, own) = span.condition else return true
+  own == era
+}
+
+// Shares one era's winds among the cells, in the unit of `sectors.overlaps`, and adds them to the
+// mean.
+fn weigh(spans: [Span], bins: Bins, mounted: Mounting, edit mean: compass.Mean) -> List<Int> {
+  class_count = bins.classes.count()
+  width = mounted.vane.arc_width()
+  var weights = List.filled(bins.sectors * class_count, 0)
+  for span in spans {
+    :wind(speed, reported, _) = span.condition else continue
+    center = mounted.arc_center(reported)
+    overlaps = sectors.overlaps(bins.sectors, center, width)
+    add_wind(edit weights, overlaps, bins.classes.index_of(speed), class_count, span.seconds())
+    mean.add(center, span.seconds())
+  }
+
+  weights
+}
+
+fn add_scaled(edit weights: List<big.Integer>, added: [Int], factor: big.Integer) {
+  for cell, weight in added { weights[cell] = weights[cell].add(factor.mul_int(weight)) }
 }
 
 fn add_wind(
@@ -153,23 +198,27 @@ fn add_wind(
 }
 
 // Each cell's fraction of a second is carried on to the next, so that none is lost.
-fn whole_seconds(weights: [Int], per_second: Int) -> List<Int> {
-  require per_second > 0
-  claim result.sum() == weights.sum().floor_div(per_second)
+fn whole_seconds(weights: [big.Integer], per_second: big.Integer) -> List<Int> {
+  spec one = per_second.value()
+  proved require one > 0
+  claim result.sum() == total_weight(weights).floor_div(one)
   claim result.size == weights.size
-  claim every at, cell in result { (cell * per_second - weights[at]).abs() < per_second }
+  claim every at, cell in result { (cell * one - weights[at].value()).abs() < one }
 
-  var cells = List<Int>(), carry = 0
+  var cells = List<Int>(), carry = big.Integer.from_int(0)
   for at, weight in weights {
-    invariant 0 <= carry < per_second and cells.sum() * per_second + carry == weights[..at].sum()
+    invariant 0 <= carry.value() < one
+      and cells.sum() * one + carry.value() == total_weight(weights[..at])
 
-    due = weight + carry
-    cells.push(due.floor_div(per_second))
-    carry = due.floor_mod(per_second)
+    due = weight.add(carry).div_rem_floor(per_second) else panic("a second has some weight")
+    cells.push(due.quotient.to_int() else panic("a cell holds no more than the period"))
+    carry = due.remainder
   }
 
   cells
 }
+
+spec fn total_weight(weights: [big.Integer]) -> Int { weights.sum(weight => weight.value()) }
 
 pub spec fn Rose.sector_count(self) -> Int { @cells.size / @class_count }
 

@@ -1,12 +1,18 @@
 import ./classes { Classes }
 import ./helpers { hour, hourly, wind_from }
+import ./mounting { Mounting }
 import ./rose { Bins }
 import ./timeline { Condition }
 import ./vane { Vane }
 
 // An hour of north wind, and then some hours of something else.
 fn north_then(hours: Size, condition: Condition) -> Rose {
-  bins = Bins { sectors: 8, classes: Classes { floors: [0.5] }, vane: Vane { points: 8 } }
+  bins = Bins {
+    sectors: 8,
+    classes: Classes { floors: [0.5] },
+    mountings: [Mounting { vane: Vane { points: 8 } }],
+  }
+
   Rose(hourly([wind_from(0)] + List.filled(hours, condition)), bins)
 }
 

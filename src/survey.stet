@@ -3,6 +3,7 @@ import zone { Zone }
 import ./classes
 import ./history { History, Skip }
 import ./jams { Jam }
+import ./mounting { Mounting }
 import ./readings { Instant, Reading }
 import ./rose { Bins, Rose, accounted_seconds, is_rose_of }
 import ./scale { Scale }
@@ -72,7 +73,7 @@ pub proof fn calms_draw_nothing(readings: [Reading], survey: Survey, sector: Int
     if reading.speed is some(speed)
         and speed >= survey.settings.calm_below
         and reading.bearing is some(bearing) {
-      not survey.bins.reaches(bearing, sector)
+      not survey.bins.reaches(bearing, survey.settings.history.era_at(reading.at), sector)
     }
   }
 
@@ -81,7 +82,7 @@ pub proof fn calms_draw_nothing(readings: [Reading], survey: Survey, sector: Int
 
   spec seconds = each_second(readings, survey)
   prove every second in seconds {
-    if second.condition is :wind(_, bearing) { not survey.bins.reaches(bearing, sector) }
+    if second.condition is :wind(_, bearing, era) { not survey.bins.reaches(bearing, era, sector) }
   }
 
   rose.no_wind_no_petal(survey.whole, seconds, survey.bins, sector)
@@ -117,13 +118,14 @@ pub fn make(take readings: List<Reading>, settings: Settings) -> Survey? {
   claim if result is some(survey) {
     identical(survey.settings, settings)
       and survey.bins.sectors == settings.sectors
-      and (settings.vane_points is none or settings.vane_points == survey.bins.vane.points)
+      and (settings.vane_points is none
+        or settings.vane_points == survey.bins.mountings[0].vane.points)
   }
 
   // The jams are judged on these readings, by the owner's limit if there is one.
   claim if result is some(survey) {
     said = timeline.spans(in_order, settings.calm_below, settings.longest_hold, settings.history)
-    limit = settings.jam_limit else jams.usual_limit(survey.bins.vane.points).seconds()
+    limit = settings.jam_limit else jams.usual_limit(survey.bins.mountings[0].vane.points).seconds()
     jams.misses_no_start(survey.jams, said, limit)
       and jams.lists_plain_jams(survey.jams, said, limit)
       and jams.notes_flickering_jams(survey.jams, said, limit)
@@ -149,7 +151,7 @@ pub fn make(take readings: List<Reading>, settings: Settings) -> Survey? {
   bins = Bins {
     sectors: settings.sectors,
     classes: classes.choose(spans, settings.calm_below),
-    vane: station_vane,
+    mountings: List.filled(settings.history.changes.size + 1, Mounting { vane: station_vane }),
   }
 
   whole = Rose(spans, bins)

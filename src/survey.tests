@@ -97,7 +97,7 @@ fn expect_round(points: vane.Points, mounted_at: Bearing, logger: Logger, count:
   })
 
   found = make(readings, settings_with(count)) else panic("the readings cover some time")
-  expect found.bins.vane.points == points
+  expect found.bins.mountings[0].vane.points == points
 
   fair = F64(points * 600) / F64(count)
   for petal in found.whole.petals() { expect (F64(petal.sum()) - fair).abs() <= slack(points) }
@@ -175,7 +175,7 @@ test "a vane is found among glitches, however rare some of its positions are" (
 
   // If the common positions are within 2° of one another, they'd otherwise make a jam.
   settings = Settings { ..settings_with(16), jam_limit: 600 * bearings.size }
-  found = survey_of(bearings, settings).bins.vane.points
+  found = survey_of(bearings, settings).bins.mountings[0].vane.points
 
   // From 179 positions up, whole degrees and a glitch can be just what a finer vane would report.
   can_pass = points >= 179 and logger is :nearest_degree | :whole_degrees
@@ -238,7 +238,11 @@ test "winds either side of north average to north, however often each is logged"
   expect found.seasonal[0].mean_bearing == mean
 
   // The positions of a vane that's turned are only known to within its logger's rounding.
-  expect if found.bins.vane.offset == 0 { mean == 0 } else { compass.distance(mean, 0) < degree }
+  expect if found.bins.mountings[0].vane.offset == 0 {
+    mean == 0
+  } else {
+    compass.distance(mean, 0) < degree
+  }
 }
 
 test "where the vane pointed in a calm changes nothing" (entries: List<(Entry, Bool, Bearing?)>) {

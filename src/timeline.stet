@@ -14,7 +14,8 @@ pub table Exclusion | label: Str {
   skipped           | "skipped time"
 }
 
-pub type Condition = wind(speed: Speed, bearing: Bearing) | calm | excluded(Exclusion)
+// A wind has its bearing as it was reported, and the number of the era that it was read in.
+pub type Condition = wind(speed: Speed, bearing: Bearing, era: Size) | calm | excluded(Exclusion)
 
 pub data Span { start: Instant, end: Instant, condition: Condition } where start < end
 
@@ -25,14 +26,16 @@ pub type Length = Size where it >= 1
 
 // A vane points anywhere in still air, so a calm's direction is dropped here, before anything can
 // count it.
-fn condition_of(reading: Reading, calm_below: Speed) -> Condition {
+fn condition_of(reading: Reading, calm_below: Speed, era: Size) -> Condition {
   claim (result is :calm) == (reading.speed is some(measured) and measured < calm_below)
-  claim if result is :wind(speed, bearing) { reading.speed == speed and reading.bearing == bearing }
+  claim if result is :wind(speed, bearing, _) {
+    reading.speed == speed and reading.bearing == bearing
+  }
 
   speed = reading.speed else return :excluded(:incomplete)
   if speed < calm_below { return :calm }
   bearing = reading.bearing else return :excluded(:incomplete)
-  :wind(speed, bearing)
+  :wind(speed, bearing, era)
 }
 
 // Each reading lasts until the next one or a skip, or for `longest_hold` if that's sooner, so that
@@ -63,7 +66,8 @@ pub fn spans(
     reading = readings[latest]
     var end = readings[latest + 1].at, condition = Condition.excluded(:gap)
     if reading.at == start {
-      (end, condition) = (min(end, start + longest_hold), condition_of(reading, calm_below))
+      end = min(end, start + longest_hold)
+      condition = condition_of(reading, calm_below, history.era_at(start))
     }
 
     if history.skips.get(next_skip) is some(skip) {

@@ -2,7 +2,7 @@
 part of timeline
 
 pub spec fn windy_seconds(span: Span) -> Int {
-  if span.condition is :wind(_, _) { span.end - span.start } else { 0 }
+  if span.condition is :wind(_, _, _) { span.end - span.start } else { 0 }
 }
 
 pub spec fn calm_seconds(span: Span) -> Int {
@@ -39,7 +39,7 @@ pub spec fn reported(
   if history.skips.any(skip => skip.start <= at and latest.at < skip.end) { return :excluded(:gap) }
   match (latest.speed, latest.bearing) {
     (some(speed), _) if speed < calm_below => :calm
-    (some(speed), some(bearing)) => :wind(speed, bearing)
+    (some(speed), some(bearing)) => :wind(speed, bearing, history.era_at(latest.at))
     else => :excluded(:incomplete)
   }
 }
@@ -76,7 +76,7 @@ pub proof fn sum_by_seconds(spans: [Span], worth: fn(Condition) -> Int) {
 
 pub proof fn count_by_seconds(spans: [Span]) {
   spec seconds = seconds_of(spans)
-  claim seconds.count(second => second.condition is :wind(_, _)) == spans.sum(windy_seconds)
+  claim seconds.count(second => second.condition is :wind(_, _, _)) == spans.sum(windy_seconds)
   claim seconds.count(second => second.condition is :calm) == spans.sum(calm_seconds)
   claim seconds.count(second => second.condition is :excluded(_)) == spans.sum(excluded_seconds)
   claim spans.sum(windy_seconds) + spans.sum(calm_seconds) + spans.sum(excluded_seconds)

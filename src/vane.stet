@@ -137,7 +137,7 @@ fn Ranking.fit_from(self, lowest: Bearing, points: Points) -> Fit? {
 fn count_visits(spans: [Span]) -> Map<Bearing, Int> {
   var visits = Map<Bearing, Int>(), previous: Bearing? = none
   for span in spans {
-    if span.condition is :wind(_, bearing) and previous != bearing {
+    if span.condition is :wind(_, bearing, _) and previous != bearing {
       visits.increment(bearing)
       previous = bearing
     }
