@@ -27,6 +27,13 @@ pub fn History.era_at(self, at: Int) -> Size {
   @changes.partition_point(change => change.at <= at)
 }
 
+// The change that begins an era. Era 0's is before all times, and has both values blank.
+pub fn History.opening(self, era: Size) -> Change {
+  require era <= @changes.size
+
+  if era == 0 { Change { at: Int.min_value() } } else { @changes[era - 1] }
+}
+
 pub data Error { line: Int, problem: Problem }
 
 pub type Problem =

@@ -42,7 +42,7 @@ type Run {
 
 // Excludes each jam from the timeline, with its strays. Its calms go too, since keeping them while
 // dropping its winds would make the season look calmer than it was.
-pub fn set_aside(edit spans: List<Span>, limit: Length) -> List<Jam> {
+pub fn set_aside(edit spans: [Span], limit: Length) -> List<Jam> {
   proved require timeline.is_in_order(spans)
   claim spans.sum(span => span.seconds()) == (old spans).sum(span => span.seconds())
 

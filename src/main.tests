@@ -553,7 +553,7 @@ test "skips may overlap one another, an outage and the ends of the period" with 
     """
   opening = """
     Period: 2026-01-10 00:00 to 2026-01-10 03:50
-    Vane: 8 positions
+    Vane: 8 positions: 2026-01-10 00:00 to 2026-01-10 03:50
     Calm: below 0.5 m/s
     Excluded for no readings: 5400 s
     Excluded for incomplete readings: 0 s
@@ -579,7 +579,7 @@ test "to a jam, a skip is an outage" with scenarios {
   input = winds_from(List.filled(6, 200) + [90, 90] + List.filled(22, 200))
   opening = """
     Period: 2026-01-10 00:00 to 2026-01-10 04:50
-    Vane: 360 positions
+    Vane: 360 positions: 2026-01-10 00:00 to 2026-01-10 04:50
     Calm: below 0.5 m/s
     Excluded for no readings: 0 s
     Excluded for incomplete readings: 0 s
@@ -616,5 +616,140 @@ test "the history is never overwritten" with scenarios {
       == refused(2, "--out would overwrite the history in history.txt")
     expect read_file("history.txt") == "vane,2026-01-10,16,\n"
     expect run_command("in.csv --history history.txt -o out") == CommandResult {}
+  })
+}
+
+test "each era's vane is found from its own readings" with scenarios {
+  eights = List.filled_by(8, i => i * 45)
+  sixteens = List.filled_by(17, i => i * 45 / 2)
+  opening = """
+    Period: 2026-01-10 00:00 to 2026-01-10 04:00
+    Vane: 8 positions: 2026-01-10 00:00 to 2026-01-10 01:20
+    Vane: 16 positions: 2026-01-10 01:20 to 2026-01-10 04:00
+    Calm: below 0.5 m/s
+    Excluded for no readings: 0 s
+    Excluded for incomplete readings: 0 s
+    Excluded for a jammed vane: 0 s
+    Excluded for skipped time: 0 s
+
+    Whole period: 14400 s = 14400 s of petals + 0 s calm + 0 s excluded
+    Mean direction: none, as the winds cancel out
+    """
+  expect_history(
+    "",
+    "vane,2026-01-10 01:20,,",
+    winds_from(eights + sixteens),
+    opening,
+    List.filled(16, 900),
+  )
+}
+
+test "a reading keeps its era for as long as it lasts, and --vane fills a blank" with scenarios {
+  entries = """
+    # Newest first
+    vane,2027-01-01,8,90
+
+     vane , 2026-01-10 00:30 , , 20.0
+    vane,2025-06-01,4,-22.50
+    vane,2024-01-01,16,5
+    """
+  input = """
+    time,speed,direction
+    2026-01-10 00:00,1,0
+    2026-01-10 00:40,1,350
+    2026-01-10 01:00,0,180
+    2026-01-10 01:10,1,0
+    """
+  opening = """
+    Period: 2026-01-10 00:00 to 2026-01-10 01:10
+    Vane: 4 positions, turned -22.5°: 2026-01-10 00:00 to 2026-01-10 00:30
+    Vane: 360 positions, turned +20°: 2026-01-10 00:30 to 2026-01-10 01:10
+    Calm: below 0.5 m/s
+    Excluded for no readings: 0 s
+    Excluded for incomplete readings: 0 s
+    Excluded for a jammed vane: 0 s
+    Excluded for skipped time: 0 s
+
+    Whole period: 4200 s = 3600 s of petals + 600 s calm + 0 s excluded
+    Mean direction: NNW (348°)
+    """
+  expect_history("--sectors 4 --vane 360", entries, input, opening, [3000, 0, 0, 600])
+}
+
+test "jams are found in each era alone, by its own vane's limit, and are listed turned"
+    with scenarios {
+  entries = """
+    vane,2026-01-10,16,
+    vane,2026-01-10 06:00,360,90
+    vane,2026-01-10 12:00,360,90
+    """
+  var input = "time,speed,direction\n"
+  for i in 0..36 { input.add("{1_768_003_200 + i * 1800},1,180\n") }
+  opening = """
+    Period: 2026-01-10 00:00 to 2026-01-10 17:30
+    Vane: 16 positions: 2026-01-10 00:00 to 2026-01-10 06:00
+    Vane: 360 positions, turned +90°: 2026-01-10 06:00 to 2026-01-10 12:00
+    Vane: 360 positions, turned +90°: 2026-01-10 12:00 to 2026-01-10 17:30
+    Calm: below 0.5 m/s
+    Excluded for no readings: 0 s
+    Excluded for incomplete readings: 0 s
+    Excluded for a jammed vane: 21600 s
+    Excluded for skipped time: 0 s
+    Jammed at W (270°): 2026-01-10 06:00 to 2026-01-10 12:00
+
+    Whole period: 63000 s = 41400 s of petals + 0 s calm + 21600 s excluded
+    Mean direction: SW (223°)
+    """
+  expect_history("--sectors 4", entries, input, opening, [0, 0, 21_600, 19_800])
+}
+
+test "a history's times are the station's, and a skip is shared between seasons" with scenarios {
+  entries = """
+    skip,2026-02-28 23:40,2026-03-01T05:20:00Z,new mast
+    vane,2026-03-01,,180
+    """
+  input = """
+    time,speed,direction
+    2026-02-28 23:00,1,0
+    2026-02-28 23:20,1,0
+    2026-02-28 23:40,1,0
+    2026-03-01 00:00,1,0
+    2026-03-01 00:20,1,0
+    2026-03-01 00:40,1,0
+    2026-03-01 01:00,1,0
+    """
+  opening = """
+    Period: 2026-02-28 23:00 to 2026-03-01 01:00
+    Vane: 8 positions: 2026-02-28 23:00 to 2026-03-01 00:00
+    Vane: 8 positions, turned +180°: 2026-03-01 00:00 to 2026-03-01 01:00
+    Calm: below 0.5 m/s
+    Excluded for no readings: 0 s
+    Excluded for incomplete readings: 0 s
+    Excluded for a jammed vane: 0 s
+    Excluded for skipped time: 2400 s
+    Skipped: 2026-02-28 23:40 to 2026-03-01 00:20, new mast
+
+    Whole period: 7200 s = 4800 s of petals + 0 s calm + 2400 s excluded
+    Mean direction: none, as the winds cancel out
+    """
+  with_tool(() => {
+    write_file("h", entries)
+    tables =
+      run_command("--table --history h --sectors 4 --zone America/New_York", input: input).stdout
+    expect tables.starts_with(opening) and petal_totals(tables) == [2400, 0, 2400, 0]
+
+    account = "3600 s = 2400 s of petals + 0 s calm + 1200 s excluded"
+    expect tables.contains("Winter (Dec–Feb): {account}\nMean direction: N (0°)\n")
+    expect tables.contains("Spring (Mar–May): {account}\nMean direction: S (180°)\n")
+  })
+}
+
+test "an empty history only adds its one era's times and no skipped time" with scenarios {
+  with_tool(() => {
+    write_file("h", "")
+    expected = run_command("in.csv --table").stdout
+      .replace("positions", "positions: 2026-01-10 06:00 to 2026-01-10 09:00")
+      .replace("vane: 0 s\n", "vane: 0 s\nExcluded for skipped time: 0 s\n")
+    expect run_command("in.csv --table --history h").stdout == expected
   })
 }

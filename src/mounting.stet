@@ -19,6 +19,13 @@ pub fn Mounting.arc_center(self, reported: Bearing) -> Bearing {
   @turned(@vane.arc_center(reported))
 }
 
+// Such as "16 positions, turned -10°".
+pub fn Mounting.describe(self) -> Text {
+  if @turn == 0 { return "{@vane.points} positions" }
+  sign = if @turn > 0 { "+" } else { "" }
+  "{@vane.points} positions, turned {sign}{@turn.text().without_trailing_zeros()}°"
+}
+
 pub spec fn multiple_of_widths(mountings: [Mounting]) -> Int {
   claim result >= 1
 

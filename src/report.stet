@@ -1,6 +1,7 @@
 // Prints a survey as tables of exact seconds.
 import unicode
 import ./compass
+import ./eras { Era }
 import ./rose { Rose }
 import ./sectors
 import ./speeds
@@ -8,9 +9,10 @@ import ./survey { Survey }
 
 pub fn text(survey: Survey) -> Text {
   settings = survey.settings
+  vanes = survey.listed_eras().map(era => vane_line(era, survey))
   var report = """
     Period: {survey.describe_times(survey.start, survey.end)}
-    Vane: {survey.bins.mountings[0].vane.points} positions
+    {vanes.join("\n")}
     Calm: below {speeds.format(settings.calm_below)} {settings.unit.symbol}
 
     """
@@ -30,6 +32,12 @@ pub fn text(survey: Survey) -> Text {
 
   for (title, rose) in survey.titled_roses() { report.add(section(title, rose, survey)) }
   report
+}
+
+fn vane_line(era: Era, survey: Survey) -> Text {
+  line = "Vane: {era.mounting.describe()}"
+  if not survey.settings.shows_history { return line }
+  "{line}: {survey.describe_times(era.start, era.end)}"
 }
 
 fn section(title: Str, rose: Rose, survey: Survey) -> Text {

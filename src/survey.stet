@@ -1,9 +1,9 @@
 // Everything that the program finds out from the readings, ready to print or draw.
 import zone { Zone }
 import ./classes
+import ./eras { Era }
 import ./history { History, Skip }
 import ./jams { Jam }
-import ./mounting { Mounting }
 import ./readings { Instant, Reading }
 import ./rose { Bins, Rose, accounted_seconds, is_rose_of }
 import ./scale { Scale }
@@ -11,7 +11,7 @@ import ./seasons { Hemisphere, Season }
 import ./sectors
 import ./speeds { CalmLimit, Unit }
 import ./timeline { Exclusion, Length, Second, Span, seconds_of }
-import ./vane { Vane }
+import ./vane
 
 pub data Settings {
   unit: Unit,
@@ -31,7 +31,8 @@ pub data Survey {
   start: Instant,
   end: Instant,
   spans: List<Span>,
-  jams: List<Jam>,
+  eras: List<Era>,
+  jams: List<Jam>,  // Those of all the eras, turned.
   bins: Bins,
   whole: Rose,
   seasonal: List<Rose>,  // In the order of `Season.all`.
@@ -139,39 +140,25 @@ pub fn make(take readings: List<Reading>, settings: Settings) -> Survey? {
   end = readings[readings.size - 1].at
   if start == end { return none }
 
-  station_vane = find_vane(readings, settings)
   var spans = timeline.spans(readings, settings.calm_below, settings.longest_hold, settings.history)
-  found_jams = jams.set_aside(edit spans, settings.jam_limit_for(station_vane))
+  readings = []  // This makes room for the copy of the spans that finding a vane takes.
+  found_eras = eras.examine(edit spans, settings.history, settings.vane_points, settings.jam_limit)
+  found_jams = eras.turned_jams(found_eras)
   proof timeline.seconds_are(
     spans,
     start,
     end,
-    at => condition_at(readings, settings, found_jams, at),
+    at => condition_at(in_order, settings, found_jams, at),
   )
   bins = Bins {
     sectors: settings.sectors,
     classes: classes.choose(spans, settings.calm_below),
-    mountings: List.filled(settings.history.changes.size + 1, Mounting { vane: station_vane }),
+    mountings: found_eras.map(era => era.mounting),
   }
 
   whole = Rose(spans, bins)
   seasonal = roses_of(seasons.split(spans, settings.zone), bins)
-  Survey { settings, start, end, spans, jams: found_jams, bins, whole, seasonal }
-}
-
-// What a stuck vane reports says nothing about its positions, but finding the jams takes a guess at
-// those. The readings are in order.
-fn find_vane(readings: [Reading], settings: Settings) -> Vane {
-  claim settings.vane_points is none or settings.vane_points == result.points
-
-  var spans = timeline.spans(readings, settings.calm_below, settings.longest_hold, settings.history)
-  guess = vane.choose(spans, settings.vane_points)
-  if jams.set_aside(edit spans, settings.jam_limit_for(guess)).is_empty() { return guess }
-  vane.choose(spans, settings.vane_points)
-}
-
-fn Settings.jam_limit_for(self, station_vane: Vane) -> Length {
-  @jam_limit else jams.usual_limit(station_vane.points).seconds()
+  Survey { settings, start, end, spans, eras: found_eras, jams: found_jams, bins, whole, seasonal }
 }
 
 fn roses_of(parts: [List<Span>], bins: Bins) -> List<Rose> {
@@ -222,6 +209,14 @@ pub fn Survey.excluded_for(self, reason: Exclusion) -> Int {
   })
 
   @spans.sum(span => if span.condition == :excluded(reason) { span.seconds() } else { 0 })
+}
+
+// The part of each era that's in the period.
+pub fn Survey.listed_eras(self) -> List<Era> {
+  @eras.filter_map(era => {
+    (start, end) = try @cut_to_period(era.start, era.end)
+    Era { ..era, start, end }
+  })
 }
 
 // The part of each skip that's in the period.
