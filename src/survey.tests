@@ -1,4 +1,5 @@
 import ./compass { Bearing, degree, turn }
+import ./history { Change, Turn }
 import ./speeds { Speed }
 
 // Ten hours either side of the first midnight of spring 1970.
@@ -267,4 +268,126 @@ test "the coarser the vane, the more wind it may sit through" {
     readings.push(Reading { at: hours * 3600 - short_by, speed: 3, bearing: 0 })
     expect make(readings, settings)?.jams.size == count
   }
+}
+
+data Fitting {
+  points: vane.Points,
+  is_named: Bool,
+  mounted_at: Bearing,
+  logger: Logger,
+  turn: Turn,
+}
+
+test "even wind in each era draws a round rose, whatever the vanes and turns" (
+  fittings: Few<Fitting>,
+  count: sectors.Count,
+) {
+  var bearings = List<Bearing>(), changes = List<Change>(), allowed = 1.0
+  for each in fittings + fittings {
+    points: vane.Points? = if each.is_named { each.points } else { none }
+    changes.push(Change { at: bearings.size * 600, points, turn: each.turn })
+    for i in 0..each.points {
+      bearings.push(each.logger.write(each.mounted_at + i * turn / each.points))
+    }
+
+    // The petals are only rounded once.
+    allowed += slack(each.points) - 1.0
+  }
+
+  found = survey_of(bearings, Settings { ..settings_with(count), history: History { changes } })
+  fair = F64(bearings.size * 600) / F64(count)
+  for petal in found.whole.petals() { expect (F64(petal.sum()) - fair).abs() <= allowed }
+}
+
+// A reading that's repeated every ten minutes, which may be for long enough to jam.
+data Spell { speed: Speed?, bearing: Bearing, readings: Repeats }
+type Repeats = Int where 1 <= it <= 20
+type Spells = List<Spell> where 2 <= it.size <= 10
+
+fn logged(spells: [Spell]) -> List<Reading> {
+  var readings = List<Reading>()
+  for spell in spells {
+    for _ in 0..spell.readings {
+      readings.push(Reading {
+        at: instant(10 * readings.size),
+        speed: spell.speed,
+        bearing: spell.bearing,
+      })
+    }
+  }
+
+  readings
+}
+
+data Upkeep { changes: Few<(Minute, vane.Points?, Turn)>, skips: Few<(Minute, Minutes)> }
+
+fn Upkeep.history(self) -> History {
+  changes = @changes.map(((minute, points, by)) => Change { at: instant(minute), points, turn: by })
+  skips = @skips.map(((minute, length)) => Skip {
+    start: instant(minute),
+    end: instant(minute + length),
+    reason: "ice",
+  })
+
+  History {
+    changes: changes.sorted_by(change => change.at),
+    skips: skips.sorted_by(skip => skip.start),
+  }
+}
+
+fn through(readings: [Reading], past: History) -> Survey {
+  make(readings, Settings { ..settings_with(16), jam_limit: 3600, history: past })
+    else panic("the readings cover some time")
+}
+
+test "what's reported during a skip changes nothing" (
+  spells: Spells,
+  upkeep: Upkeep,
+  speed: Speed?,
+  bearing: Bearing?,
+) {
+  (readings, past) = (logged(spells), upkeep.history())
+  altered = readings.map(reading => {
+    is_skipped = past.skips.any(skip => skip.start <= reading.at < skip.end)
+    if is_skipped { Reading { at: reading.at, speed, bearing } } else { reading }
+  })
+
+  (found, expected) = (through(altered, past), through(readings, past))
+  expect found.spans == expected.spans and found.eras == expected.eras
+  expect found.bins == expected.bins and found.titled_roses() == expected.titled_roses()
+}
+
+test "no turn changes the petal, calm or excluded time" (spells: Spells, upkeep: Upkeep) {
+  past = upkeep.history()
+  unturned = History { ..past, changes: past.changes.map(change => Change { ..change, turn: 0 }) }
+  (found, expected) = (through(logged(spells), past), through(logged(spells), unturned))
+  expect found.whole.total() == found.end - found.start
+  expect account_of(found.whole) == account_of(expected.whole)
+  expect found.seasonal.map(account_of) == expected.seasonal.map(account_of)
+}
+
+test "each era is as if its readings had been charted alone" (spells: Spells, upkeep: Upkeep) {
+  (readings, past) = (logged(spells), upkeep.history())
+  found = through(readings, past)
+  var petal_time = 0
+  for number, era in found.eras {
+    own = readings.map(reading => if era.start <= reading.at < era.end {
+      reading
+    } else {
+      Reading { ..reading, speed: none }
+    })
+
+    alone = through(own, History { ..past, changes: [Change { ..past.opening(number), at: 0 }] })
+    expect era.mounting == alone.eras[1].mounting
+    expect found.jams.filter(jam => era.start <= jam.start < era.end) == alone.jams
+    petal_time += alone.whole.petal_time()
+  }
+
+  expect found.whole.petal_time() == petal_time
+}
+
+test "a reading keeps its era in the next season" {
+  readings = [-600, 600].map(offset => Reading { at: spring + offset, speed: 3, bearing: 0 })
+  found = through(readings, History { changes: [Change { at: spring - 300, turn: 90 }] })
+  expect found.seasonal[1].mean_bearing == 0
 }
