@@ -1,6 +1,7 @@
 // Lays out the whole picture: the whole period and the key on the left, and the seasons beside
 // them.
 import markup
+import ./history_notes
 import ./jam_notes
 import ./panel
 import ./scale { Scale }
@@ -24,14 +25,15 @@ pub fn draw(survey: Survey) -> Text {
   claim before Scale.reach(used, _, _) { used == survey.scale() }
 
   notes_top = header_height + 2 * panel.height + 20
-  height = notes_top + jam_notes.height(survey) + 12
+  (notes, notes_height) = foot(Point(margin, notes_top), survey)
+  height = notes_top + notes_height + 12
   shapes: List<Html> = [
     svg.box(Point(0, 0), F64(width), F64(height), "paper"),
     header(survey),
     roses(survey),
     key(Point(margin, header_height + panel.height + 24), survey),
     time_account(Point(margin, header_height + panel.height + 250), survey),
-    jam_notes.draw(Point(margin, notes_top), width - 2 * margin, survey),
+    notes,
   ]
   picture: Html = """
     <svg xmlns='http://www.w3.org/2000/svg' width='{width}' height='{height}' viewBox='0 0 {width} {height}'>
@@ -41,9 +43,20 @@ pub fn draw(survey: Survey) -> Text {
   picture.xml()
 }
 
+fn foot(corner: Point, survey: Survey) -> (Html, Int) {
+  room = width - 2 * margin
+  if survey.settings.shows_history { return history_notes.draw(corner, room, survey) }
+  (jam_notes.draw(corner, room, survey), jam_notes.height(survey))
+}
+
 fn header(survey: Survey) -> Html {
   period = survey.describe_times(survey.start, survey.end)
-  sharing = "{survey.bins.mountings[0].vane.points} vane positions shared among {survey.bins.sectors} sectors"
+  vanes = match survey.listed_eras() {
+    [only] => "{only.mounting.vane.points} vane positions"
+    several => "the vanes of {several.size} eras"
+  }
+
+  sharing = "{vanes} shared among {survey.bins.sectors} sectors"
   title = svg.text(Point(margin, 46), "title", "Where the wind came from")
   subtitle = svg.text(Point(margin, 70), "note", "{period} · {sharing} · all roses on one scale")
   "{title}{subtitle}"

@@ -1,9 +1,20 @@
 import zone { Zone }
+import ./history { Change, History, Skip }
 import ./readings { Reading }
 import ./sectors
 import ./survey { Settings }
 import ./timeline { Length }
 import ./vane
+
+// A reason may well say "NaN". Each row of one follows the line that clips it.
+fn without_reasons(picture: Str) -> Text {
+  var lines = picture.lines()
+  for at in 1..lines.size {
+    if lines[at - 1].starts_with("<svg x=") { lines[at] = lines[at].cut('>').0 }
+  }
+
+  lines.join("\n")
+}
 
 test "any readings and settings can be drawn" (
   readings: List<Reading>,
@@ -12,7 +23,9 @@ test "any readings and settings can be drawn" (
   count: sectors.Count,
   vane_points: vane.Points?,
   jam_limit: Length?,
+  past: (List<Change>, List<Skip>)?,
 ) {
+  (changes, skips) = past else ([], [])
   settings = Settings {
     unit: :mph,
     calm_below,
@@ -22,9 +35,14 @@ test "any readings and settings can be drawn" (
     jam_limit,
     zone: Zone.new_utc(),
     hemisphere: :south,
+    history: History {
+      changes: changes.sorted_by(change => change.at),
+      skips: skips.sorted_by(skip => skip.start),
+    },
+    shows_history: past is not none,
   }
 
   found = survey.make(readings, settings) else return
-  picture = draw(found)
+  picture = without_reasons(draw(found))
   expect not picture.contains("NaN") and not picture.lower_ascii().contains("inf")
 }

@@ -3,13 +3,13 @@ import markup
 import time
 import ./compass
 import ./panel
+import ./paragraph { row_height }
 import ./survey { Survey }
 import ./svg { Point }
 
-const bar_top = 16
-const bar_height = 16
-const list_top = 74
-const row_height = 20
+pub const bar_top = 16
+pub const bar_height = 16
+pub const list_top = 74
 
 // A jam of a few hours has to show on a bar of many years.
 const narrowest_mark = 2.0
@@ -20,36 +20,51 @@ pub fn height(survey: Survey) -> Int {
 }
 
 // The list has two columns.
-fn rows(survey: Survey) -> Int { survey.jams.size.ceil_div(2) }
+pub fn rows(survey: Survey) -> Int { survey.jams.size.ceil_div(2) }
 
 pub fn draw(corner: Point, width: Int, survey: Survey) -> Html {
-  if survey.jams.is_empty() {
-    return svg.text(corner, "note", "The vane never seemed jammed.")
-  }
+  if survey.jams.is_empty() { return no_jams(corner) }
 
   bar = corner.moved(0, bar_top)
-  var shapes: List<Html> = [
+  shapes: List<Html> = [
     svg.text(corner, "heading", "When the vane seemed jammed"),
-    svg.box(bar, F64(width), F64(bar_height), "period"),
-    year_labels(bar, width, survey),
+    time_bar(bar, width, survey),
+    jams(bar, corner.moved(0, list_top), width, survey),
   ]
+  "{shapes}"
+}
+
+fn no_jams(corner: Point) -> Html { svg.text(corner, "note", "The vane never seemed jammed.") }
+
+pub fn time_bar(bar: Point, width: Int, survey: Survey) -> Html {
+  "{svg.box(bar, F64(width), F64(bar_height), "period")}{year_labels(bar, width, survey)}"
+}
+
+// Marks each jam on the bar, and lists it from `corner`.
+pub fn jams(bar: Point, corner: Point, width: Int, survey: Survey) -> Html {
+  if survey.jams.is_empty() { return no_jams(corner) }
+
+  var shapes = List<Html>()
   for at, jam in survey.jams {
-    left = along(bar, width, jam.start, survey)
-    length = along(bar, width, jam.end, survey).x - left.x
-    shapes.push(svg.box(left, max(length, narrowest_mark), F64(bar_height), "jam"))
+    (left, length) = stretch(bar, width, jam.start, jam.end, survey)
+    shapes.push(svg.box(left, length, F64(bar_height), "jam"))
 
     (column, row) = (at / rows(survey), at % rows(survey))
     stuck = "stuck at {compass.describe(jam.bearing)} for {panel.rough_length(jam.end - jam.start)}"
     note = "{survey.describe_times(jam.start, jam.end)}, {stuck}"
-    shapes.push(
-      svg.text(corner.moved(column * width / 2, list_top + row * row_height), "label", note)
-    )
+    shapes.push(svg.text(corner.moved(column * width / 2, row * row_height), "label", note))
   }
 
   "{shapes}"
 }
 
-fn along(bar: Point, width: Int, at: Int, survey: Survey) -> Point {
+// The corner and the length of the mark for some time.
+pub fn stretch(bar: Point, width: Int, start: Int, end: Int, survey: Survey) -> (Point, F64) {
+  left = along(bar, width, start, survey)
+  (left, max(along(bar, width, end, survey).x - left.x, narrowest_mark))
+}
+
+pub fn along(bar: Point, width: Int, at: Int, survey: Survey) -> Point {
   Point { ..bar, x: bar.x + F64(width) * F64(at - survey.start) / F64(survey.end - survey.start) }
 }
 

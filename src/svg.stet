@@ -39,6 +39,13 @@ pub fn box(corner: Point, width: F64, height: F64, class: Str) -> Html {
   "<rect class='{class}' x='{x}' y='{y}' width='{number(width)}' height='{number(height)}'/>\n"
 }
 
+// Hides whatever part of the shapes is outside a box.
+pub fn clipped(corner: Point, width: Int, height: Int, shapes: Html) -> Html {
+  (x, y) = (number(corner.x), number(corner.y))
+  view = "{x} {y} {width} {height}"
+  "<svg x='{x}' y='{y}' width='{width}' height='{height}' viewBox='{view}'>\n{shapes}</svg>\n"
+}
+
 // The part of a ring that lies between two angles, which are less than 180° apart.
 pub fn wedge(center: Point, from: F64, to: F64, inner: F64, outer: F64, class: Str) -> Html {
   rim = "M{pair(center.toward(from, outer))} {arc(outer, 1, center.toward(to, outer))}"
