@@ -8,7 +8,7 @@ pub spec fn after_jams(condition: Condition, jams: [Jam], at: Int) -> Condition 
   if is_listed and condition is not :excluded(_) { :excluded(:jammed) } else { condition }
 }
 
-spec fn is_updated(span: Span, was: Span, jams: [Jam]) -> Bool {
+pub spec fn is_updated(span: Span, was: Span, jams: [Jam]) -> Bool {
   span.start == was.start
     and span.end == was.end
     and every at in was.start..was.end { span.condition == after_jams(was.condition, jams, at) }

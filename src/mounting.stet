@@ -16,6 +16,9 @@ pub fn Mounting.turned(self, bearing: Bearing) -> Bearing {
 // The middle of the arc that a report stands for. The turn comes last, since a logger's rounding
 // can only be undone on what it reported.
 pub fn Mounting.arc_center(self, reported: Bearing) -> Bearing {
+  spec apart = (result - @turned(reported)).abs()
+  claim apart < degree or apart > 359 * degree
+
   @turned(@vane.arc_center(reported))
 }
 
@@ -34,13 +37,31 @@ pub spec fn multiple_of_widths(mountings: [Mounting]) -> Int {
   if before % last.vane.arc_width() == 0 { before } else { before * last.vane.arc_width() }
 }
 
+pub proof fn each_width_divides(mountings: [Mounting], era: Size) {
+  require era < mountings.size
+
+  spec width = mountings[era].vane.arc_width()
+  spec multiple = multiple_of_widths(mountings)
+  claim multiple / width * width == multiple
+
+  spec before = multiple_of_widths(mountings[..mountings.size - 1])
+  spec last = mountings[mountings.size - 1].vane.arc_width()
+  if era < mountings.size - 1 {
+    each_width_divides(mountings[..mountings.size - 1], era)
+    division_is_unique(before * last, width, before / width * last, 0)
+  } else {
+    division_is_unique(before * last, width, before, 0)
+  }
+}
+
 // A multiple of the width of each vane's arcs. A few unusual vanes take it past any fixed size.
 pub fn common_width(mountings: [Mounting]) -> big.Integer {
   claim result.value() == multiple_of_widths(mountings)
-  claim every each in mountings { result.value() % each.vane.arc_width() == 0 }
 
   var common = big.Integer.from_int(1)
-  for each in mountings {
+  for at, each in mountings {
+    invariant common.value() == multiple_of_widths(mountings[..at])
+
     if not each.arcs_in(common).remainder.is_zero() {
       common = common.mul_int(each.vane.arc_width())
     }
@@ -50,5 +71,10 @@ pub fn common_width(mountings: [Mounting]) -> big.Integer {
 }
 
 pub fn Mounting.arcs_in(self, ticks: big.Integer) -> big.Division {
+  claim if ticks.value() >= 0 {
+    result.quotient.value() == ticks.value() / @vane.arc_width()
+      and result.remainder.value() == ticks.value() % @vane.arc_width()
+  }
+
   ticks.div_rem_floor(big.Integer.from_int(@vane.arc_width())) else panic("an arc has some width")
 }

@@ -1,4 +1,6 @@
 // Adds up stretches of time into one wind rose.
+part rose_proofs
+
 import big
 import ./classes { Classes }
 import ./compass { Bearing }
@@ -101,7 +103,10 @@ pub fn Rose.new(spans: [Span], bins: Bins) -> Rose {
   }
 
   var calm = 0, excluded = 0, mean = compass.Mean()
-  for span in spans {
+  for at, span in spans {
+    invariant calm == spans[..at].sum(calm_seconds)
+    invariant excluded == spans[..at].sum(timeline.excluded_seconds)
+
     match span.condition {
       :wind(_, _, _) => {}
       :calm => calm += span.seconds()
@@ -119,8 +124,10 @@ pub fn Rose.new(spans: [Span], bins: Bins) -> Rose {
     timeline.sum_by_seconds(spans, condition => share(condition, cell, bins))
   }
 
+  per_second = common_width.mul_int(bins.sectors)
+  proof division_is_unique(total_weight(weights), per_second.value(), spans.sum(windy_seconds), 0)
   Rose {
-    cells: whole_seconds(weights, common_width.mul_int(bins.sectors)),
+    cells: whole_seconds(weights, per_second),
     class_count: bins.classes.count(),
     calm,
     excluded,
@@ -136,14 +143,42 @@ fn weigh_eras(
   common_width: big.Integer,
   edit mean: compass.Mean,
 ) -> List<big.Integer> {
+  spec one_second = common_width.value() * bins.sectors
+  proved require common_width.value() == multiple_of_widths(bins.mountings)
+  claim result.size == bins.sectors * bins.classes.floors.size
+  claim total_weight(result) == spans.sum(windy_seconds) * one_second
+  claim every weight in result { weight.value() >= 0 }
+  claim every cell, weight in result { weight.value() == total_share(spans, cell, bins) }
+
   var weights = List.filled(bins.sectors * bins.classes.count(), big.Integer.from_int(0)), at = 0
   while at < spans.size {
+    invariant 0 <= at <= spans.size and weights.size == bins.sectors * bins.classes.floors.size
+    invariant total_weight(weights) == spans[..at].sum(windy_seconds) * one_second
+    invariant every weight in weights { weight.value() >= 0 }
+    invariant every cell, weight in weights {
+      weight.value() == total_share(spans[..at], cell, bins)
+    }
+
     var end = at + 1
     if spans[at].condition is :wind(_, _, era) {
-      while end < spans.size and fits_era(spans[end], era) { end += 1 }
+      while end < spans.size and fits_era(spans[end], era) {
+        invariant at < end <= spans.size and every i in at..end { fits_era(spans[i], era) }
+
+        end += 1
+      }
+
       mounted = bins.mountings[era]
       added = weigh(spans[at..end], bins, mounted, edit mean)
       add_scaled(edit weights, added, mounted.arcs_in(common_width).quotient)
+      prove total_weight(weights) == spans[..end].sum(windy_seconds) * one_second by {
+        era_adds_its_time(spans, at, end, bins, era)
+      }
+
+      prove every cell, weight in weights {
+        weight.value() == total_share(spans[..end], cell, bins)
+      } by {
+        era_adds_its_share(spans, at, end, cell, bins, era)
+      }
     }
 
     at = end
@@ -160,10 +195,22 @@ fn fits_era(span: Span, era: Size) -> Bool {
 // Shares one era's winds among the cells, in the unit of `sectors.overlaps`, and adds them to the
 // mean.
 fn weigh(spans: [Span], bins: Bins, mounted: Mounting, edit mean: compass.Mean) -> List<Int> {
+  claim result.size == bins.sectors * bins.classes.floors.size
+  claim result.sum() == spans.sum(windy_seconds) * (mounted.vane.arc_width() * bins.sectors)
+  claim every weight in result { weight >= 0 }
+  claim every cell, weight in result { weight == total_arc_share(spans, cell, bins, mounted) }
+
   class_count = bins.classes.count()
   width = mounted.vane.arc_width()
   var weights = List.filled(bins.sectors * class_count, 0)
-  for span in spans {
+  for at, span in spans {
+    invariant weights.size == bins.sectors * class_count
+    invariant weights.sum() == spans[..at].sum(windy_seconds) * (width * bins.sectors)
+    invariant every weight in weights { weight >= 0 }
+    invariant every cell, weight in weights {
+      weight == total_arc_share(spans[..at], cell, bins, mounted)
+    }
+
     :wind(speed, reported, _) = span.condition else continue
     center = mounted.arc_center(reported)
     overlaps = sectors.overlaps(bins.sectors, center, width)
@@ -175,7 +222,19 @@ fn weigh(spans: [Span], bins: Bins, mounted: Mounting, edit mean: compass.Mean) 
 }
 
 fn add_scaled(edit weights: List<big.Integer>, added: [Int], factor: big.Integer) {
-  for cell, weight in added { weights[cell] = weights[cell].add(factor.mul_int(weight)) }
+  proved require weights.size == added.size
+  claim weights.size == added.size
+  claim total_weight(weights) == total_weight(old weights) + factor.value() * added.sum()
+  claim every cell, was in old weights {
+    weights[cell].value() == was.value() + factor.value() * added[cell]
+  }
+
+  for cell, weight in added {
+    invariant total_weight(weights)
+      == total_weight(old weights) + factor.value() * added[..cell].sum()
+
+    weights[cell] = weights[cell].add(factor.mul_int(weight))
+  }
 }
 
 fn add_wind(
@@ -217,8 +276,6 @@ fn whole_seconds(weights: [big.Integer], per_second: big.Integer) -> List<Int> {
 
   cells
 }
-
-spec fn total_weight(weights: [big.Integer]) -> Int { weights.sum(weight => weight.value()) }
 
 pub spec fn Rose.sector_count(self) -> Int { @cells.size / @class_count }
 

@@ -119,19 +119,19 @@ pub fn make(take readings: List<Reading>, settings: Settings) -> Survey? {
   claim if result is some(survey) {
     identical(survey.settings, settings)
       and survey.bins.sectors == settings.sectors
-      and (settings.vane_points is none
-        or settings.vane_points == survey.bins.mountings[0].vane.points)
+      and survey.bins.mountings == survey.eras.map(era => era.mounting)
+      and survey.eras.size == settings.history.changes.size + 1
+      and every number, era in survey.eras {
+        era.is_as_given(settings.history, number, settings.vane_points)
+      }
   }
 
-  // The jams are judged on these readings, by the owner's limit if there is one.
+  // The jams are judged on these readings, in each era alone, by the owner's limit if there is one.
   claim if result is some(survey) {
     said = timeline.spans(in_order, settings.calm_below, settings.longest_hold, settings.history)
-    limit = settings.jam_limit else jams.usual_limit(survey.bins.mountings[0].vane.points).seconds()
-    jams.misses_no_start(survey.jams, said, limit)
-      and jams.lists_plain_jams(survey.jams, said, limit)
-      and jams.notes_flickering_jams(survey.jams, said, limit)
-      and survey.jams.all(jam => jams.is_jam_in(jam, said, limit))
-      and every i in 1..survey.jams.size { survey.jams[i - 1].end <= survey.jams[i].start }
+    survey.eras.all(era => era.has_own_jams(said, settings.jam_limit))
+      and survey.jams == eras.all_jams(survey.eras)
+      and eras.are_apart(survey.jams)
   }
 
   readings.sort_by(reading => reading.at)

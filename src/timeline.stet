@@ -58,9 +58,44 @@ pub fn spans(
     }
   }
 
+  // A wind's span starts in its own era.
+  claim every span in result {
+    if span.condition is :wind(_, _, era) { era == history.era_at(span.start) }
+  }
+
   var found = List<Span>(), start = readings[0].at, latest = 0, next_skip = 0
   while start < readings[readings.size - 1].at {
-    while readings[latest + 1].at <= start { latest += 1 }
+    invariant found.sum(span => span.seconds()) == start - readings[0].at
+    invariant is_in_order(found) and every span in found { span.end <= start }
+    invariant covers(found, readings[0].at, start)
+    invariant 0 <= latest < readings.size
+      and readings[latest].at <= start <= readings[readings.size - 1].at
+    invariant latest + 1 == readings.size or start <= readings[latest + 1].at
+    invariant 0 <= next_skip <= history.skips.size
+      and every i in 0..next_skip { history.skips[i].end <= start }
+    invariant every span in found {
+      every at in span.start..span.end {
+        span.condition == reported(readings, calm_below, longest_hold, history, at)
+      }
+    }
+
+    invariant every span in found {
+      if span.condition is :wind(_, _, era) { era == history.era_at(span.start) }
+    }
+
+    // No reading is part of the way through.
+    invariant readings[latest].at == start
+      or readings.get(latest + 1)?.at == start
+      or start - readings[latest].at >= longest_hold
+      or history.skips.any(skip => skip.start <= start and readings[latest].at < skip.end)
+
+    spec was = latest
+    while readings[latest + 1].at <= start {
+      invariant 0 <= latest < readings.size and (latest == was or readings[latest].at == start)
+
+      latest += 1
+    }
+
     while history.skips.get(next_skip) is some(skip) and skip.end <= start { next_skip += 1 }
 
     reading = readings[latest]
@@ -76,6 +111,13 @@ pub fn spans(
       } else {
         end = min(end, skip.start)
       }
+    }
+
+    prove every at in start..end {
+      condition == reported(readings, calm_below, longest_hold, history, at)
+    } by {
+      latest_is(readings, latest, at)
+      later_skips_start_later(history, next_skip)
     }
 
     found.push(Span { start, end, condition })

@@ -44,6 +44,25 @@ pub spec fn reported(
   }
 }
 
+// The speeds and directions that were reported during a skip change no second's condition.
+pub proof fn skips_hide_their_readings(
+  readings: [Reading],
+  altered: [Reading],
+  calm_below: Speed,
+  hold: Int,
+  history: History,
+  at: Int,
+) {
+  require altered.size == readings.size
+  require every i, reading in readings {
+    altered[i].at == reading.at
+      and (altered[i] == reading or history.skips.any(skip => skip.start <= reading.at < skip.end))
+  }
+
+  claim reported(altered, calm_below, hold, history, at)
+    == reported(readings, calm_below, hold, history, at)
+}
+
 // Whether the spans run from `start` to `end`, each beginning where the last one ended.
 pub spec fn covers(spans: [Span], start: Int, end: Int) -> Bool {
   if spans.size == 0 { return start == end }
@@ -98,5 +117,17 @@ pub proof fn seconds_are(spans: [Span], start: Int, end: Int, condition_at: fn(I
 
   if spans.last() is some(last) {
     seconds_are(spans[..spans.size - 1], start, last.start, condition_at)
+  }
+}
+
+proof fn latest_is(readings: [Reading], latest: Int, at: Int) {
+  require every i in 1..readings.size { readings[i - 1].at <= readings[i].at }
+  require 0 <= latest < readings.size - 1 and readings[latest].at <= at < readings[latest + 1].at
+  claim readings.last_where(reading => reading.at <= at) == readings[latest]
+}
+
+proof fn later_skips_start_later(history: History, first: Size) {
+  claim every i in first..history.skips.size {
+    history.skips[first].start <= history.skips[i].start
   }
 }
