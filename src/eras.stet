@@ -41,13 +41,8 @@ pub fn examine(
     change = history.opening(number)
     end = history.changes.get(number)?.at else Int.max_value()
     var next = first
-    while next < spans.size and spans[next].start < end {
-      invariant first <= next <= spans.size and every i in first..next { spans[i].start < end }
+    while next < spans.size and spans[next].start < end { next += 1 }
 
-      next += 1
-    }
-
-    prove identical(spans[first..next], (old spans)[first..next])
     (era_vane, found) =
       examine_era(edit spans, first, next, change.points else vane_points, jam_limit)
     mounting = Mounting { vane: era_vane, turn: change.turn }

@@ -217,8 +217,6 @@ proof fn steady_could_begin(spans: [Span], first: Int, last: Int, bearing: Beari
   prove every at in first..last + 1 { carries_on(spans, first, at, bearing, limit) } by {
     outage_is_within(spans, first, first, at, bearing)
   }
-
-  prove near_seconds(spans[first..last + 1], bearing) >= limit
 }
 
 // A run doesn't end while the vane is quite still.

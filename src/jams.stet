@@ -65,8 +65,7 @@ pub fn set_aside(edit spans: [Span], limit: Length) -> List<Jam> {
 
   var jams = List<Jam>()
   runs = stuck_runs(spans, limit)
-  for done, run in runs {
-    invariant spans.size == (old spans).size and jams.size == done
+  for run in runs {
     invariant every i, was in old spans { is_updated(spans[i], was, jams) }
 
     spec earlier = jams

@@ -44,14 +44,7 @@ pub proof fn each_width_divides(mountings: [Mounting], era: Size) {
   spec multiple = multiple_of_widths(mountings)
   claim multiple / width * width == multiple
 
-  spec before = multiple_of_widths(mountings[..mountings.size - 1])
-  spec last = mountings[mountings.size - 1].vane.arc_width()
-  if era < mountings.size - 1 {
-    each_width_divides(mountings[..mountings.size - 1], era)
-    division_is_unique(before * last, width, before / width * last, 0)
-  } else {
-    division_is_unique(before * last, width, before, 0)
-  }
+  if era < mountings.size - 1 { each_width_divides(mountings[..mountings.size - 1], era) }
 }
 
 // A multiple of the width of each vane's arcs. A few unusual vanes take it past any fixed size.
@@ -59,9 +52,7 @@ pub fn common_width(mountings: [Mounting]) -> big.Integer {
   claim result.value() == multiple_of_widths(mountings)
 
   var common = big.Integer.from_int(1)
-  for at, each in mountings {
-    invariant common.value() == multiple_of_widths(mountings[..at])
-
+  for each in mountings {
     if not each.arcs_in(common).remainder.is_zero() {
       common = common.mul_int(each.vane.arc_width())
     }

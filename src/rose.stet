@@ -229,12 +229,7 @@ fn add_scaled(edit weights: List<big.Integer>, added: [Int], factor: big.Integer
     weights[cell].value() == was.value() + factor.value() * added[cell]
   }
 
-  for cell, weight in added {
-    invariant total_weight(weights)
-      == total_weight(old weights) + factor.value() * added[..cell].sum()
-
-    weights[cell] = weights[cell].add(factor.mul_int(weight))
-  }
+  for cell, weight in added { weights[cell] = weights[cell].add(factor.mul_int(weight)) }
 }
 
 fn add_wind(

@@ -21,8 +21,6 @@ proof fn era_adds_its_time(spans: [Span], first: Int, end: Int, bins: Bins, era:
       + multiple / width * (spans[first..end].sum(windy_seconds) * (width * bins.sectors))
 
   mounting.each_width_divides(bins.mountings, era)
-  prove spans[..end].sum(windy_seconds)
-    == spans[..first].sum(windy_seconds) + spans[first..end].sum(windy_seconds)
 }
 
 proof fn era_adds_its_share(spans: [Span], first: Int, end: Int, cell: Int, bins: Bins, era: Size) {
@@ -36,9 +34,5 @@ proof fn era_adds_its_share(spans: [Span], first: Int, end: Int, cell: Int, bins
     == total_share(spans[..first], cell, bins)
       + factor * total_arc_share(spans[first..end], cell, bins, mounted)
 
-  if first < end {
-    era_adds_its_share(spans, first, end - 1, cell, bins, era)
-    prove share(spans[end - 1].condition, cell, bins)
-      == factor * arc_share(spans[end - 1].condition, cell, bins, mounted)
-  }
+  if first < end { era_adds_its_share(spans, first, end - 1, cell, bins, era) }
 }

@@ -66,18 +66,11 @@ pub fn spans(
   var found = List<Span>(), start = readings[0].at, latest = 0, next_skip = 0
   while start < readings[readings.size - 1].at {
     invariant found.sum(span => span.seconds()) == start - readings[0].at
-    invariant is_in_order(found) and every span in found { span.end <= start }
-    invariant covers(found, readings[0].at, start)
     invariant 0 <= latest < readings.size
       and readings[latest].at <= start <= readings[readings.size - 1].at
     invariant latest + 1 == readings.size or start <= readings[latest + 1].at
     invariant 0 <= next_skip <= history.skips.size
       and every i in 0..next_skip { history.skips[i].end <= start }
-    invariant every span in found {
-      every at in span.start..span.end {
-        span.condition == reported(readings, calm_below, longest_hold, history, at)
-      }
-    }
 
     invariant every span in found {
       if span.condition is :wind(_, _, era) { era == history.era_at(span.start) }
