@@ -5,7 +5,7 @@ import os
 import re
 import subprocess
 import sys
-from datetime import datetime
+from datetime import datetime, timedelta
 from pathlib import Path
 from xml.etree import ElementTree
 
@@ -42,6 +42,21 @@ assert any("16 vane positions shared among 36 sectors" in line for line in words
 jams = [line[:10] for line in words if "stuck at" in line]
 assert jams == sorted([f"{year}-01-18" for year in range(2023, 2033)] + ["2024-07-18"]), jams
 
+# Every kind of vane in turn, a skip every day, and a reason that's long and odd.
+with open("history.txt", "wb") as out:
+    for i in range(3650):
+        day = (datetime(2023, 1, 1) + timedelta(i)).date()
+        out.write(f"skip,{day} 06:00,{day} 06:10,oiled\n".encode())
+        if i % 10 == 0:
+            out.write(f"vane,{day},{4 + i // 10 % 357},{i % 360 - 179.75}\n".encode())
+    out.write(b"skip,2023-01-01 06:00,2023-01-01 06:05," + b"]]><&\0\r\xff\xef\xbf\xbe" * 100_000)
+
+check_accounts("years.csv", "--history history.txt --sectors 72")
+words = words_in_picture("years.csv --history history.txt")
+assert sum(line.endswith(", oiled") for line in words) == 3650
+assert sum(" positions, turned " in line for line in words) == 365
+assert words[words.index("Excluded: skipped time") + 1] == "2,190,000 s"
+
 # A wind that creeps round by 2° a year, with strays. Each reading begins a stretch of its own that
 # falls just short of the limit, and following them all would take far longer than the timeout.
 with open("steady.csv", "w") as out:
@@ -57,3 +72,6 @@ Path("ages.csv").write_text("time,speed,direction\n0001-01-01,500,359\n9998-12-3
 extremes = "--hold 99999999h --vane 4 --sectors 72"
 check_accounts("ages.csv", extremes)
 assert "500+" in words_in_picture(f"ages.csv {extremes}")
+
+Path("ages.txt").write_text("vane,0000-01-01,7,180\nskip,9998-01-01,9999-12-31 23:59,worn out\n")
+check_accounts("ages.csv", f"{extremes} --history ages.txt")
