@@ -3,7 +3,8 @@
 `windrose` turns a weather station's wind readings into an SVG, with a wind rose for the whole
 period and one for each season, all on one scale. It weights each reading by how long it lasted,
 sets calms aside, shares a coarse vane's directions among the chart's sectors, and chooses the speed
-classes. Periods when the vane seemed jammed are left out, and listed under the roses.
+classes. Periods when the vane seemed jammed are left out, and listed under the roses. A history
+can say when the vane was replaced or knocked askew, and which times to skip.
 
 ## Running it
 Build it, and try it on three years from a made-up station:
@@ -25,8 +26,9 @@ seconds. Directions are degrees or compass points, and say where the wind came f
 
 | Option | What it sets | Default |
 |-|-|-|
-| `-o FILE` | where to save the result. A file of readings is never replaced | it's printed |
+| `-o FILE` | where to save the result. The history or a file of readings is never replaced | it's printed |
 | `--table` | tables of exact seconds in place of the SVG | |
+| `--history FILE` | the changes of vane and the times to skip, as below | |
 | `--unit` | the speeds' unit: `mps`, `kmh`, `mph` or `knots` | `mps` |
 | `--calm SPEED` | anything slower is a calm | 0.5 m/s, 2 km/h, 1 mph or 1 knot |
 | `--hold TIME` | the longest that one reading lasts. The rest of a gap is excluded, so raise it if the station logs less often | `1h` |
@@ -40,7 +42,22 @@ seconds. Directions are degrees or compass points, and say where the wind came f
 | `--missing-speed TEXT`, `--missing-direction TEXT` | the same for one column alone, such as a speed of `255`. All the marks add up | |
 
 It exits with 1 for input that it can't use, 2 for a bad option, and 3 if it can't save the result.
-All the readings are held in memory. Ten years of one a minute take about 6 seconds and 650 MB.
+All the readings are held in memory. Ten years of one a minute take about 6 seconds and 550 MB.
+
+### A station's history
+Each line is an entry, in any order. Times are ISO 8601, in `--zone` unless they have an offset.
+
+    # Reads 10° too high
+    vane,2024-05-01,16,-10
+    skip,2025-01-03 08:00,2025-01-13,cups frozen
+
+- `vane,TIME,POSITIONS,TURN` begins an era, whose vane and jams are found from its own readings.
+  POSITIONS acts as `--vane` for it. TURN is from -180 to 180 degrees, with at most two decimals,
+  and is added to its directions. Either may be blank.
+- `skip,FROM,TO,REASON` excludes the time from FROM up to TO, and ignores the readings taken in it.
+  A date alone is the start of that day, so the skip above doesn't include 13 January.
+
+The tables and the SVG list the eras and the skips, and the SVG marks them on its time bar.
 
 ## Limits
 - Steady wind can pass for a jam, and so can a long calm between two winds from one direction. Raise
@@ -48,16 +65,16 @@ All the readings are held in memory. Ten years of one a minute take about 6 seco
 - A jam outlasts a stray, which is a lone wind over 45° away after 12 steady ones. Other glitches can
   hide a jam, and one that flickers can lose its tail. Give the glitch's value to
   `--missing-direction`, lower `--jam`, or blank the directions for that time.
-- A replaced or realigned vane can draw spokes, so chart the readings before and after separately.
+- A replaced or realigned vane can draw spokes, unless a `vane` entry in the history says when.
   So can a logger that averages or rounds to tens, or a vane of over 360 positions. Use fewer
   `--sectors`, or export the vane's own directions.
 - A file whose times all look like YYYYMMDDHH is refused, and a very short file of Unix seconds from
   the 2030s can look like that. Write its times as ISO 8601.
 
 ## What's proved, and what's tested
-The proofs are about runs that finish. They start from the readings and settings once those have
-been read, and end at the roses, jams and scale that are handed on to be printed or drawn. They
-assume Stet's claims about its own libraries, including time zones.
+The proofs are about runs that finish. They start from the readings, history and settings once
+those have been read, and end at the roses, jams and scale that are handed on to be printed or
+drawn. They assume Stet's claims about its own libraries, including time zones and big integers.
 
 Proved:
 - **The account.** Petal time, calm time and excluded time add up to the seconds from the earliest
@@ -66,16 +83,21 @@ Proved:
 - **Weighting by time.** Each second counts once, as what the latest reading said: a calm, a wind or
   incomplete. After `--hold` it's an outage, and a wind or a calm inside a listed jam is excluded.
   Each of the five roses has exactly the windy, calm and excluded seconds that this gives it.
+- **Skips.** A second in any skip is skipped, whatever else it would have been, and from a skip's
+  end to the next reading is an outage. What was reported during a skip changes no second of the
+  timeline that the result is made from. That it changes nothing else is only tested.
+- **Eras.** Each wind is shared out by the vane and the turn of the era in which it was read. Each
+  era has the times, the turn and any count of positions that were given for it.
 - **Seasons.** Each second is on the rose of its own season and no other. A season begins at the
   station's midnight. Up to the year 9997, that's also proved to match the month on the station's
   calendar, except while the clocks have gone back to an earlier date.
 - **Calms.** A sector that no wind reached has no petal on any rose, wherever the vane pointed in a
   calm. Only winds are put into a mean direction. Working out the mean is only tested.
 - **Fair shares.** Each speed class of each petal is less than a second from its fair share, which
-  is each wind's time by the part of its arc that's in that sector. An arc is one vane position
-  wide, and centered less than a degree from the reported direction. Arcs that fit together exactly
-  round the compass fill all sectors alike. Finding the vane and its positions is only tested, and
-  so is which class a speed is in.
+  is each wind's time by the part of its arc that's in that sector. That holds however many eras
+  there are. An arc is one vane position wide, and centered less than a degree from the reported
+  direction plus the turn. Arcs that fit together exactly round the compass fill all sectors alike.
+  Finding each vane and its positions is only tested, and so is which class a speed is in.
 - **Jams.** The time that's excluded for jams is just the wind and calm inside the listed ones,
   which don't overlap. Each begins and ends with a wind, and has at least 12 windy readings and
   `--jam` worth of wind within 2° of the first. Its other winds are strays, and it has no outage as
@@ -83,7 +105,8 @@ Proved:
   one. So a vane that stays within a degree of one direction through that much wind, with less than
   `--jam` of outages and incomplete readings, has a jam listed in that time. If it doesn't move at
   all, the jam covers all of it. The default limits and the search's speed are only tested. A listed
-  jam isn't proof that the vane was stuck, since a very steady wind looks the same.
+  jam isn't proof that the vane was stuck, since a very steady wind looks the same. These rules are
+  for each era's own readings, with skipped time as an outage, and a jam is listed with its turn.
 - **One scale.** The chart draws the five roses once each, and gives them all the same scale, whose
   outer ring reaches every petal of all five. Turning shares into lengths on the page, and the rings
   and their labels, are only tested.
@@ -91,14 +114,18 @@ Proved:
 Only tested, besides:
 - Even wind draws a round rose, for each vane from 4 to 360 positions that's found from the
   readings, with generated mountings, kinds of rounding and counts of sectors. Five vanes go through
-  the command.
+  the command. It stays round over several eras, with generated vanes and turns.
+- No turn changes the petal, calm or excluded time, and each era has the vane and the jams that its
+  readings would have alone.
+- A long or odd reason for a skip leaves a valid SVG, and is wrapped by an estimate of its width.
 - A vane is found among glitches, a named one draws no spokes if it misses some positions, and what
   a jammed one reports changes no rose.
 - Winds either side of north average to north, on generated readings. If the vane seems to be
   turned, that's to within a degree.
 - The jams, the petals and the excluded time agree with a minute-by-minute count on generated
   weather, and the SVG and the tables list those jams and that excluded time.
-- Local times are read rightly when the clocks go back, and saving never replaces readings.
+- Local times are read rightly when the clocks go back, and saving never replaces readings or the
+  history.
 - A mark for "no value" blanks just the cells with its value, in its own columns, and a file of
   dates and hours is refused.
 - Reading files and options, choosing the speed classes, the seasons' names, and the rest of what
