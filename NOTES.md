@@ -1,7 +1,10 @@
 # Notes
 
 ## Open questions
-None.
+- Should a range have its own vane and jams? The ticket only has the speed classes and the scale
+  chosen for the period. So vanes and jams are still found from all the readings, since a jam that
+  the range cut short would otherwise draw a petal, against rule 6. A range can therefore differ
+  from a file that was cut by hand.
 
 ## Rules that must always hold
 1. Petal time, calm time and excluded time add up to the whole period, to the second.
@@ -10,18 +13,21 @@ None.
 4. Winds just either side of north average to north.
 5. Wind that came evenly from all round in each era draws a round rose, for vanes of 4 to 360
    positions, any turns and any count of sectors.
-6. A jam, as it's defined below, draws no petal, and the chart says when it was.
+6. A jam, as it's defined below, draws no petal, however little of it is in the period, and the chart
+   says when that part was.
 7. All the seasonal roses share one scale, and every petal fits on it.
 8. Saving never overwrites the history that was given, or readings, which is any file with the time,
    speed and direction columns.
 9. A vane that stays within a degree of one direction through 12 windy readings and `--jam` of wind,
    in one era and with no outages, skips or incomplete readings, has a jam listed in that time,
-   whatever came before.
+   whatever came before. A range lists just the part of that jam that's in the period.
 10. Every wind in a listed jam is within 2° of its direction or is a stray, and none draws a petal.
 11. A mark for one column never changes how the other is read.
 12. The speeds and directions reported during a skip change nothing in the result.
 13. No turn changes the petal time, the calm time or the excluded time.
 14. Each part of a petal is within a second of its fair share, however many vanes there were.
+15. A range that covers all of the readings gives exactly the same result as no range.
+16. No time outside the period is counted or listed.
 
 ## Other rules
 - A cell that can't be read stops the run, with its file and line. That includes a speed above 500,
@@ -35,7 +41,7 @@ None.
 - A file with readings is refused if every time in it is ten digits that make a real date from 1900
   to 2099 and an hour from 00 to 24. Each file is judged alone. In any other file, ten digits are
   Unix seconds, even if they were meant as YYMMDDHHMM.
-- A reading describes the time after it, so the last one only ends the period.
+- A reading describes the time after it, so the last one counts for no time.
 - Of readings in the same second, the last one given counts, so overlapping exports do no harm.
 - A local time that happens twice, as the clocks go back, is taken as the one that continues the
   order of the rows around it, so those rows have to be as they were logged, or reversed. One that
@@ -59,7 +65,7 @@ None.
   its direction, and the jam runs as far as it goes.
 - A jam's calms are excluded with it. A calm's direction is ignored, even when finding jams.
 - A stray is one windy reading over 45° from a jam's direction, if the next is back within 2° and
-  the jam has had 12 since its start or its last stray. The period's last reading can't be that next
+  the jam has had 12 since its start or its last stray. The last reading of all can't be that next
   one. A stray is treated as a calm in the jam: it's excluded, counts toward neither the 12 readings
   nor `--jam`, and the outages on either side of it add up.
 - There are at most six speed classes, in the smallest round step that covers 99% of the windy time.
@@ -77,8 +83,9 @@ None.
   jams, it's an outage.
 - A skip ends the reading that's running, and from its end to the next reading is "no readings".
   Readings inside it are ignored, but must be readable, and can still begin or end the period.
-- In a history, a date alone is the start of that day, and a time that happens twice is the earlier.
-  Times may be in the years 0 to 9999, and are cut to whole seconds before they're compared.
+- In a history, `--from` and `--to`, a date alone is the start of that day, and a time that happens
+  twice is the earlier. Times may be in the years 0 to 9999, may have spaces around them, and are cut
+  to whole seconds before they're compared.
 - `vane` and `skip` are in lower case. A turn has no exponent, and no third decimal, even a 0. A
   comment may be indented. Bytes that aren't UTF-8 are read as U+FFFD.
 - A history is refused, with its file and line, for an unknown entry, a missing, extra or bad field,
@@ -90,3 +97,11 @@ None.
   them in place of the vane's positions.
 - The tables give a reason as it was written. The SVG wraps a long one, and shows U+FFFD for each
   control character or mark that changes the direction of text.
+- A range never changes what a second counts as. Vanes and jams are found from all the readings,
+  whatever their dates.
+- A listed jam's times and length are cut to the period, and it keeps its direction. It's left out
+  if it has no time in the period, but is listed if that time is only a calm, an outage or a skip.
+- A reading from before the period keeps its era's vane and turn, even if that era isn't listed.
+- A bad `--from` or `--to` is reported before any file is read.
+- With no readings, or readings at just one time that's in the range, the message is the same as
+  with no range. If that one time is outside the range, it's given as the earliest and the latest.
