@@ -42,7 +42,7 @@ test "any readings and settings can be drawn" (
     shows_history: past is not none,
   }
 
-  found = survey.make(readings, settings) else return
+  found = survey.make(readings, settings) catch :too_few_times { return }
   picture = without_reasons(draw(found))
   expect not picture.contains("NaN") and not picture.lower_ascii().contains("inf")
 }

@@ -128,8 +128,8 @@ fn save(options: Options, output: Str, format: readings.Format) {
 fn run(options: Options) {
   settings = options.settings()
   format = options.format(settings.zone)
-  found = survey.make(read_all(options.files, format), settings)
-    else fail Failure.bad_input("a rose needs readings from at least two different times")
+  logged = read_all(options.files, format)
+  found = survey.make(logged, settings) catch e { fail Failure.bad_input(e.message(settings.zone)) }
   output = if options.table { report.text(found) } else { chart.draw(found) }
   save(options, output, format) catch io.Error(e) { fail Failure.lost_output("{e}") }
 }

@@ -161,7 +161,7 @@ fn expect_model(spells: [Spell], lead: Int, limit: Int) -> List<Jam> {
     hemisphere: :north,
   }
 
-  found = survey.make(readings.reversed(), settings) else panic("the readings cover some time")
+  found = survey.make(readings.reversed(), settings)
   expect found.jams == expected
   expect tally_of(found.whole) == tally(minutes)
   turn_of_season = min(lead, minutes.size)

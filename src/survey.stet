@@ -4,6 +4,7 @@ import ./classes
 import ./eras { Era }
 import ./history { History, Skip }
 import ./jams { Jam }
+import ./period { Range }
 import ./readings { Instant, Reading }
 import ./rose { Bins, Rose, accounted_seconds, is_rose_of }
 import ./scale { Scale }
@@ -97,48 +98,46 @@ pub proof fn calms_draw_nothing(readings: [Reading], survey: Survey, sector: Int
   }
 }
 
-// The readings may be in any order. Returns none unless they cover some time.
-pub fn make(take readings: List<Reading>, settings: Settings) -> Survey? {
+// The readings may be in any order. Fails unless they cover some time.
+pub fn make(take readings: List<Reading>, settings: Settings) -> Survey {
   // The period runs from the earliest reading to the latest.
-  claim if result is some(survey) {
-    (old readings).all(reading => survey.start <= reading.at <= survey.end)
-      and (old readings).any(reading => reading.at == survey.start)
-      and (old readings).any(reading => reading.at == survey.end)
+  claim if succeeds {
+    (old readings).all(reading => result.start <= reading.at <= result.end)
+      and (old readings).any(reading => reading.at == result.start)
+      and (old readings).any(reading => reading.at == result.end)
   } else {
     (old readings).all(reading => reading.at == (old readings)[0].at)
   }
 
-  claim if result is some(survey) { accounted_seconds(survey.whole) == survey.end - survey.start }
-  claim if result is some(survey) {
-    survey.seasonal.sum(accounted_seconds) == survey.end - survey.start
+  claim if succeeds { accounted_seconds(result.whole) == result.end - result.start }
+  claim if succeeds {
+    result.seasonal.sum(accounted_seconds) == result.end - result.start
   }
 
   // The sort is stable, so of readings in the same second, the last one given is the latest.
   spec in_order = (old readings).sorted_by(reading => reading.at)
-  claim if result is some(survey) { survey.shows(each_second(in_order, survey)) }
-  claim if result is some(survey) {
-    identical(survey.settings, settings)
-      and survey.bins.sectors == settings.sectors
-      and survey.bins.mountings == survey.eras.map(era => era.mounting)
-      and survey.eras.size == settings.history.changes.size + 1
-      and every number, era in survey.eras {
+  claim if succeeds { result.shows(each_second(in_order, result)) }
+  claim if succeeds {
+    identical(result.settings, settings)
+      and result.bins.sectors == settings.sectors
+      and result.bins.mountings == result.eras.map(era => era.mounting)
+      and result.eras.size == settings.history.changes.size + 1
+      and every number, era in result.eras {
         era.is_as_given(settings.history, number, settings.vane_points)
       }
   }
 
   // The jams are judged on these readings, in each era alone, by the owner's limit if there is one.
-  claim if result is some(survey) {
+  claim if succeeds {
     said = timeline.spans(in_order, settings.calm_below, settings.longest_hold, settings.history)
-    survey.eras.all(era => era.has_own_jams(said, settings.jam_limit))
-      and survey.jams == eras.all_jams(survey.eras)
-      and eras.are_apart(survey.jams)
+    result.eras.all(era => era.has_own_jams(said, settings.jam_limit))
+      and result.jams == eras.all_jams(result.eras)
+      and eras.are_apart(result.jams)
   }
 
   readings.sort_by(reading => reading.at)
   prove readings == in_order
-  start = (try readings.first()).at
-  end = readings[readings.size - 1].at
-  if start == end { return none }
+  (start, end) = period.choose(readings, Range {})
 
   var spans = timeline.spans(readings, settings.calm_below, settings.longest_hold, settings.history)
   readings = []  // This makes room for the copy of the spans that finding a vane takes.
@@ -214,7 +213,7 @@ pub fn Survey.excluded_for(self, reason: Exclusion) -> Int {
 // The part of each era that's in the period.
 pub fn Survey.listed_eras(self) -> List<Era> {
   @eras.filter_map(era => {
-    (start, end) = try @cut_to_period(era.start, era.end)
+    (start, end) = try period.overlap((@start, @end), (era.start, era.end))
     Era { ..era, start, end }
   })
 }
@@ -222,20 +221,11 @@ pub fn Survey.listed_eras(self) -> List<Era> {
 // The part of each skip that's in the period.
 pub fn Survey.listed_skips(self) -> List<Skip> {
   @settings.history.skips.filter_map(skip => {
-    (start, end) = try @cut_to_period(skip.start, skip.end)
+    (start, end) = try period.overlap((@start, @end), (skip.start, skip.end))
     Skip { ..skip, start, end }
   })
 }
 
-fn Survey.cut_to_period(self, from: Int, to: Int) -> (Instant, Instant)? {
-  (start, end) = (max(from, @start), min(to, @end))
-  if start < end { (start, end) } else { none }
-}
-
 pub fn Survey.describe_times(self, start: Instant, end: Instant) -> Text {
-  "{@clock_time(start)} to {@clock_time(end)}"
-}
-
-fn Survey.clock_time(self, at: Instant) -> Text {
-  @settings.zone.format("%Y-%m-%d %H:%M", Moment.from_seconds(at))
+  period.describe(start, end, @settings.zone)
 }

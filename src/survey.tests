@@ -59,7 +59,7 @@ test "agrees with a count made minute by minute" (entries: List<Entry>, count: s
     Reading { at: instant(entry.minute), speed: entry.speed, bearing: entry.bearing }
   })
 
-  found = make(readings, settings_with(count)) else {
+  found = make(readings, settings_with(count)) catch :too_few_times {
     expect model(entries, 0, 1200) == Account {}
     return
   }
@@ -97,7 +97,7 @@ fn expect_round(points: vane.Points, mounted_at: Bearing, logger: Logger, count:
     Reading { at: i * 600, speed: 3, bearing: logger.write(mounted_at + i * turn / points) }
   })
 
-  found = make(readings, settings_with(count)) else panic("the readings cover some time")
+  found = make(readings, settings_with(count))
   expect found.bins.mountings[0].vane.points == points
 
   fair = F64(points * 600) / F64(count)
@@ -128,7 +128,7 @@ fn survey_of(bearings: [Bearing], settings: Settings) -> Survey {
     Reading { at: i * 600, speed: 3, bearing: bearings.get(i) }
   })
 
-  make(readings, settings) else panic("the readings cover some time")
+  make(readings, settings)
 }
 
 type Few<T> = List<T> where 1 <= it.size <= 3
@@ -209,8 +209,8 @@ test "whatever a jammed vane reports, the roses are as if it had reported nothin
   }
 
   settings = Settings { ..settings_with(36), jam_limit: none }
-  found = make(jammed, settings) else panic("the readings cover some time")
-  expected = make(blank, settings) else panic("the times are the same")
+  found = make(jammed, settings)
+  expected = make(blank, settings)
   expect found.jams.size == 1
   expect found.bins == expected.bins and found.titled_roses() == expected.titled_roses()
 }
@@ -234,7 +234,7 @@ test "winds either side of north average to north, however often each is logged"
   }
 
   readings.push(Reading { at, speed: none, bearing: none })
-  found = make(readings, settings_with(16)) else panic("the readings cover some time")
+  found = make(readings, settings_with(16))
   mean = found.whole.mean_bearing else panic("the winds don't cancel")
   expect found.seasonal[0].mean_bearing == mean
 
@@ -255,8 +255,8 @@ test "where the vane pointed in a calm changes nothing" (entries: List<(Entry, B
     swung.push(if is_calm { Reading { ..reading, bearing: other } } else { reading })
   }
 
-  expected = make(plain, settings_with(16)) else return
-  found = make(swung, settings_with(16)) else panic("the times are the same")
+  expected = make(plain, settings_with(16)) catch :too_few_times { return }
+  found = make(swung, settings_with(16))
   expect found.bins == expected.bins and found.titled_roses() == expected.titled_roses()
 }
 
@@ -266,7 +266,7 @@ test "the coarser the vane, the more wind it may sit through" {
   for (short_by, count) in [(0, 1), (1, 0)] {
     var readings = List.filled_by(hours * 6, i => Reading { at: i * 600, speed: 3, bearing: 0 })
     readings.push(Reading { at: hours * 3600 - short_by, speed: 3, bearing: 0 })
-    expect make(readings, settings)?.jams.size == count
+    expect make(readings, settings).jams.size == count
   }
 }
 
@@ -337,7 +337,6 @@ fn Upkeep.history(self) -> History {
 
 fn through(readings: [Reading], past: History) -> Survey {
   make(readings, Settings { ..settings_with(16), jam_limit: 3600, history: past })
-    else panic("the readings cover some time")
 }
 
 test "what's reported during a skip changes nothing" (
