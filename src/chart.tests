@@ -1,5 +1,6 @@
 import zone { Zone }
 import ./history { Change, History, Skip }
+import ./period { Range }
 import ./readings { Reading }
 import ./sectors
 import ./survey { Settings }
@@ -24,6 +25,7 @@ test "any readings and settings can be drawn" (
   vane_points: vane.Points?,
   jam_limit: Length?,
   past: (List<Change>, List<Skip>)?,
+  range: Range,
 ) {
   (changes, skips) = past else ([], [])
   settings = Settings {
@@ -42,7 +44,9 @@ test "any readings and settings can be drawn" (
     shows_history: past is not none,
   }
 
-  found = survey.make(readings, settings) catch :too_few_times { return }
-  picture = without_reasons(draw(found))
-  expect not picture.contains("NaN") and not picture.lower_ascii().contains("inf")
+  for asked in [Range {}, range] {
+    found = survey.make(readings, settings, asked) catch _ { return }
+    picture = without_reasons(draw(found))
+    expect not picture.contains("NaN") and not picture.lower_ascii().contains("inf")
+  }
 }

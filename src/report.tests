@@ -3,6 +3,7 @@ import zone { Zone }
 import ./chart
 import ./compass { degree }
 import ./jams { Jam }
+import ./period { Range }
 import ./readings { Reading }
 import ./survey { Settings }
 
@@ -144,11 +145,19 @@ fn tally_of(rose: Rose) -> List<Int> {
 }
 
 // The readings begin `lead` minutes before spring, and `limit` is in minutes. Returns the jams.
-fn expect_model(spells: [Spell], lead: Int, limit: Int) -> List<Jam> {
+fn expect_model(spells: [Spell], lead: Int, limit: Int, range: Range = Range {}) -> List<Jam> {
   start = spring - 60 * lead
   (readings, said) = log(spells, start)
-  var minutes = copy said
-  expected = mark_jams(edit minutes, start, limit)
+  var marked = copy said
+  all_jams = mark_jams(edit marked, start, limit)
+
+  charted =
+    List.filled_by(marked.size, i => start + 60 * i).filter(at => range.from <= at < range.to)
+  minutes = charted.map(at => marked[(at - start) / 60])
+  expected = all_jams.filter_map(jam => {
+    inside = charted.filter(at => jam.start <= at < jam.end)
+    Jam { ..jam, start: try inside.first(), end: (try inside.last()) + 60 }
+  })
 
   settings = Settings {
     unit: :mps,
@@ -161,10 +170,10 @@ fn expect_model(spells: [Spell], lead: Int, limit: Int) -> List<Jam> {
     hemisphere: :north,
   }
 
-  found = survey.make(readings.reversed(), settings)
+  found = survey.make(readings.reversed(), settings, range)
   expect found.jams == expected
   expect tally_of(found.whole) == tally(minutes)
-  turn_of_season = min(lead, minutes.size)
+  turn_of_season = charted.count(at => at < spring)
   expect found.seasonal.map(tally_of)
     == [tally(minutes[..turn_of_season]), tally(minutes[turn_of_season..]), tally([]), tally([])]
 
@@ -230,4 +239,28 @@ test "whatever comes on either side of a stray" (before: Spell, after: Spell, li
   stuck = Spell { weather: :flickering(0), minutes: 10, readings: 12 }
   stray = Spell { weather: :steady(each(5, 7, 8)), minutes: 10, readings: 1 }
   _ = expect_model([stuck, before, stray, after, stuck], 100, limit)
+}
+
+test "a range counts and lists just its own minutes, as all the readings show them" (
+  between: Spells,
+  lead: Lead,
+  limit: Limit,
+  ends: (u16, u16),
+) {
+  stuck = Spell { weather: :flickering(4), minutes: 20, readings: 13 }
+  spells = [stuck] + between + [stuck]
+  length = spells.sum(spell => spell.minutes * spell.readings)
+  (one, other) = (Int(ends.0) % length - lead, Int(ends.1) % length - lead)
+  (from, to) = (spring + 60 * min(one, other), spring + 60 * (max(one, other) + 1))
+  for range in [Range { from, to }, Range { from }, Range { to }] {
+    _ = expect_model(spells, lead, limit, range)
+  }
+}
+
+test "a jam is listed if it has any time in the period, even an outage" {
+  stuck = Spell { weather: :steady(0), minutes: 2, readings: 12 }
+  blank = Spell { weather: :no_speed, minutes: 10, readings: 1 }
+  (from, to, count) = each((0, 10, 0), (0, 11, 1), (36, 40, 1), (67, 78, 1), (68, 78, 0))
+  range = Range { from: spring + 60 * from, to: spring + 60 * to }
+  expect expect_model([blank, stuck, blank, stuck, blank], 0, 24, range).size == count
 }

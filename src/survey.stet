@@ -32,8 +32,8 @@ pub data Survey {
   start: Instant,
   end: Instant,
   spans: List<Span>,
-  eras: List<Era>,
-  jams: List<Jam>,  // Those of all the eras, turned.
+  eras: List<Era>,  // These and their own jams aren't cut to the period.
+  jams: List<Jam>,  // Those of all the eras, turned, and cut to the period.
   bins: Bins,
   whole: Rose,
   seasonal: List<Rose>,  // In the order of `Season.all`.
@@ -98,8 +98,8 @@ pub proof fn calms_draw_nothing(readings: [Reading], survey: Survey, sector: Int
   }
 }
 
-// The readings may be in any order. Fails unless they cover some time.
-pub fn make(take readings: List<Reading>, settings: Settings) -> Survey {
+// The readings may be in any order. Fails unless they cover some time in the range.
+pub fn make(take readings: List<Reading>, settings: Settings, range: Range = Range {}) -> Survey {
   // The period runs from the earliest reading to the latest.
   claim if succeeds {
     (old readings).all(reading => result.start <= reading.at <= result.end)
@@ -137,12 +137,14 @@ pub fn make(take readings: List<Reading>, settings: Settings) -> Survey {
 
   readings.sort_by(reading => reading.at)
   prove readings == in_order
-  (start, end) = period.choose(readings, Range {})
+  (start, end) = period.choose(readings, range)
 
+  // Vanes and jams are found before the cut, or a jam that it left too short would draw a petal.
   var spans = timeline.spans(readings, settings.calm_below, settings.longest_hold, settings.history)
   readings = []  // This makes room for the copy of the spans that finding a vane takes.
   found_eras = eras.examine(edit spans, settings.history, settings.vane_points, settings.jam_limit)
-  found_jams = eras.turned_jams(found_eras)
+  found_jams = cut_jams(eras.turned_jams(found_eras), start, end)
+  timeline.cut(edit spans, start, end)
   proof timeline.seconds_are(
     spans,
     start,
@@ -158,6 +160,14 @@ pub fn make(take readings: List<Reading>, settings: Settings) -> Survey {
   whole = Rose(spans, bins)
   seasonal = roses_of(seasons.split(spans, settings.zone), bins)
   Survey { settings, start, end, spans, eras: found_eras, jams: found_jams, bins, whole, seasonal }
+}
+
+// The part of each jam that's in the period.
+fn cut_jams(found: [Jam], start: Instant, end: Instant) -> List<Jam> {
+  found.filter_map(jam => {
+    (from, to) = try period.overlap((start, end), (jam.start, jam.end))
+    Jam { ..jam, start: from, end: to }
+  })
 }
 
 fn roses_of(parts: [List<Span>], bins: Bins) -> List<Rose> {

@@ -335,8 +335,8 @@ fn Upkeep.history(self) -> History {
   }
 }
 
-fn through(readings: [Reading], past: History) -> Survey {
-  make(readings, Settings { ..settings_with(16), jam_limit: 3600, history: past })
+fn through(readings: [Reading], past: History, range: Range = Range {}) -> Survey {
+  make(readings, Settings { ..settings_with(16), jam_limit: 3600, history: past }, range)
 }
 
 test "what's reported during a skip changes nothing" (
@@ -389,4 +389,22 @@ test "a reading keeps its era in the next season" {
   readings = [-600, 600].map(offset => Reading { at: spring + offset, speed: 3, bearing: 0 })
   found = through(readings, History { changes: [Change { at: spring - 300, turn: 90 }] })
   expect found.seasonal[1].mean_bearing == 0
+}
+
+test "two ranges that meet share out the whole, with the same vanes" (
+  spells: Spells,
+  upkeep: Upkeep,
+  offset: u32,
+) {
+  (readings, past) = (logged(spells), upkeep.history())
+  all = through(readings, past)
+  middle = all.start + 1 + Int(offset) % (all.end - all.start - 1)
+  parts =
+    [Range { to: middle }, Range { from: middle }].map(range => through(readings, past, range))
+  expect parts.map(part => part.whole.total()) == [middle - all.start, all.end - middle]
+  expect parts.all(part => part.bins.mountings == all.bins.mountings)
+  expect parts.sum(part => part.whole.petal_time()) == all.whole.petal_time()
+  for reason in Exclusion.all {
+    expect parts.sum(part => part.excluded_for(reason)) == all.excluded_for(reason)
+  }
 }

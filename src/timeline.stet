@@ -1,4 +1,4 @@
-// Turns readings, which are instants, into stretches of time that cover the whole period.
+// Turns readings, which are instants, into stretches of time from the earliest to the latest.
 part timeline_rules
 
 import ./compass { Bearing }
@@ -40,7 +40,7 @@ fn condition_of(reading: Reading, calm_below: Speed, era: Size) -> Condition {
 
 // Each reading lasts until the next one or a skip, or for `longest_hold` if that's sooner, so that
 // the last reading before an outage doesn't stand for all of it. The last reading only ends the
-// period.
+// timeline.
 pub fn spans(
   readings: [Reading],
   calm_below: Speed,
@@ -118,4 +118,14 @@ pub fn spans(
   }
 
   found
+}
+
+// Keeps just the time from `start` up to `end`, which the spans have to cover.
+pub fn cut(edit spans: List<Span>, start: Instant, end: Instant) {
+  require start < end
+
+  spans.truncate(spans.partition_point(span => span.start < end))
+  spans.remove_range(0, spans.partition_point(span => span.end <= start))
+  spans[0].start = start
+  spans[spans.size - 1].end = end
 }

@@ -52,3 +52,14 @@ test "skips agree with following the station second by second" (
   found = spans(readings, 0.5, hold, History { skips })
   expect found.flat_map(span => List.filled(span.seconds(), span.condition)) == expected
 }
+
+test "a cut keeps just the seconds between its ends" {
+  (start, end) = (each(0..9), each(1..=9))
+  if end <= start { return }
+
+  var found = spans([north(0, 2), north(3, 0), north(9, 4)], 0.5, 4, History {})
+  all = found.flat_map(span => List.filled(span.seconds(), span.condition))
+  cut(edit found, start, end)
+  expect found.first()?.start == start and found.last()?.end == end
+  expect found.flat_map(span => List.filled(span.seconds(), span.condition)) == all[start..end]
+}
