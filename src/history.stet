@@ -127,7 +127,7 @@ fn parse_skip(fields: [Str], station_zone: Zone) -> Skip {
   Skip { start, end, reason }
 }
 
-fn parse_time(text: Str, station_zone: Zone) -> Int {
+pub fn parse_time(text: Str, station_zone: Zone) -> Int {
   parsed = zone.parse_iso8601(text) else fail Problem.bad_field(text, :time)
 
   // If the clocks jump over midnight, the day starts as they jump.

@@ -4,9 +4,11 @@ import csv
 import io
 import system
 import tzdata
+import unicode
 import zone { Zone }
 import ./chart
 import ./history { History }
+import ./period { Range }
 import ./readings { Reading }
 import ./report
 import ./seasons { Hemisphere }
@@ -20,6 +22,8 @@ data Options {
   files: List<cli.File>,
   out: cli.File?,  // where to save the result, in place of printing it
   table: Bool,  // give tables of seconds in place of the SVG
+  from: Text?,  // where the period starts, such as 2025-01-01 (default: the earliest reading)
+  to: Text?,  // the period runs up to this, and leaves it out (default: the latest reading)
   history: cli.File?,  // the station's changes of vane, and times to skip
   unit: Unit = :mps,  // the unit that the speeds are in
   calm: CalmLimit?,  // slower winds are calms (default: about 0.5 m/s)
@@ -40,6 +44,8 @@ data Options {
 Options is cli.Cli {
   files as "FILE",
   out as "-o --out FILE",
+  from as "--from TIME",
+  to as "--to TIME",
   history as "--history FILE",
   unit as "--unit",
   calm as "--calm SPEED",
@@ -52,9 +58,32 @@ type Wait = Duration where it >= 1s, "must be at least 1s"
 // Each holds the message for the user.
 type Failure = bad_option(Text) | bad_input(Text) | lost_output(Text)
 
-fn Options.settings(self) -> Settings {
-  station_zone =
-    tzdata.load(@zone) else fail Failure.bad_option("no time zone is called \"{@zone}\"")
+fn Options.station_zone(self) -> Zone {
+  tzdata.load(@zone) else fail Failure.bad_option("no time zone is called \"{@zone}\"")
+}
+
+fn Options.range(self, station_zone: Zone) -> Range {
+  var range = Range {}
+  if @from is some(text) {
+    range = Range { from: read_time("--from", text, station_zone) }
+  }
+
+  if @to is some(text) {
+    to = read_time("--to", text, station_zone)
+    if to <= range.from { fail Failure.bad_option("--to has to be after --from") }
+    range.to = to
+  }
+
+  range
+}
+
+fn read_time(option: Str, text: Str, station_zone: Zone) -> Int {
+  history.parse_time(unicode.trim(text), station_zone) catch _ {
+    fail Failure.bad_option("{option}: \"{text}\" isn't {history.Field.time.expected}")
+  }
+}
+
+fn Options.settings(self, station_zone: Zone) -> Settings {
   Settings {
     unit: @unit,
     calm_below: @calm else @unit.calm_below,
@@ -126,10 +155,15 @@ fn save(options: Options, output: Str, format: readings.Format) {
 }
 
 fn run(options: Options) {
-  settings = options.settings()
-  format = options.format(settings.zone)
+  station_zone = options.station_zone()
+  range = options.range(station_zone)
+  settings = options.settings(station_zone)
+  format = options.format(station_zone)
   logged = read_all(options.files, format)
-  found = survey.make(logged, settings) catch e { fail Failure.bad_input(e.message(settings.zone)) }
+  found = survey.make(logged, settings, range) catch e {
+    fail Failure.bad_input(e.message(station_zone))
+  }
+
   output = if options.table { report.text(found) } else { chart.draw(found) }
   save(options, output, format) catch io.Error(e) { fail Failure.lost_output("{e}") }
 }
