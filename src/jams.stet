@@ -6,7 +6,7 @@ import ./readings { Instant }
 import ./timeline { Condition, Length, Span, excluded_seconds, windy_seconds }
 import ./vane { Points }
 
-pub data Jam { start: Instant, end: Instant, bearing: Bearing }
+pub data Jam { start: Instant, end: Instant, bearing: Bearing } where start < end
 
 // How much wind a vane may sit through. A steady wind can keep a coarse vane in one position for
 // far longer than a fine one.

@@ -58,6 +58,12 @@ spec fn condition_at(
   jams.after_jams(said, listed, at)
 }
 
+spec fn jams_during(found: [Jam], start: Instant, end: Instant) -> [Jam] {
+  found
+    .filter(jam => max(jam.start, start) < min(jam.end, end))
+    .map(jam => Jam { ..jam, start: max(jam.start, start), end: min(jam.end, end) })
+}
+
 // Whether the whole period's rose shows these seconds, and each season's rose shows its own.
 spec fn Survey.shows(self, seconds: [Second]) -> Bool {
   seconds_of(@spans) == seconds
@@ -98,15 +104,31 @@ pub proof fn calms_draw_nothing(readings: [Reading], survey: Survey, sector: Int
   }
 }
 
+// A range that covers all of the readings gives the same survey as no range.
+pub proof fn covering_range_changes_nothing(
+  readings: List<Reading>,
+  settings: Settings,
+  range: Range,
+) {
+  require readings.all(reading => range.from <= reading.at <= range.to)
+  claim if make(readings, settings, range) returns ranged {
+    if make(readings, settings) returns plain { identical(ranged, plain) }
+  }
+}
+
 // The readings may be in any order. Fails unless they cover some time in the range.
 pub fn make(take readings: List<Reading>, settings: Settings, range: Range = Range {}) -> Survey {
-  // The period runs from the earliest reading to the latest.
+  // The period is the part of the range that's between the earliest reading and the latest.
   claim if succeeds {
-    (old readings).all(reading => result.start <= reading.at <= result.end)
-      and (old readings).any(reading => reading.at == result.start)
-      and (old readings).any(reading => reading.at == result.end)
+    range.from <= result.start < result.end <= range.to
+      and (old readings).any(reading => reading.at <= result.start)
+      and (old readings).any(reading => reading.at >= result.end)
+      and (result.start == range.from or (old readings).all(reading => reading.at >= result.start))
+      and (result.end == range.to or (old readings).all(reading => reading.at <= result.end))
   } else {
     (old readings).all(reading => reading.at == (old readings)[0].at)
+      or (old readings).all(reading => reading.at <= range.from)
+      or (old readings).all(reading => reading.at >= range.to)
   }
 
   claim if succeeds { accounted_seconds(result.whole) == result.end - result.start }
@@ -127,11 +149,13 @@ pub fn make(take readings: List<Reading>, settings: Settings, range: Range = Ran
       }
   }
 
-  // The jams are judged on these readings, in each era alone, by the owner's limit if there is one.
+  // The jams are judged on all the readings, in each era alone, by the owner's limit if there is
+  // one. Just their time in the period is listed.
   claim if succeeds {
     said = timeline.spans(in_order, settings.calm_below, settings.longest_hold, settings.history)
     result.eras.all(era => era.has_own_jams(said, settings.jam_limit))
-      and result.jams == eras.all_jams(result.eras)
+      and result.jams == jams_during(eras.all_jams(result.eras), result.start, result.end)
+      and result.jams.all(jam => result.start <= jam.start < jam.end <= result.end)
       and eras.are_apart(result.jams)
   }
 
@@ -164,6 +188,14 @@ pub fn make(take readings: List<Reading>, settings: Settings, range: Range = Ran
 
 // The part of each jam that's in the period.
 fn cut_jams(found: [Jam], start: Instant, end: Instant) -> List<Jam> {
+  claim result == jams_during(found, start, end)
+  claim result.all(jam => start <= jam.start < jam.end <= end)
+  claim every at in start..end {
+    result.any(jam => jam.start <= at < jam.end) == found.any(jam => jam.start <= at < jam.end)
+  }
+
+  claim if eras.are_apart(found) { eras.are_apart(result) }
+
   found.filter_map(jam => {
     (from, to) = try period.overlap((start, end), (jam.start, jam.end))
     Jam { ..jam, start: from, end: to }
@@ -222,6 +254,8 @@ pub fn Survey.excluded_for(self, reason: Exclusion) -> Int {
 
 // The part of each era that's in the period.
 pub fn Survey.listed_eras(self) -> List<Era> {
+  claim result.all(era => @start <= era.start < era.end <= @end)
+
   @eras.filter_map(era => {
     (start, end) = try period.overlap((@start, @end), (era.start, era.end))
     Era { ..era, start, end }
@@ -230,6 +264,8 @@ pub fn Survey.listed_eras(self) -> List<Era> {
 
 // The part of each skip that's in the period.
 pub fn Survey.listed_skips(self) -> List<Skip> {
+  claim result.all(skip => @start <= skip.start < skip.end <= @end)
+
   @settings.history.skips.filter_map(skip => {
     (start, end) = try period.overlap((@start, @end), (skip.start, skip.end))
     Skip { ..skip, start, end }

@@ -120,9 +120,16 @@ pub fn spans(
   found
 }
 
-// Keeps just the time from `start` up to `end`, which the spans have to cover.
+// Keeps just the time from `start` up to `end`.
 pub fn cut(edit spans: List<Span>, start: Instant, end: Instant) {
-  require start < end
+  proved require spans.size > 0 and spans[0].start <= start < end <= spans[spans.size - 1].end
+  proved require is_in_order(spans) and covers(spans, spans[0].start, spans[spans.size - 1].end)
+  claim is_in_order(spans) and covers(spans, start, end)
+  claim every span in spans {
+    (old spans).any(
+      was => was.start <= span.start and span.end <= was.end and was.condition == span.condition
+    )
+  }
 
   spans.truncate(spans.partition_point(span => span.start < end))
   spans.remove_range(0, spans.partition_point(span => span.end <= start))

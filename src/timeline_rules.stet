@@ -111,7 +111,7 @@ pub proof fn seconds_are(spans: [Span], start: Int, end: Int, condition_at: fn(I
     every at in span.start..span.end { span.condition == condition_at(at) }
   }
 
-  claim start <= end
+  claim start <= end and spans.sum(span => span.seconds()) == end - start
   claim seconds_of(spans)
     == range_list(start, end).map(at => Second { at, condition: condition_at(at) })
 
