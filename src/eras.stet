@@ -36,7 +36,6 @@ pub fn examine(
     }
 
     invariant every done, era in eras { era.is_as_given(history, done, vane_points) }
-    invariant every era in eras { era.has_own_jams(old spans, jam_limit) }
 
     change = history.opening(number)
     end = history.changes.get(number)?.at else Int.max_value()

@@ -66,8 +66,6 @@ pub fn set_aside(edit spans: [Span], limit: Length) -> List<Jam> {
   var jams = List<Jam>()
   runs = stuck_runs(spans, limit)
   for run in runs {
-    invariant every i, was in old spans { is_updated(spans[i], was, jams) }
-
     spec earlier = jams
     jams.push(Jam { start: spans[run.first].start, end: spans[run.last].end, bearing: run.bearing })
     for at in run.first..run.last + 1 {

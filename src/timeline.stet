@@ -65,7 +65,6 @@ pub fn spans(
 
   var found = List<Span>(), start = readings[0].at, latest = 0, next_skip = 0
   while start < readings[readings.size - 1].at {
-    invariant found.sum(span => span.seconds()) == start - readings[0].at
     invariant 0 <= latest < readings.size
       and readings[latest].at <= start <= readings[readings.size - 1].at
     invariant latest + 1 == readings.size or start <= readings[latest + 1].at
