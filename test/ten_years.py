@@ -15,14 +15,14 @@ def windrose(arguments):
     return subprocess.check_output(command, encoding="utf-8", timeout=120)
 
 
-def check_accounts(file, options):
+def check_accounts(file, options, seconds=None):
     with open(file) as readings:
         times = [row["time"] for row in csv.DictReader(readings)]
     period = (datetime.fromisoformat(times[-1]) - datetime.fromisoformat(times[0])).total_seconds()
     tables = windrose(f"{file} --table {options}")
     accounts = re.findall(r"(\d+) s of petals \+ (\d+) s calm \+ (\d+) s excluded", tables)
     whole, *seasons = [sum(map(int, account)) for account in accounts]
-    assert len(seasons) == 4 and whole == sum(seasons) == period, accounts
+    assert len(seasons) == 4 and whole == sum(seasons) == (seconds or period), accounts
 
 
 def words_in_picture(arguments):
@@ -41,6 +41,14 @@ assert any("16 vane positions shared among 36 sectors" in line for line in words
 # Ten frosts and one spider, and no false alarms.
 jams = [line[:10] for line in words if "stuck at" in line]
 assert jams == sorted([f"{year}-01-18" for year in range(2023, 2033)] + ["2024-07-18"]), jams
+
+# One year has just its own jams, and an hour inside one of them is still jammed.
+year = "--from 2024-01-01 --to 2025-01-01"
+check_accounts("years.csv", year, seconds=366 * 86_400)
+jams = [line[:10] for line in words_in_picture(f"years.csv {year}") if "stuck at" in line]
+assert jams == ["2024-01-18", "2024-07-18"], jams
+hour = "--from 2024-01-19 --to 2024-01-19T01:00"
+assert "jammed vane: 3600 s" in windrose(f"years.csv --table {hour}")
 
 # Every kind of vane in turn, a skip every day, and a reason that's long and odd.
 with open("history.txt", "wb") as out:
@@ -75,3 +83,5 @@ assert "500+" in words_in_picture(f"ages.csv {extremes}")
 
 Path("ages.txt").write_text("vane,0000-01-01,7,180\nskip,9998-01-01,9999-12-31 23:59,worn out\n")
 check_accounts("ages.csv", f"{extremes} --history ages.txt")
+check_accounts("ages.csv", f"{extremes} --from 0000-01-01 --to 9999-12-31T23:59")
+check_accounts("ages.csv", f"{extremes} --from 9998-12-31T23:59:58", seconds=1)
