@@ -14,6 +14,7 @@ Build it, and try it on three years from a made-up station:
     tmp/windrose tmp/readings.csv -o tmp/roses.svg
     tmp/windrose tmp/readings.csv --sectors 36 > tmp/fine.svg
     tmp/windrose tmp/readings.csv --table
+    tmp/windrose tmp/readings.csv --from 2024-01-01 --to 2025-01-01 > tmp/2024.svg
 
 It reads any number of CSV files, or standard input. Rows can be in any order, apart from local times
 that happen twice as the clocks go back, and other columns are ignored. Times are ISO 8601 or Unix
@@ -28,6 +29,8 @@ seconds. Directions are degrees or compass points, and say where the wind came f
 |-|-|-|
 | `-o FILE` | where to save the result. The history or a file of readings is never replaced | it's printed |
 | `--table` | tables of exact seconds in place of the SVG | |
+| `--from TIME` | where the period starts, as below | the earliest reading |
+| `--to TIME` | where the period ends. That time isn't included | the latest reading |
 | `--history FILE` | the changes of vane and the times to skip, as below | |
 | `--unit` | the speeds' unit: `mps`, `kmh`, `mph` or `knots` | `mps` |
 | `--calm SPEED` | anything slower is a calm | 0.5 m/s, 2 km/h, 1 mph or 1 knot |
@@ -59,6 +62,17 @@ Each line is an entry, in any order. Times are ISO 8601, in `--zone` unless they
 
 The tables and the SVG list the eras and the skips, and the SVG marks them on its time bar.
 
+### A range of dates
+`--from` and `--to` take times as a history does, and either may be given alone. So
+`--from 2025-01-01 --to 2026-01-01` is all of 2025 in `--zone`. The period never starts before the
+earliest reading or ends after the latest. If that leaves no time, it exits with 1 and gives those
+two times.
+
+A reading counts for the part of its time that's in the period, and `--hold` runs from when it was
+taken. The speed classes and the scale are chosen for the period's wind, and the eras, skips and jams
+that are listed are cut to it. Vanes and jams are still found from all the readings, so an hour in
+the middle of a jam draws no petal. Every row has to be readable, whatever its date.
+
 ## Limits
 - Steady wind can pass for a jam, and so can a long calm between two winds from one direction. Raise
   `--jam` if the listed jams are real weather.
@@ -72,14 +86,18 @@ The tables and the SVG list the eras and the skips, and the SVG marks them on it
   the 2030s can look like that. Write its times as ISO 8601.
 
 ## What's proved, and what's tested
-The proofs are about runs that finish. They start from the readings, history and settings once
+The proofs are about runs that finish. They start from the readings, history and options once
 those have been read, and end at the roses, jams and scale that are handed on to be printed or
 drawn. They assume Stet's claims about its own libraries, including time zones and big integers.
 
 Proved:
-- **The account.** Petal time, calm time and excluded time add up to the seconds from the earliest
-  reading to the latest, on the whole period's rose and over the four seasons together. None of
-  them, and no part of a petal, is negative.
+- **The period.** It's the part of the range that's between the earliest reading and the latest, and
+  is refused only if that has no time in it. No second outside it is counted, and no listed era,
+  skip or jam reaches outside it. If there's time to chart, a range that covers all the readings
+  gives just what no range does. The refusals' messages are only tested.
+- **The account.** Petal time, calm time and excluded time add up to the period's seconds, on the
+  whole period's rose and over the four seasons together. None of them, and no part of a petal, is
+  negative.
 - **Weighting by time.** Each second counts once, as what the latest reading said: a calm, a wind or
   incomplete. After `--hold` it's an outage, and a wind or a calm inside a listed jam is excluded.
   Each of the five roses has exactly the windy, calm and excluded seconds that this gives it.
@@ -107,6 +125,8 @@ Proved:
   all, the jam covers all of it. The default limits and the search's speed are only tested. A listed
   jam isn't proof that the vane was stuck, since a very steady wind looks the same. These rules are
   for each era's own readings, with skipped time as an outage, and a jam is listed with its turn.
+  With a range, they hold of the jams in all the readings, and just each one's part in the period
+  is listed.
 - **One scale.** The chart draws the five roses once each, and gives them all the same scale, whose
   outer ring reaches every petal of all five. Turning shares into lengths on the page, and the rings
   and their labels, are only tested.
@@ -123,7 +143,8 @@ Only tested, besides:
 - Winds either side of north average to north, on generated readings. If the vane seems to be
   turned, that's to within a degree.
 - The jams, the petals and the excluded time agree with a minute-by-minute count on generated
-  weather, and the SVG and the tables list those jams and that excluded time.
+  weather and ranges, and the SVG and the tables list those jams and that excluded time.
+- A range changes no vane, has its own speed classes, and adds up with the range that it meets.
 - Local times are read rightly when the clocks go back, and saving never replaces readings or the
   history.
 - A mark for "no value" blanks just the cells with its value, in its own columns, and a file of
