@@ -89,12 +89,14 @@ the middle of a jam draws no petal. Every row has to be readable, whatever its d
 The proofs are about runs that finish. They start from the readings, history and options once
 those have been read, and end at the roses, jams and scale that are handed on to be printed or
 drawn. They assume Stet's claims about its own libraries, including time zones and big integers.
+REVIEWS.md lists the known bugs, which are all in what's only tested.
 
 Proved:
 - **The period.** It's the part of the range that's between the earliest reading and the latest, and
   is refused only if that has no time in it. No second outside it is counted, and no listed era,
   skip or jam reaches outside it. If there's time to chart, a range that covers all the readings
-  gives just what no range does. The refusals' messages are only tested.
+  gives the same result as no range. That every era and skip in the period is listed, with the right
+  times, is only tested.
 - **The account.** Petal time, calm time and excluded time add up to the period's seconds, on the
   whole period's rose and over the four seasons together. None of them, and no part of a petal, is
   negative.
@@ -102,8 +104,8 @@ Proved:
   incomplete. After `--hold` it's an outage, and a wind or a calm inside a listed jam is excluded.
   Each of the five roses has exactly the windy, calm and excluded seconds that this gives it.
 - **Skips.** A second in any skip is skipped, whatever else it would have been, and from a skip's
-  end to the next reading is an outage. What was reported during a skip changes no second of the
-  timeline that the result is made from. That it changes nothing else is only tested.
+  end to the next reading is an outage. No second takes its speed or direction from a reading in a
+  skip. That such a reading changes nothing else, such as the vane that's found, is only tested.
 - **Eras.** Each wind is shared out by the vane and the turn of the era in which it was read. Each
   era has the times, the turn and any count of positions that were given for it.
 - **Seasons.** Each second is on the rose of its own season and no other. A season begins at the
@@ -111,22 +113,26 @@ Proved:
   calendar, except while the clocks have gone back to an earlier date.
 - **Calms.** A sector that no wind reached has no petal on any rose, wherever the vane pointed in a
   calm. Only winds are put into a mean direction. Working out the mean is only tested.
-- **Fair shares.** Each speed class of each petal is less than a second from its fair share, which
-  is each wind's time by the part of its arc that's in that sector. That holds however many eras
-  there are. An arc is one vane position wide, and centered less than a degree from the reported
-  direction plus the turn. Arcs that fit together exactly round the compass fill all sectors alike.
-  Finding each vane and its positions is only tested, and so is which class a speed is in.
-- **Jams.** The time that's excluded for jams is just the wind and calm inside the listed ones,
-  which don't overlap. Each begins and ends with a wind, and has at least 12 windy readings and
-  `--jam` worth of wind within 2° of the first. Its other winds are strays, and it has no outage as
-  long as `--jam`. It runs as far as those rules allow, and every wind that could begin a jam is in
-  one. So a vane that stays within a degree of one direction through that much wind, with less than
-  `--jam` of outages and incomplete readings, has a jam listed in that time. If it doesn't move at
-  all, the jam covers all of it. The default limits and the search's speed are only tested. A listed
-  jam isn't proof that the vane was stuck, since a very steady wind looks the same. These rules are
-  for each era's own readings, with skipped time as an outage, and a jam is listed with its turn.
-  With a range, they hold of the jams in all the readings, and just each one's part in the period
-  is listed.
+- **Fair shares.** A wind stands for an arc that's one vane position wide, and centered less than a
+  degree from the reported direction plus the turn. Each sector gets the wind's time in proportion
+  to its part of that arc. Each speed class of each petal is less than a second from that share,
+  however many eras there are. Finding the vane and its positions is only tested, so it isn't proved
+  that a rose has no false spokes. Which class a speed is in is only tested too.
+- **Jams.** These rules hold in each era alone, with skipped time as an outage. They're about all
+  the readings, and a range then lists just each jam's part in the period.
+  - The time that's excluded for jams is just the wind and calm inside the listed ones, which don't
+    overlap.
+  - A jam begins and ends with a wind, and has at least 12 windy readings and `--jam` worth of wind
+    within 2° of the first. Its other winds are strays, and it has no outage as long as `--jam`.
+  - It runs as far as those rules allow, and every wind that could begin a jam is in one.
+  - A vane that stays within a degree of one direction through 12 windy readings and `--jam` of
+    wind has a jam in that time, unless outages and incomplete readings add up to `--jam`. If it
+    doesn't move at all, the jam covers all of that wind.
+
+  Counting the readings is only tested: the proofs count stretches of wind, and don't show that
+  each reading makes one. The last reading of all makes none, so it isn't among the 12. The default
+  for `--jam` is only tested too. A listed jam isn't proof that the vane was stuck, since a very
+  steady wind looks the same.
 - **One scale.** The chart draws the five roses once each, and gives them all the same scale, whose
   outer ring reaches every petal of all five. Turning shares into lengths on the page, and the rings
   and their labels, are only tested.
@@ -149,8 +155,8 @@ Only tested, besides:
   history.
 - A mark for "no value" blanks just the cells with its value, in its own columns, and a file of
   dates and hours is refused.
-- Reading files and options, choosing the speed classes, the seasons' names, and the rest of what
-  the SVG and the tables show.
+- Reading files and options, the messages, the speed of the search for jams, choosing the speed
+  classes, the seasons' names, and the rest of what the SVG and the tables show.
 
 Indexes, overflow and the ranges of values aren't all proved. The rest are checked as the program
 runs, and stop it if they fail.
