@@ -1,10 +1,7 @@
 # Notes
 
 ## Open questions
-- Should a range have its own vane and jams? The ticket only has the speed classes and the scale
-  chosen for the period. So vanes and jams are still found from all the readings, since a jam that
-  the range cut short would otherwise draw a petal, against rule 6. A range can therefore differ
-  from a file that was cut by hand.
+None.
 
 ## Rules that must always hold
 1. Petal time, calm time and excluded time add up to the whole period, to the second.
@@ -12,7 +9,8 @@
 3. A calm never adds to any direction.
 4. Winds just either side of north average to north.
 5. Wind that came evenly from all round in each era draws a round rose, for vanes of 4 to 360
-   positions, any turns and any count of sectors.
+   positions, any turns and any count of sectors. Exports that are rounded differently need a
+   `vane` entry between them.
 6. A jam, as it's defined below, draws no petal, however little of it is in the period, and the chart
    says when that part was.
 7. All the seasonal roses share one scale, and every petal fits on it.
@@ -20,7 +18,8 @@
    speed and direction columns.
 9. A vane that stays within a degree of one direction through 12 windy readings and `--jam` of wind,
    in one era and with no outages, skips or incomplete readings, has a jam listed in that time,
-   whatever came before. A range lists just the part of that jam that's in the period.
+   whatever came before. The last reading of all isn't among the 12. A range lists just the part of
+   that jam that's in the period.
 10. Every wind in a listed jam is within 2° of its direction or is a stray, and none draws a petal.
 11. A mark for one column never changes how the other is read.
 12. The speeds and directions reported during a skip change nothing in the result.
@@ -37,6 +36,7 @@
   So 255 matches 255.0 but not 255.001, and 0 matches neither 360 nor N. Where a cell may have a
   decimal comma, so may a mark. Any other mark matches its text, in any case.
 - Columns' names are matched in any case. A name that's needed and matches two columns stops the run.
+- Only A to Z match in any case, in names and in marks. Other letters have to be as they're written.
 - Times are cut to whole seconds, and speeds to hundredths. Unix seconds have 9 or 10 digits.
 - A file with readings is refused if every time in it is ten digits that make a real date from 1900
   to 2099 and an hour from 00 to 24. Each file is judged alone. In any other file, ten digits are
@@ -98,7 +98,7 @@
 - The tables give a reason as it was written. The SVG wraps a long one, and shows U+FFFD for each
   control character or mark that changes the direction of text.
 - A range never changes what a second counts as. Vanes and jams are found from all the readings,
-  whatever their dates.
+  whatever the range, so it can differ from a file that was cut by hand.
 - A listed jam's times and length are cut to the period, and it keeps its direction. It's left out
   if it has no time in the period, but is listed if that time is only a calm, an outage or a skip.
 - A reading from before the period keeps its era's vane and turn, even if that era isn't listed.

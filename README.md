@@ -18,7 +18,8 @@ Build it, and try it on three years from a made-up station:
 
 It reads any number of CSV files, or standard input. Rows can be in any order, apart from local times
 that happen twice as the clocks go back, and other columns are ignored. Times are ISO 8601 or Unix
-seconds. Directions are degrees or compass points, and say where the wind came from.
+seconds. Directions are degrees or compass points, and say where the wind came from. In columns'
+names and in marks for "no value", only A to Z match in any case.
 
     time,speed,direction
     2026-01-10 06:00,1.2,315
@@ -70,20 +71,24 @@ two times.
 
 A reading counts for the part of its time that's in the period, and `--hold` runs from when it was
 taken. The speed classes and the scale are chosen for the period's wind, and the eras, skips and jams
-that are listed are cut to it. Vanes and jams are still found from all the readings, so an hour in
-the middle of a jam draws no petal. Every row has to be readable, whatever its date.
+that are listed are cut to it. Vanes and jams are found from all the readings, whatever the range, so
+an hour in the middle of a jam draws no petal. Every row has to be readable, whatever its date.
 
 ## Limits
 - Steady wind can pass for a jam, and so can a long calm between two winds from one direction. Raise
   `--jam` if the listed jams are real weather.
+- A jam takes 12 windy readings, and the last reading of all isn't among them.
 - A jam outlasts a stray, which is a lone wind over 45° away after 12 steady ones. Other glitches can
   hide a jam, and one that flickers can lose its tail. Give the glitch's value to
   `--missing-direction`, lower `--jam`, or blank the directions for that time.
 - A replaced or realigned vane can draw spokes, unless a `vane` entry in the history says when.
   So can a logger that averages or rounds to tens, or a vane of over 360 positions. Use fewer
   `--sectors`, or export the vane's own directions.
+- Exports that are rounded differently, such as 7.5 in one and 7 in the next, need a `vane` entry
+  between them.
 - A file whose times all look like YYYYMMDDHH is refused, and a very short file of Unix seconds from
-  the 2030s can look like that. Write its times as ISO 8601.
+  the 2030s can look like that. Ten digits that were meant as YYMMDDHHMM are read as Unix seconds.
+  In either case, write the times as ISO 8601.
 
 ## What's proved, and what's tested
 The proofs are about runs that finish. They start from the readings, history and options once
