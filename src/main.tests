@@ -1034,3 +1034,43 @@ test "with a named vane and no jam, a range is drawn as a file cut by hand is" w
       == run_command("--vane 8", input: winds_from([0, 0, 0, 45]))
   })
 }
+
+fn not_replaced(name: Str) -> CommandResult {
+  refused(2, "--out would overwrite {name}, which isn't just a chart or tables from windrose")
+}
+
+const two_winds = "time,speed,direction\n2026-01-10 06:00,1,315\n2026-01-10 06:40,2,45\n"
+
+test "an export with a title isn't replaced by its own chart" with scenarios {
+  export = "Period: 2026-01-10 06:00 to 2026-01-10 06:40\n{two_winds}"
+  with_tool(() => {
+    write_file("export.csv", export)
+    expect run_command("-o export.csv", input: two_winds) == not_replaced("export.csv")
+    expect read_file("export.csv") == export
+  })
+}
+
+test "tables that were saved earlier are replaced" with scenarios {
+  tables = """
+    Period: 2026-01-10 06:00 to 2026-01-10 06:40
+    Vane: 8 positions
+    Calm: below 0.5 m/s
+    Excluded for no readings: 0 s
+    Excluded for incomplete readings: 0 s
+    Excluded for a jammed vane: 0 s
+    """
+  rose = """
+    2400 s = 2400 s of petals + 0 s calm + 0 s excluded
+    Mean direction: NW (315°)
+      From  0.5–0.6  0.6–0.7  0.7–0.8  0.8–0.9  0.9–1    1+  Total
+      0.0°        0        0        0        0      0  1200   1200
+     90.0°        0        0        0        0      0     0      0
+    180.0°        0        0        0        0      0     0      0
+    270.0°        0        0        0        0      0  1200   1200
+    """
+  with_tool(() => {
+    write_file("roses.txt", one_season(tables, "Winter", rose).stdout)
+    expect run_command("-o roses.txt", input: two_winds) == CommandResult {}
+    expect read_file("roses.txt") == run_command("", input: two_winds).stdout
+  })
+}

@@ -37,3 +37,28 @@ for command in [
     result = shell(command)
     assert Path("history.txt").read_text() == HISTORY, f"{command} overwrote the history"
     assert result.returncode == 2, result
+
+# None of these looks like readings to the program, and nothing shows which file fed a pipe.
+for held, command in [
+    (f"My station\n{READINGS}".encode(), 'tail -n +2 mine | "$PROGRAM" -o mine'),
+    (READINGS.encode("utf-16"), '"$PROGRAM" in.csv -o mine'),
+    (READINGS.replace("speed", "wind").encode(), '"$PROGRAM" in.csv -o mine'),
+    (HISTORY.encode(), 'cat mine | "$PROGRAM" in.csv --history /dev/stdin -o mine'),
+    (b"notes\n", 'ln -s mine also-mine; "$PROGRAM" in.csv -o also-mine'),
+    (b"notes\n", '"$PROGRAM" in.csv -o mine >> mine'),
+    (b"notes\n", '"$PROGRAM" in.csv -o also-mine >> mine'),
+]:
+    Path("mine").write_bytes(held)
+    result = shell(command)
+    assert Path("mine").read_bytes() == held, f"{command} overwrote {held}"
+    assert result.returncode == 2 and "mine" in result.stderr, result
+
+# A standard stream is added to and not replaced, even if it leads to a file of the owner's.
+for command in [
+    '"$PROGRAM" in.csv -o /dev/stdout >> log',
+    '"$PROGRAM" in.csv -o /dev/stderr 2>> log',
+    'ln -s /dev/stdout stream; "$PROGRAM" in.csv -o stream >> log',
+]:
+    Path("log").write_text("notes\n")
+    result = shell(command)
+    assert (result.returncode, Path("log").read_text()) == (0, f"notes\n{picture}"), result
