@@ -1,5 +1,5 @@
 // These tests run the real main on a simulated machine.
-import server/scenarios { CommandResult, read_file, run_command, write_file }
+import server/scenarios { CommandResult, read_file, read_file_bytes, run_command, write_file }
 
 const morning = """
   time,speed,direction
@@ -213,7 +213,7 @@ test "the readings are never overwritten" with scenarios {
   })
 }
 
-test "--out replaces any file but one of readings, wherever the input came from" with scenarios {
+test "--out replaces a result but not readings, wherever the input came from" with scenarios {
   (separator, speed_column) = (each(",", ";", "\t"), each("speed", "wind"))
   input = each("", "\u{feff}") + morning.replace(",", separator).replace("speed", speed_column)
   options = "{each("", "given.csv", "out")} --speed-column {speed_column}"
@@ -225,10 +225,16 @@ test "--out replaces any file but one of readings, wherever the input came from"
 
     picture = run_command("given.csv --speed-column {speed_column}").stdout
     tables = run_command("given.csv --speed-column {speed_column} --table").stdout
-    for held in [picture, tables, "", "time,rain\n", "\"unclosed"] {
+    for held in [picture, tables, ""] {
       write_file("other", held)
       expect run_command("{options} -o other", input: input) == CommandResult {}
       expect read_file("other") == picture
+    }
+
+    for held in ["time,rain\n", "\"unclosed"] {
+      write_file("other", held)
+      expect run_command("{options} -o other", input: input) == not_replaced("other")
+      expect read_file("other") == held
     }
   })
 }
@@ -616,6 +622,10 @@ test "the history is never overwritten" with scenarios {
       == refused(2, "--out would overwrite the history in history.txt")
     expect read_file("history.txt") == "vane,2026-01-10,16,\n"
     expect run_command("in.csv --history history.txt -o out") == CommandResult {}
+
+    write_file("empty.txt", "")
+    expect run_command("in.csv --history empty.txt -o empty.txt")
+      == refused(2, "--out would overwrite the history in empty.txt")
   })
 }
 
@@ -1072,5 +1082,46 @@ test "tables that were saved earlier are replaced" with scenarios {
     write_file("roses.txt", one_season(tables, "Winter", rose).stdout)
     expect run_command("-o roses.txt", input: two_winds) == CommandResult {}
     expect read_file("roses.txt") == run_command("", input: two_winds).stdout
+  })
+}
+
+fn expect_kept(held: [u8]) {
+  write_file("mine", held)
+  result = run_command("in.csv -o mine")
+  expect result.exit_code == 2 and result.stderr.contains(" mine") and result.stdout == ""
+  expect read_file_bytes("mine") == held
+}
+
+test "saving destroys no file of the owner's" (first: u8, rest: List<u8>) with scenarios {
+  with_tool(() => expect_kept([first] + rest))
+}
+
+// What an owner might write in a result.
+table Addition | text: Str {
+  word         | " (roof)"
+  note         | "The mast was moved.\n"
+  paragraph    | "\nThe mast was moved.\n\n"
+  reading      | "2026-01-10 06:00,1,315\n"
+  entry        | "vane,2026-01-10,16,\n"
+  comment      | "<!-- roof -->\n"
+  shape        | "<circle cx='5' cy='5' r='5' fill='red'/>\n"
+  caption      | "<text class='label' x='50' y='90'>On the roof</text>\n"
+}
+
+test "saving destroys nothing that the owner added to a chart or tables" (
+  addition: Addition,
+  line: u16,
+  column: u8,
+) with scenarios {
+  options = "--sectors 4 {each("", "--table")} {each("", "--history h")}"
+  with_tool(() => {
+    write_file("h", "vane,2026-01-10 03:00,,5")
+    made = run_command(options, input: day_with_jam()).stdout
+    lines = made.lines()
+    row = Int(line) % lines.size
+    start = lines[..row].sum(earlier => earlier.size + 1)
+    for at in [0, start, start + Int(column) % (lines[row].size + 1), made.size] {
+      expect_kept(concat([made.bytes[..at], addition.text, made.bytes[at..]]))
+    }
   })
 }
