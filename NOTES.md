@@ -14,8 +14,8 @@ None.
 6. A jam, as it's defined below, draws no petal, however little of it is in the period, and the chart
    says when that part was.
 7. All the seasonal roses share one scale, and every petal fits on it.
-8. Saving never overwrites the history that was given, or readings, which is any file with the time,
-   speed and direction columns.
+8. Saving never destroys anything that this program didn't make. It replaces only an empty file, or
+   a chart or tables that it made, and never the history that was given.
 9. A vane that stays within a degree of one direction through 12 windy readings and `--jam` of wind,
    in one era and with no outages, skips or incomplete readings, has a jam listed in that time,
    whatever came before. The last reading of all isn't among the 12. A range lists just the part of
@@ -102,6 +102,10 @@ None.
 - A listed jam's times and length are cut to the period, and it keeps its direction. It's left out
   if it has no time in the period, but is listed if that time is only a calm, an outage or a skip.
 - A reading from before the period keeps its era's vane and turn, even if that era isn't listed.
+- A file counts as the program's own if it's one whole chart or set of tables, and every line has
+  wording that the program writes. Its numbers and its skips' reasons may be anything.
+- `-o /dev/stdout` and the like write to the stream, even if it leads to a file of the owner's,
+  unless that's the history or begins with the readings' header.
 - A bad `--from` or `--to` is reported before any file is read.
 - With no readings, or readings at just one time that's in the range, the message is the same as
   with no range. If that one time is outside the range, it's given as the earliest and the latest.

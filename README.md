@@ -28,7 +28,7 @@ names and in marks for "no value", only A to Z match in any case.
 
 | Option | What it sets | Default |
 |-|-|-|
-| `-o FILE` | where to save the result. The history or a file of readings is never replaced | it's printed |
+| `-o FILE` | where to save the result. A file is replaced only if it's empty, or is a chart or tables that windrose made | it's printed |
 | `--table` | tables of exact seconds in place of the SVG | |
 | `--from TIME` | where the period starts, as below | the earliest reading |
 | `--to TIME` | where the period ends. That time isn't included | the latest reading |
@@ -45,7 +45,8 @@ names and in marks for "no value", only A to Z match in any case.
 | `--missing TEXT` | another mark for "no value", such as `-9999`. A number matches that value however it's written. It can be repeated | blank, `-` to `---`, `NA`, `N/A`, `NaN`, `null` |
 | `--missing-speed TEXT`, `--missing-direction TEXT` | the same for one column alone, such as a speed of `255`. All the marks add up | |
 
-It exits with 1 for input that it can't use, 2 for a bad option, and 3 if it can't save the result.
+It exits with 1 for input that it can't use, 2 for a bad option or a file that `-o` mustn't replace,
+and 3 if it can't save the result.
 All the readings are held in memory. Ten years of one a minute take about 6 seconds and 550 MB.
 
 ### A station's history
@@ -75,6 +76,8 @@ that are listed are cut to it. Vanes and jams are found from all the readings, w
 an hour in the middle of a jam draws no petal. Every row has to be readable, whatever its date.
 
 ## Limits
+- `-o` knows a result by its wording, and keeps one that you've added words to. But it can't see a
+  change to just the numbers, or to a skip's reason. Keep an edited result under another name.
 - Steady wind can pass for a jam, and so can a long calm between two winds from one direction. Raise
   `--jam` if the listed jams are real weather.
 - A jam takes 12 windy readings, and the last reading of all isn't among them.
@@ -156,8 +159,8 @@ Only tested, besides:
 - The jams, the petals and the excluded time agree with a minute-by-minute count on generated
   weather and ranges, and the SVG and the tables list those jams and that excluded time.
 - A range changes no vane, has its own speed classes, and adds up with the range that it meets.
-- Local times are read rightly when the clocks go back, and saving never replaces readings or the
-  history.
+- Saving replaces the program's own results, and keeps any other file, or a result that was added to.
+- Local times are read rightly when the clocks go back.
 - A mark for "no value" blanks just the cells with its value, in its own columns, and a file of
   dates and hours is refused.
 - Reading files and options, the messages, the speed of the search for jams, choosing the speed

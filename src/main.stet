@@ -8,6 +8,7 @@ import unicode
 import zone { Zone }
 import ./chart
 import ./history { History }
+import ./own_output
 import ./period { Range }
 import ./readings { Reading }
 import ./report
@@ -134,23 +135,31 @@ fn read_all(files: [cli.File], format: readings.Format) -> List<Reading> {
   files.flat_map(file => read_one(file, format))
 }
 
+// A link such as /dev/stdout may lead to a file, which a save writes to and doesn't replace.
+fn is_stream(path: Path) -> Bool {
+  io.stat_no_follow(path)?.kind == :link and Disk.save_target(path) is :same
+}
+
 // This goes by what a file holds, since there's no telling which file fed a pipe.
-fn holds_readings(path: Path, format: readings.Format) -> Bool {
-  if io.stat(path)?.kind != :file { return false }
-  readings.has_header(io.read(path).utf8_lossy(), format)
+fn check_out(file: cli.File, history_file: cli.File?, format: readings.Format) {
+  held = if io.stat(file.path())?.kind == :file { io.read(file.path()) } else { [] }
+  if readings.has_header(held.utf8_lossy(), format) {
+    fail Failure.bad_option("--out would overwrite the readings in {file.text()}")
+  }
+
+  if history_file is some(given) and io.is_same_file(file.path(), given.path()) {
+    fail Failure.bad_option("--out would overwrite the history in {given.text()}")
+  }
+
+  if not held.is_empty() and not own_output.is_result(held) and not is_stream(file.path()) {
+    fail Failure.bad_option(
+      "--out would overwrite {file.text()}, which isn't just a chart or tables from windrose"
+    )
+  }
 }
 
 fn save(options: Options, output: Str, format: readings.Format) {
-  if options.out is some(file) {
-    if holds_readings(file.path(), format) {
-      fail Failure.bad_option("--out would overwrite the readings in {file.text()}")
-    }
-
-    if options.history is some(given) and io.is_same_file(file.path(), given.path()) {
-      fail Failure.bad_option("--out would overwrite the history in {given.text()}")
-    }
-  }
-
+  if options.out is some(file) { check_out(file, options.history, format) }
   io.save_or_print(options.out?.path(), add => add(output))
 }
 

@@ -22,7 +22,8 @@ for command in [
     '"$PROGRAM" in.csv -o /dev/stdout',
     '"$PROGRAM" in.csv -o /dev/stdout > printed.svg && cat printed.svg',
     'mkfifo pipe; timeout 30 cat pipe & "$PROGRAM" in.csv -o pipe',
-    'echo old > old.svg; "$PROGRAM" -o old.svg < in.csv && cat old.svg',
+    '"$PROGRAM" in.csv --table > old.svg; "$PROGRAM" -o old.svg < in.csv && cat old.svg',
+    ': > empty; ln -s empty link; "$PROGRAM" in.csv -o link && cat empty',
 ]:
     result = shell(command)
     assert (result.returncode, result.stdout) == (0, picture), (command, result.stderr)
@@ -46,7 +47,6 @@ for held, command in [
     (HISTORY.encode(), 'cat mine | "$PROGRAM" in.csv --history /dev/stdin -o mine'),
     (b"notes\n", 'ln -s mine also-mine; "$PROGRAM" in.csv -o also-mine'),
     (b"notes\n", '"$PROGRAM" in.csv -o mine >> mine'),
-    (b"notes\n", '"$PROGRAM" in.csv -o also-mine >> mine'),
 ]:
     Path("mine").write_bytes(held)
     result = shell(command)
@@ -58,6 +58,7 @@ for command in [
     '"$PROGRAM" in.csv -o /dev/stdout >> log',
     '"$PROGRAM" in.csv -o /dev/stderr 2>> log',
     'ln -s /dev/stdout stream; "$PROGRAM" in.csv -o stream >> log',
+    'ln -s log also-log; "$PROGRAM" in.csv -o also-log >> log',
 ]:
     Path("log").write_text("notes\n")
     result = shell(command)
