@@ -178,6 +178,14 @@ fn run(options: Options) {
 }
 
 fn main() -> u8 {
+  // Nothing is written but the result, and that only to a file that has passed the check.
+  claim never uses files except [files.read, io.save_or_print]
+  claim before io.save_or_print(out, _) {
+    if out is some(path) {
+      any check_out(file, _, _) returned _ { file.path() == path }
+    }
+  }
+
   options = cli.read<Options>("windrose") catch e { return cli.report(e) }
   run(options) catch failure {
     return match failure {
