@@ -1125,3 +1125,28 @@ test "saving destroys nothing that the owner added to a chart or tables" (
     }
   })
 }
+
+test "a column of dates doesn't lose all but one row of each day" with scenarios {
+  message = "rows with the same date differ, so its times need a time of day"
+  input = """
+    date,time,speed,direction
+    2026-01-10,22:00,3,90
+    2026-01-10,23:00,3,270
+    2026-01-11,00:00,3,90
+    """
+  with_tool(() => {
+    write_file("split.csv", input)
+    expect run_command("--table --time-column date split.csv") == refused(1, "split.csv: {message}")
+    expect run_command("--time-column date", input: input)
+      == refused(1, "standard input: {message}")
+  })
+}
+
+test "daily readings may be repeated, and another file may differ" with scenarios {
+  with_tool(() => {
+    write_file("a.csv", "time,speed,direction\n2026-01-10,3,90\n2026-01-10,3.0,E\n2026-01-11,3,270")
+    write_file("b.csv", "time,speed,direction\n2026-01-11,3,180\n2026-01-12,3,0\n")
+    tables = run_command("--table --sectors 4 --hold 24h a.csv b.csv").stdout
+    expect petal_totals(tables) == [0, 86_400, 86_400, 0]
+  })
+}
