@@ -205,3 +205,45 @@ test "a time in any other form shows that a file's aren't dates and hours" {
   other = each("2026-01-10", "202601100", "0202601100")
   expect parse_rows("2026011022,3,N\n{other},3,N\n2026011023,3,N").size == 3
 }
+
+// Cells that are read alike share a number.
+table Cells | text: Str | number: Int {
+  east      | "3,90"    | 0
+  respelled | "3.009,E" | 0
+  faster    | "3.01,90" | 1
+  north     | "3,0"     | 2
+  full_turn | "3,360"   | 2
+  blank     | "3,"      | 3
+  marked    | "3,N/A"   | 3
+  no_speed  | ",90"     | 4
+  calm      | "0,90"    | 5
+  swung     | "0,0"     | 6
+}
+
+// Havana's clocks go back over midnight on the first of these dates.
+table Stamp | text: Str          | day: Int? {
+  extended  | "2026-11-01"       | 1
+  basic     | "20261101"         | 1
+  ordinal   | " 2026-305"        | 1
+  week      | "2026-W44-7"       | 1
+  next      | "2026-11-02"       | 2
+  later     | "2026-11-05"       | 5
+  midnight  | "2026-11-02 00:00" | none
+  seconds   | "1793577600"       | none
+}
+
+type Rows = List<(Stamp, Cells)> where it.size <= 5
+
+test "a file of dates alone is refused just if one of a day's rows would be lost" (rows: Rows) {
+  format = Format { zone: tzdata.load(each("UTC", "America/Havana")) else panic("that's a zone") }
+  for kept in [copy rows, rows.filter(((stamp, _)) => stamp.day is not none)] {
+    lines = kept.map(((stamp, cells)) => "{stamp.text},{cells.text}\n")
+    text = "time,speed,direction\n{lines.join("")}"
+    differ = kept.any(a => kept.any(b => a.0.day == b.0.day and a.1.number != b.1.number))
+    if differ and kept.all(((stamp, _)) => stamp.day is not none) {
+      expect parse(text, format) fails Error(_)
+    } else {
+      expect parse(text, format).size == kept.size
+    }
+  }
+}
