@@ -41,6 +41,9 @@ None.
 - A file with readings is refused if every time in it is ten digits that make a real date from 1900
   to 2099 and an hour from 00 to 24. Each file is judged alone. In any other file, ten digits are
   Unix seconds, even if they were meant as YYMMDDHHMM.
+- A file is refused if every time in it is a date alone, and any two rows with the same date differ
+  in speed or direction, as read. Each file is judged alone. The date may be written in any way, a
+  missing value differs from any other, and a calm's direction counts here.
 - A reading describes the time after it, so the last one counts for no time.
 - Of readings in the same second, the last one given counts, so overlapping exports do no harm.
 - A local time that happens twice, as the clocks go back, is taken as the one that continues the

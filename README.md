@@ -92,6 +92,8 @@ an hour in the middle of a jam draws no petal. Every row has to be readable, wha
 - A file whose times all look like YYYYMMDDHH is refused, and a very short file of Unix seconds from
   the 2030s can look like that. Ten digits that were meant as YYMMDDHHMM are read as Unix seconds.
   In either case, write the times as ISO 8601.
+- Separate date and time columns can't be read, so join them first. A file of dates alone is refused
+  if two rows with the same date differ, since only one of them could count.
 
 ## What's proved, and what's tested
 The proofs are about runs that finish. They start from the readings, history and options once
@@ -162,7 +164,7 @@ Only tested, besides:
 - Saving replaces the program's own results, and keeps any other file, or a result that was added to.
 - Local times are read rightly when the clocks go back.
 - A mark for "no value" blanks just the cells with its value, in its own columns, and a file of
-  dates and hours is refused.
+  dates and hours is refused. So is one of dates alone that would lose a row.
 - Reading files and options, the messages, the speed of the search for jams, choosing the speed
   classes, the seasons' names, and the rest of what the SVG and the tables show.
 

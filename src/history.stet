@@ -1,6 +1,7 @@
 // Reads a station's history, which says when its vane changed and which times to leave out.
 import unicode
 import zone { Zone }
+import ./readings
 import ./vane { Points }
 
 pub type Degrees = Decimal(2)
@@ -128,14 +129,10 @@ fn parse_skip(fields: [Str], station_zone: Zone) -> Skip {
 }
 
 pub fn parse_time(text: Str, station_zone: Zone) -> Int {
-  parsed = zone.parse_iso8601(text) else fail Problem.bad_field(text, :time)
-
   // If the clocks jump over midnight, the day starts as they jump.
-  is_date_alone = zone.parse_iso8601("{text}T00") is not none
-  if is_date_alone {
-    return station_zone.start_of_day(parsed.local_time().date).seconds()
-  }
+  if readings.date_alone(text) is some(date) { return station_zone.start_of_day(date).seconds() }
 
+  parsed = zone.parse_iso8601(text) else fail Problem.bad_field(text, :time)
   match parsed.moment_in(station_zone) {
     :unique(moment) | :skipped(_, moment) | :ambiguous(moment, _) => moment.seconds()
   }

@@ -28,6 +28,7 @@ pub type Error =
   | two_columns(name: Text)
   | bad_cell(line: Int, cell: Text, quantity: Quantity)
   | dates_and_hours
+  | no_time_of_day
 
 pub table Quantity | expected: Str {
   time             | "a time, such as 2026-03-04 05:06:07"
@@ -42,6 +43,7 @@ pub fn Error.message(self) -> Text {
     :bad_cell(line, cell, quantity) => "line {line}: \"{cell}\" isn't {quantity.expected}"
     :dates_and_hours =>
       "its times look like YYYYMMDDHH. Write them in a form such as 2026-03-04 05:00"
+    :no_time_of_day => "rows with the same date differ, so its times need a time of day"
   }
 }
 
@@ -61,6 +63,7 @@ pub fn parse(text: Str, format: Format) -> List<Reading> {
   direction_marks = Marks(format.missing_directions, separator)
 
   var readings = List<Reading>(), repeats = List<Repeat>(), are_dates_and_hours = true
+  var dates = List<time.Date>()  // Each row's, up to the first that isn't a date alone.
   while rows.next() {
     if rows.row.size != names.size {
       fail csv.ParseError { line: rows.line, kind: :wrong_cell_count }
@@ -71,6 +74,7 @@ pub fn parse(text: Str, format: Format) -> List<Reading> {
       parse_time(time_cell, format.zone) else fail Error.bad_cell(rows.line, time_cell, :time)
     if first != second { repeats.push(Repeat { row: readings.size, first, second }) }
     are_dates_and_hours = are_dates_and_hours and is_date_and_hour(time_cell)
+    if dates.size == readings.size and date_alone(time_cell) is some(date) { dates.push(date) }
 
     var reading = Reading { at: first, speed: none, bearing: none }
     if recorded(rows.row[speed_column], speed_marks) is some(cell) {
@@ -87,8 +91,19 @@ pub fn parse(text: Str, format: Format) -> List<Reading> {
   }
 
   if are_dates_and_hours and not readings.is_empty() { fail Error.dates_and_hours }
+  if dates.size == readings.size and differ_in_a_day(readings, dates) { fail Error.no_time_of_day }
   clock_changes.resolve(edit readings, repeats)
   readings
+}
+
+// Rows with just a date are all at its midnight, where only the last would count.
+fn differ_in_a_day(readings: [Reading], dates: [time.Date]) -> Bool {
+  var seen = Map<time.Date, Reading>()
+  for row, reading in readings {
+    if seen.put(dates[row], reading) is some(other) and other != reading { return true }
+  }
+
+  false
 }
 
 // Whether `text` begins as a file of readings does.
@@ -156,6 +171,9 @@ fn parse_time(text: Str, station_zone: Zone) -> (Instant, Instant)? {
 
   (try Instant.of(first.seconds()), try Instant.of(second.seconds()))
 }
+
+// Returns none unless the text is a date with no time of day.
+pub fn date_alone(text: Str) -> time.Date? { zone.parse_iso8601("{text}T00")?.local_time().date }
 
 // Such a time, as in 2026011022, passes for Unix seconds from the 2030s. Real ones that go on for
 // long can't all look like this.

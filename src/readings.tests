@@ -241,7 +241,7 @@ test "a file of dates alone is refused just if one of a day's rows would be lost
     text = "time,speed,direction\n{lines.join("")}"
     differ = kept.any(a => kept.any(b => a.0.day == b.0.day and a.1.number != b.1.number))
     if differ and kept.all(((stamp, _)) => stamp.day is not none) {
-      expect parse(text, format) fails Error(_)
+      expect parse(text, format) fails :no_time_of_day
     } else {
       expect parse(text, format).size == kept.size
     }
