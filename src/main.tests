@@ -1150,3 +1150,63 @@ test "daily readings may be repeated, and another file may differ" with scenario
     expect petal_totals(tables) == [0, 86_400, 86_400, 0]
   })
 }
+
+// Each list is one turn of a 16-position vane from north, with the minutes at each position.
+fn turns_of_sixteen(turns: [List<Int>]) -> Text {
+  var text = "time,speed,direction\n", at = 1_768_003_200
+  for turn in turns {
+    for position, minutes in turn {
+      if minutes > 0 { text.add("{at},3,{F64(position) * 22.5}\n") }
+      at += 60 * minutes
+    }
+  }
+
+  "{text}{at},3,0\n"
+}
+
+fn alternating(even: Int, odd: Int) -> List<Int> {
+  List.filled_by(16, position => if position % 2 == 0 { even } else { odd })
+}
+
+test "a vane whose in-between positions are narrow draws even wind round" with scenarios {
+  input = turns_of_sixteen([alternating(41, 4)])
+  with_tool(() => {
+    found = run_command("--table", input: input)
+    expect petal_totals(found.stdout) == List.filled(16, 1350)
+    expect found == run_command("--table --vane 8", input: input)
+    expect petal_totals(run_command("--table --vane 16", input: input).stdout)
+      == alternating(2460, 240)
+  })
+}
+
+test "each era's positions are judged alone, and a count that's given stands" with scenarios {
+  // One position has just a quarter of its neighbors' time, and in the next era a minute more.
+  var just_narrow = alternating(4, 40), too_wide = alternating(40, 4)
+  just_narrow[4] = 20
+  just_narrow[8] = 0
+  too_wide[5] = 21
+  opening = """
+    Period: 2026-01-10 00:00 to 2026-01-10 18:13
+    Vane: 8 positions: 2026-01-10 00:00 to 2026-01-10 06:04
+    Vane: 16 positions: 2026-01-10 06:04 to 2026-01-10 12:13
+    Vane: 16 positions: 2026-01-10 12:13 to 2026-01-10 18:13
+    Calm: below 0.5 m/s
+    Excluded for no readings: 0 s
+    Excluded for incomplete readings: 0 s
+    Excluded for a jammed vane: 0 s
+    Excluded for skipped time: 0 s
+
+    Whole period: 65580 s = 65580 s of petals + 0 s calm + 0 s excluded
+    Mean direction: none, as the winds cancel out
+    """
+  expect_history(
+    "",
+    "vane,2026-01-10 06:04,,\nvane,2026-01-10 12:13,16,\n",
+    turns_of_sixteen([just_narrow, too_wide, alternating(41, 4)]),
+    opening,
+    [
+      6180, 1800, 6180, 2040, 6660, 3060, 6180, 1740, 6060, 1740, 6180, 1800, 6180, 1800, 6180,
+      1800,
+    ],
+  )
+}
