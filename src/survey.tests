@@ -408,3 +408,89 @@ test "two ranges that meet share out the whole, with the same vanes" (
     expect parts.sum(part => part.excluded_for(reason)) == all.excluded_for(reason)
   }
 }
+
+// One turn of a 16-position vane, with these minutes of wind at each position. After that it may
+// sit at one of them for 30 hours, which is a jam for 16 positions but not for 8.
+fn sixteen(minutes: [Int], mounted_at: Bearing, logger: Logger, stuck: Int?) -> List<Reading> {
+  var readings = List<Reading>(), at = 0
+  for position, length in minutes {
+    if length == 0 { continue }
+    readings.push(Reading {
+      at,
+      speed: 3,
+      bearing: logger.write(mounted_at + position * turn / 16),
+    })
+
+    at += 60 * length
+  }
+
+  readings.push(Reading { at, speed: 0, bearing: 0 })
+  if stuck is some(position) {
+    bearing = logger.write(mounted_at + position * turn / 16)
+    for hour in 0..=30 {
+      readings.push(Reading { at: 500_000 + hour * 3600, speed: 3, bearing })
+    }
+  }
+
+  readings
+}
+
+fn with_vane(readings: [Reading], points: vane.Points?, count: sectors.Count = 16) -> Survey {
+  make(readings, Settings { ..settings_with(count), vane_points: points, jam_limit: none })
+}
+
+type Position = Int where 0 <= it < 16
+type Narrow = Int where 1 <= it <= 15
+type Dwell = Int where 0 <= it <= 60
+
+test "even wind draws a round rose, however narrow every second position is" (
+  narrow: Narrow,
+  starts_narrow: Bool,
+  mounted_at: Bearing,
+  logger: Logger,
+  stuck: Position?,
+  count: sectors.Count,
+) {
+  minutes = List.filled_by(16, i => if (i % 2 == 0) == starts_narrow { narrow } else { 30 })
+  readings = sixteen(minutes, mounted_at, logger, stuck)
+  expect with_vane(readings, none, count).eras == with_vane(readings, 8, count).eras
+
+  fair = F64(8 * 60 * (narrow + 30)) / F64(count)
+  found = with_vane(sixteen(minutes, mounted_at, logger, none), none, count)
+  for petal in found.whole.petals() { expect (F64(petal.sum()) - fair).abs() <= 1.0 }
+}
+
+test "16 positions are taken for 8 just if over half were reported, and a set of eight is narrow" (
+  usual: (Dwell, Dwell),
+  exceptions: List<(Position, Dwell)>,
+  unreported: List<Position>,
+  logger: Logger,
+  stuck: Position?,
+) {
+  var minutes = List.filled_by(16, i => if i % 2 == 0 { usual.0 } else { usual.1 / 4 })
+  for (position, length) in exceptions.first_items(3) { minutes[position] = length }
+  for position in unreported { minutes[position] = 0 }
+  minutes[1] = max(minutes[1], 1)
+  minutes[2] = max(minutes[2], 1)
+  if each(false, true) { minutes = minutes[1..] + minutes[..1] }
+
+  is_narrow =
+    List.filled_by(16, i => 4 * minutes[i] <= minutes[(i + 15) % 16] + minutes[(i + 1) % 16])
+  narrow_pairs = is_narrow.chunks(2)
+  is_eight = minutes.count(length => length > 0) >= 9
+    and (narrow_pairs.all(pair => pair[0]) or narrow_pairs.all(pair => pair[1]))
+
+  readings = sixteen(minutes, 0, logger, stuck)
+  found = with_vane(readings, none)
+  expect found.eras[0].mounting.vane.points == if is_eight { 8 } else { 16 }
+  expect found.jams.size == if stuck is none or is_eight { 0 } else { 1 }
+  expect with_vane(readings, 16).eras[0].mounting.vane.points == 16
+}
+
+test "eight positions that were reported are too few to show that some are narrow" {
+  minutes = [40, 4, 40, 4, 40, 4, 40, 0, 0, 0, 40, 0, 0, 0, 0, 0]
+  for (ninth, points) in [(0, 16), (40, 8)] {
+    readings = sixteen(minutes[..14] + [ninth, 0], 0, :exact, each(none, 12))
+    expect with_vane(readings, none).eras[0].mounting.vane.points == points
+  }
+}
