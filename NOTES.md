@@ -56,6 +56,10 @@ None.
 - A coarser vane than that, with any count of positions from 4 up, is recognized once it has
   reported every one of them, if they make 99% of its moves. Until then, it needs `--vane`.
 - The vane is found twice, and the second time without the jams that the first one gives.
+- A vane that's found with 16 positions is treated as `--vane 8`, with its limit for jams, if it has
+  reported over half of them, and each of either set of eight has at most a quarter of the windy time
+  of its two neighbors together. That leaves out the jams that finding it left out, and reports that
+  are at no position. A count that's given always stands.
 - `--vane` gives only the count of positions, and the readings show where they are. If the readings
   don't fit such a vane, the positions start from north.
 - A direction stands for the whole arc around its position, and each sector gets its part of that

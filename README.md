@@ -45,6 +45,10 @@ names and in marks for "no value", only A to Z match in any case.
 | `--missing TEXT` | another mark for "no value", such as `-9999`. A number matches that value however it's written. It can be repeated | blank, `-` to `---`, `NA`, `N/A`, `NaN`, `null` |
 | `--missing-speed TEXT`, `--missing-direction TEXT` | the same for one column alone, such as a speed of `255`. All the marks add up | |
 
+A vane of 16 positions is treated as `--vane 8` if every second one is narrow, as that would draw a
+star. It has to have reported over half of them, and each narrow one has at most a quarter of the
+windy time of its two neighbors together. `--vane 16` prevents this.
+
 It exits with 1 for input that it can't use, 2 for a bad option or a file that `-o` mustn't replace,
 and 3 if it can't save the result.
 All the readings are held in memory. Ten years of one a minute take about 6 seconds and 550 MB.
@@ -150,7 +154,8 @@ Proved:
 Only tested, besides:
 - Even wind draws a round rose, for each vane from 4 to 360 positions that's found from the
   readings, with generated mountings, kinds of rounding and counts of sectors. Five vanes go through
-  the command. It stays round over several eras, with generated vanes and turns.
+  the command. It stays round over several eras, with generated vanes and turns, and for a vane of
+  16 positions with narrow ones in between.
 - No turn changes the petal, calm or excluded time, and each era has the vane and the jams that its
   readings would have alone.
 - A long or odd reason for a skip leaves a valid SVG, and is wrapped by an estimate of its width.

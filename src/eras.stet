@@ -69,19 +69,24 @@ fn examine_era(
   claim are_set_aside(result.1, spans, old spans, first, end)
   claim every i, was in old spans { first <= i < end or spans[i] == was }
 
-  era_vane = find_vane(copy spans[first..end], points, jam_limit)
+  era_vane = find_vane(spans[first..end], points, jam_limit)
   (era_vane, jams.set_aside(edit spans[first..end], limit_for(era_vane, jam_limit)))
 }
 
 // What a stuck vane reports says nothing about its positions, but finding the jams takes a guess at
 // those.
-fn find_vane(take spans: List<Span>, points: Points?, jam_limit: Length?) -> Vane {
+fn find_vane(spans: [Span], points: Points?, jam_limit: Length?) -> Vane {
   proved require timeline.is_in_order(spans)
   claim points is none or points == result.points
 
   guess = vane.choose(spans, points)
-  if jams.set_aside(edit spans, limit_for(guess, jam_limit)).is_empty() { return guess }
-  vane.choose(spans, points)
+  var sound = copy spans
+  has_jams = not jams.set_aside(edit sound, limit_for(guess, jam_limit)).is_empty()
+  found = if has_jams { vane.choose(sound, points) } else { guess }
+  if points is not none or not found.has_narrow_positions(sound) { return found }
+
+  sound = []  // This makes room for the next copy.
+  find_vane(spans, 8, jam_limit)
 }
 
 fn limit_for(era_vane: Vane, jam_limit: Length?) -> Length {

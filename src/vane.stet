@@ -19,10 +19,14 @@ pub fn Vane.arc_width(self) -> Int {
   turn / @points
 }
 
+// How many positions clockwise of `offset` the nearest one is.
+fn Vane.steps_to(self, reported: Bearing) -> Int {
+  ((reported - @offset) * @points + turn / 2).floor_div(turn)
+}
+
 // The position that a report is a rounding of, as 22° and 23° are of 22.5°.
 fn Vane.position_near(self, reported: Bearing) -> Bearing? {
-  steps = ((reported - @offset) * @points + turn / 2).floor_div(turn)
-  position = (@offset + (steps * turn).floor_div(@points)).floor_mod(turn)
+  position = (@offset + (@steps_to(reported) * turn).floor_div(@points)).floor_mod(turn)
   apart = compass.distance(position, reported)
   is_near = apart < min(degree, @arc_width() / 5) or apart <= @rounding
   if is_near { position } else { none }
@@ -34,6 +38,24 @@ pub fn Vane.arc_center(self, reported: Bearing) -> Bearing {
   claim (result - reported).abs() < degree or (result - reported).abs() > turn - degree
 
   @position_near(reported) else reported
+}
+
+// Some vanes of 16 positions are really ones of 8, which report a position in between only where
+// two of their switches overlap. Equal arcs would draw a star for those.
+pub fn Vane.has_narrow_positions(self, spans: [Span]) -> Bool {
+  if @points != 16 { return false }
+
+  var seconds = [0; 16]
+  for span in spans {
+    if span.condition is :wind(_, bearing, _) and @position_near(bearing) is not none {
+      seconds[@steps_to(bearing).floor_mod(16)] += span.seconds()
+    }
+  }
+
+  is_narrow =
+    List.filled_by(16, i => 4 * seconds[i] <= seconds[(i + 15) % 16] + seconds[(i + 1) % 16])
+  seconds.count(time => time > 0) > 8
+    and [0, 1].any(side => is_narrow.chunks(2).all(pair => pair[side]))
 }
 
 const usual_points: [Points; 6] = [8, 16, 32, 36, 64, 72]
