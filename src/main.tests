@@ -1210,3 +1210,32 @@ test "each era's positions are judged alone, and a count that's given stands" wi
     ],
   )
 }
+
+// A wind every `step` seconds, from each of these directions in turn, and a closing row.
+fn winds_every(step: Int, directions: [F64]) -> Text {
+  var text = "time,speed,direction\n"
+  for i, degrees in directions + [0.0] { text.add("{1_768_003_200 + i * step},3,{degrees}\n") }
+  text
+}
+
+test "a jam that flickers doesn't take the sound wind with it" with scenarios {
+  steady = List.filled_by(96, i => F64(i / 12 * 45))
+  input = winds_every(3600, steady + List.filled_by(60, i => F64(226 - i % 2)))
+  with_tool(() => {
+    tables = run_command("--table --sectors 8", input: input).stdout
+    expect tables.lines()[1] == "Vane: 8 positions" and tables.count("Jammed at") == 1
+    expect tables.contains("216000 s\nJammed at SW (226°): 2026-01-14 00:00 to 2026-01-16 12:00\n")
+    expect petal_totals(tables) == List.filled(8, 43_200)
+    expect tables == run_command("--table --sectors 8 --vane 8", input: input).stdout
+  })
+}
+
+test "nor does its flicker drown out a finer vane's moves, and so hide it" with scenarios {
+  once_round = List.filled_by(16, i => F64(i) * 22.5)
+  input = winds_every(60, once_round + List.filled_by(1800, i => 225.0 + F64(i % 2) / 2.0))
+  with_tool(() => {
+    tables = run_command("--table", input: input).stdout
+    expect tables.lines()[1] == "Vane: 16 positions"
+    expect petal_totals(tables) == List.filled(16, 60)
+  })
+}
