@@ -494,3 +494,74 @@ test "eight positions that were reported are too few to show that some are narro
     expect with_vane(readings, none).eras[0].mounting.vane.points == points
   }
 }
+
+// How often a logger writes, in minutes.
+type Pace = Int where it is 1 | 10 | 30 | 60
+
+// A stuck vane, whose flicker is around `near` steps of 22.5°, or else anywhere.
+data Stuck { near: Position, anywhere: Bearing?, flicker: Flicker, pace: Pace, extra_hours: Dwell }
+
+test "a jam changes no vane, wherever it flickers and however steady the sound wind is" (
+  stuck: Stuck,
+  is_first: Bool,
+  steady_for: Minutes,
+  mounted_at: Bearing?,
+  logger: Logger,
+) {
+  (points, hours) = each((4, 48), (8, 48), (12, 24), (16, 24), (36, 12), (72, 12), (128, 6))
+
+  // The vane goes round once, and stays at each position for up to 12 hours, but less than its
+  // limit.
+  step = min(hours * 300 - 1, 3600) * steady_for / 60
+  var sound = List.filled_by(12 * points, i => Reading {
+    at: i * step,
+    speed: 3,
+    bearing: logger.write((mounted_at else 0) + i / 12 * turn / points),
+  })
+
+  sound.push(Reading { at: 12 * points * step, speed: none, bearing: none })
+
+  // The jam is over two days from that.
+  start = if is_first { -1_000_000 } else { 12 * points * step + 200_000 }
+  pace = min(stuck.pace, hours * 5)  // It takes 12 readings.
+  lowest = stuck.anywhere else (turn + stuck.near * turn / 16 - degree)
+  jammed = List.filled_by((hours + stuck.extra_hours / 2) * 60 / pace + 1, i => Reading {
+    at: start + i * pace * 60,
+    speed: 9,
+    bearing: logger.write(lowest + stuck.flicker[i % stuck.flicker.size]),
+  })
+
+  found = with_vane(sound + jammed, none)
+  blank = jammed.map(reading => Reading { ..reading, bearing: none })
+  expected = with_vane(sound + blank, none)
+  expect found.eras[0].mounting.vane.points == points and found.jams.size == 1
+  expect found.bins == expected.bins and found.titled_roses() == expected.titled_roses()
+}
+
+test "flicker that may be a jam counts as one move, even if it's too short for this vane" (
+  flicker: Flicker,
+  hours: Dwell,
+) {
+  steady = List.filled_by(96, i => i / 12 * 45 * degree)
+  wobbles = List.filled_by(11 + hours, i => 224 * degree + flicker[i % flicker.size])
+  bearings = steady + [225 * degree] + wobbles + [0]
+  readings =
+    List.filled_by(bearings.size, i => Reading { at: i * 3600, speed: 3, bearing: bearings[i] })
+  expect with_vane(readings, none).eras == with_vane(readings, 8).eras
+}
+
+test "a fine vane that creeps round isn't taken for a coarser one that flickers" {
+  (repeats, limit) = each((1, none), (11, none), (30, 86_400))
+  bearings: List<Bearing> = List.filled_by(360 * repeats, i => i / repeats * degree)
+  found = survey_of(bearings, Settings { ..settings_with(72), jam_limit: limit })
+  expect found.whole.petals().all(petal => petal.sum() == 5 * repeats * 600)
+  expect found.eras[0].mounting.vane.points == 360
+}
+
+test "a fine vane's jams aren't put down to a coarser vane that they don't fit" {
+  flicker = each(0, 1)
+  bearings: List<Bearing> =
+    List.filled_by(222, i => degree * if i < 42 { 90 } else { 13 + i % 2 * flicker })
+  found = survey_of(bearings, Settings { ..settings_with(16), jam_limit: none })
+  expect found.jams.size == 2 and found.whole.petal_time() == 0
+}
