@@ -55,7 +55,11 @@ None.
   them.
 - A coarser vane than that, with any count of positions from 4 up, is recognized once it has
   reported every one of them, if they make 99% of its moves. Until then, it needs `--vane`.
-- The vane is found twice, and the second time without the jams that the first one gives.
+- A vane is found without its jams. Unless `--jam` or a count of positions fixes the limit, the jams
+  of 48, 24, 12 and then 6 hours are left out in turn, until what's left shows a vane with that
+  limit. This stops at the limit of the vane that's found with the jams still in.
+- In that search, a stretch that would be a jam at 6 hours counts as one move, to its first
+  direction, however it flickers within 2°. Its strays still count as moves.
 - A vane that's found with 16 positions is treated as `--vane 8`, with its limit for jams, if it has
   reported over half of them, and each of either set of eight has at most a quarter of the windy time
   of its two neighbors together. That leaves out the jams that finding it left out, and reports that

@@ -88,6 +88,11 @@ an hour in the middle of a jam draws no petal. Every row has to be readable, wha
 - A jam outlasts a stray, which is a lone wind over 45° away after 12 steady ones. Other glitches can
   hide a jam, and one that flickers can lose its tail. Give the glitch's value to
   `--missing-direction`, lower `--jam`, or blank the directions for that time.
+- A jam's flicker doesn't change which vane is found. But a stretch that's shorter than the vane's
+  limit may be a finer vane's jam, and the readings can't always say. If it has 12 readings and 6
+  hours of wind within 2°, it counts as one move, to its first direction. Should that be off the
+  vane's positions, a short file of steady wind can still get 360 positions, and false jams. Flicker
+  in a shorter stretch, or in any that `--jam` doesn't make a jam, counts as moves. Give `--vane`.
 - A replaced or realigned vane can draw spokes, unless a `vane` entry in the history says when.
   So can a logger that averages or rounds to tens, or a vane of over 360 positions. Use fewer
   `--sectors`, or export the vane's own directions.
@@ -160,7 +165,8 @@ Only tested, besides:
   readings would have alone.
 - A long or odd reason for a skip leaves a valid SVG, and is wrapped by an estimate of its width.
 - A vane is found among glitches, a named one draws no spokes if it misses some positions, and what
-  a jammed one reports changes no rose.
+  a jammed one reports changes no rose. Nor does a jam change the vane that's found, if the sound
+  wind has been all the way round.
 - Winds either side of north average to north, on generated readings. If the vane seems to be
   turned, that's to within a degree.
 - The jams, the petals and the excluded time agree with a minute-by-minute count on generated

@@ -73,20 +73,45 @@ fn examine_era(
   (era_vane, jams.set_aside(edit spans[first..end], limit_for(era_vane, jam_limit)))
 }
 
-// What a stuck vane reports says nothing about its positions, but finding the jams takes a guess at
-// those.
+// What a stuck vane reports says nothing about its positions, so it's found without its jams.
 fn find_vane(spans: [Span], points: Points?, jam_limit: Length?) -> Vane {
   proved require timeline.is_in_order(spans)
   claim points is none or points == result.points
 
-  guess = vane.choose(spans, points)
   var sound = copy spans
-  has_jams = not jams.set_aside(edit sound, limit_for(guess, jam_limit)).is_empty()
-  found = if has_jams { vane.choose(sound, points) } else { guess }
-  if points is not none or not found.has_narrow_positions(sound) { return found }
+  if points is some(count) {
+    _ = jams.set_aside(edit sound, limit_for(Vane { points: count }, jam_limit))
+    return vane.choose(sound, count)
+  }
+
+  found = if jam_limit is some(limit) {
+    _ = jams.set_aside(edit sound, limit)
+    vane.detect(sound)
+  } else {
+    detect_by_own_limit(edit sound)
+  }
+
+  if not found.has_narrow_positions(sound) { return found }
 
   sound = []  // This makes room for the next copy.
   find_vane(spans, 8, jam_limit)
+}
+
+// The limit for jams depends on the vane, so each is tried, until what's left shows a vane with
+// that limit. The longest comes first, since a shorter one can take all of a coarse vane's sound
+// wind. None is tried beyond that of the vane that's guessed with the jams still in.
+fn detect_by_own_limit(edit spans: [Span]) -> Vane {
+  proved require timeline.is_in_order(spans)
+
+  suspects = jams.suspects(spans)
+  guess = vane.detect(spans, suspects)
+  var found = guess
+  for limit in jams.usual_limits {
+    if not jams.set_aside(edit spans, limit).is_empty() { found = vane.detect(spans, suspects) }
+    if limit == limit_for(found, none) or limit == limit_for(guess, none) { break }
+  }
+
+  found
 }
 
 fn limit_for(era_vane: Vane, jam_limit: Length?) -> Length {

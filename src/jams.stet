@@ -17,6 +17,15 @@ pub table usual_limit(points: Points) -> Duration {
   else    => 6h
 }
 
+// The usual limits in seconds, from the longest down.
+pub const usual_limits: List<Length> = distinct_limits()
+
+fn distinct_limits() -> List<Length> {
+  var limits = List<Length>()
+  for points in 4..=360 { limits.push_unique(usual_limit(points).seconds()) }
+  limits
+}
+
 // A stuck sensor's reading can still flicker by a degree each way.
 const flicker = 2 * degree
 
@@ -82,6 +91,24 @@ pub fn set_aside(edit spans: [Span], limit: Length) -> List<Jam> {
   proof frozen_is_caught(jams, runs, old spans, limit)
   proof flickering_is_caught(jams, old spans, limit)
   jams
+}
+
+// The stretches that would be jams for the finest vane. For a coarser one, they may be steady wind.
+pub fn suspects(spans: [Span]) -> List<Jam> {
+  stuck_runs(spans, usual_limit(360).seconds()).map(run => Jam {
+    start: spans[run.first].start,
+    end: spans[run.last].end,
+    bearing: run.bearing,
+  })
+}
+
+// What a wind at that time would have reported, if the jam hadn't flickered.
+pub fn Jam.steadied(self, at: Instant, bearing: Bearing) -> Bearing {
+  if @start <= at < @end and compass.distance(@bearing, bearing) <= flicker {
+    @bearing
+  } else {
+    bearing
+  }
 }
 
 // Any wind that isn't in an earlier jam may begin one. Following each from its start would be slow

@@ -508,7 +508,7 @@ test "a jam changes no vane, wherever it flickers and however steady the sound w
   mounted_at: Bearing?,
   logger: Logger,
 ) {
-  (points, hours) = each((4, 48), (8, 48), (12, 24), (16, 24), (36, 12), (72, 12), (128, 6))
+  (points, hours) = each((4, 48), (8, 48), (12, 24), (16, 24), (36, 12), (72, 12), (100, 6))
 
   // The vane goes round once, and stays at each position for up to 12 hours, but less than its
   // limit.
@@ -547,7 +547,9 @@ test "flicker that may be a jam counts as one move, even if it's too short for t
   bearings = steady + [225 * degree] + wobbles + [0]
   readings =
     List.filled_by(bearings.size, i => Reading { at: i * 3600, speed: 3, bearing: bearings[i] })
-  expect with_vane(readings, none).eras == with_vane(readings, 8).eras
+  found = with_vane(readings, none)
+  expect found.eras[0].mounting.vane == vane.Vane { points: 8 }
+  expect found.jams == with_vane(readings, 8).jams
 }
 
 test "a fine vane that creeps round isn't taken for a coarser one that flickers" {

@@ -1,5 +1,6 @@
 // Works out how coarse the station's vane is.
 import ./compass { Bearing, degree, turn }
+import ./jams { Jam }
 import ./timeline { Span }
 
 pub type Points = Int where 4 <= it <= 360
@@ -73,8 +74,9 @@ pub fn choose(spans: [Span], known_points: Points?) -> Vane {
   Ranking(count_visits(spans)).best_fit(points)?.vane else Vane { points }
 }
 
-fn detect(spans: [Span]) -> Vane {
-  visits = count_visits(spans)
+// Flicker is ignored in the `suspects`, which are in order.
+pub fn detect(spans: [Span], suspects: [Jam] = []) -> Vane {
+  visits = count_visits(spans, suspects)
   usual = coarsest_usual(visits)
 
   // A usual vane also explains any whose positions are among its own, as 12 are among 36.
@@ -155,14 +157,15 @@ fn Ranking.fit_from(self, lowest: Bearing, points: Points) -> Fit? {
   Fit { vane, seen: is_seen.count(each => each) }
 }
 
-// Counts how often the vane swung to each bearing. A jam of any length counts once.
-fn count_visits(spans: [Span]) -> Map<Bearing, Int> {
-  var visits = Map<Bearing, Int>(), previous: Bearing? = none
+// Counts how often the vane swung to each bearing. A suspect of any length counts once.
+fn count_visits(spans: [Span], suspects: [Jam] = []) -> Map<Bearing, Int> {
+  var visits = Map<Bearing, Int>(), previous: Bearing? = none, next = 0
   for span in spans {
-    if span.condition is :wind(_, bearing, _) and previous != bearing {
-      visits.increment(bearing)
-      previous = bearing
-    }
+    :wind(_, reported, _) = span.condition else continue
+    while suspects.get(next) is some(suspect) and suspect.end <= span.start { next += 1 }
+    bearing = suspects.get(next)?.steadied(span.start, reported) else reported
+    if previous != bearing { visits.increment(bearing) }
+    previous = bearing
   }
 
   visits
