@@ -172,12 +172,14 @@ fn count_visits(spans: [Span], suspects: [Jam] = []) -> Map<Bearing, Int> {
 }
 
 fn Vane.explains(self, visits: Map<Bearing, Int>) -> Bool {
-  var explained = 0
+  moves = visits.values().sum()
+  var explained = moves
   for bearing, count in visits {
-    if @position_near(bearing) is not none { explained += count }
+    if @position_near(bearing) is none { explained -= count }
+    if not is_nearly_all(explained, moves) { return false }
   }
 
-  is_nearly_all(explained, visits.values().sum())
+  true
 }
 
 fn is_nearly_all(explained: Int, moves: Int) -> Bool {
