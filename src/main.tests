@@ -1239,3 +1239,25 @@ test "nor does its flicker drown out a finer vane's moves, and so hide it" with 
     expect petal_totals(tables) == List.filled(16, 60)
   })
 }
+
+test "commas in a header don't hide the columns that semicolons separate" with scenarios {
+  (header, note, options) = each(
+    ("time;speed;direction;Notes (rain, snow, ice, fog, hail)", ";", ""),
+    (
+      "Time, UTC;Speed, m/s;Direction, deg",
+      "",
+      "--time-column 'Time, UTC' --speed-column 'Speed, m/s' --direction-column 'Direction, deg'",
+    ),
+  )
+  input = "{header}\n2026-01-10 06:00;1,2;315{note}\n2026-01-10 06:40;2,2;45{note}\n"
+  plain = "time,speed,direction\n2026-01-10 06:00,1.2,315\n2026-01-10 06:40,2.2,45\n"
+  with_tool(() => {
+    found = run_command("--table --sectors 4 {options}", input: input)
+    expect found == run_command("--table --sectors 4", input: plain)
+    expect petal_totals(found.stdout) == [1200, 0, 0, 1200]
+
+    write_file("export.csv", input)
+    expect run_command("export.csv -o export.csv {options}")
+      == refused(2, "--out would overwrite the readings in export.csv")
+  })
+}
