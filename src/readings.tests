@@ -247,3 +247,48 @@ test "a file of dates alone is refused just if one of a day's rows would be lost
     }
   }
 }
+
+table Mark  | text: Str {
+  comma     | ","
+  semicolon | ";"
+  tab       | "\t"
+  bar       | "|"
+}
+
+// Words with these marks between them, in quotes if one is the file's separator.
+fn cell_of(word: Str, marks: [Mark], separator: Mark) -> Text {
+  text = "{word}{marks.map(mark => "{mark.text}x").join("")}"
+  if marks.has(separator) { "\"{text}\"" } else { text }
+}
+
+test "a file is read by its own separator, whichever others its names and cells have" (
+  separator: Mark,
+  in_names: List<Mark>,
+  in_heading: List<Mark>,
+  in_notes: List<Mark>,
+  has_decimal_comma: Bool,
+) {
+  names = ["time", "speed", "direction"].map(name => cell_of(name, in_names, separator))
+  format = Format {
+    ..plain(),
+    time_column: names[0].trim_chars(`"`),
+    speed_column: names[1].trim_chars(`"`),
+    direction_column: names[2].trim_chars(`"`),
+  }
+
+  speed = if has_decimal_comma and separator is not :comma { "1,5" } else { "1.5" }
+  header = [names[0], names[1], names[2], cell_of("notes", in_heading, separator)]
+  row: List<Text> = ["1970-01-01 00:00", speed, "N", cell_of("rain", in_notes, separator)]
+  text = "{header.join(separator.text)}\n" + "{row.join(separator.text)}\n".repeat(2)
+  expect has_header(text, format)
+  expect parse(text, format) == List.filled(2, Reading { at: 0, speed: 1.5, bearing: 0 })
+}
+
+test "the rows choose the separator if the header fits two, or none" {
+  header = "time,speed,direction,x;time;speed;direction\n"
+  for row in ["1970-01-01,3,N,", ";1970-01-01;3;N"] {
+    expect parse("{header}{row}", plain()) == [Reading { at: 0, speed: 3, bearing: 0 }]
+  }
+
+  expect parse("time;speed;wind\n1970-01-01;3;N", plain()) fails :no_column("direction")
+}
