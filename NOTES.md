@@ -32,6 +32,8 @@ None.
 - A cell that can't be read stops the run, with its file and line. That includes a speed above 500,
   which no wind reaches in any unit, and a time outside the years 1 to 9998.
 - Cells may be separated by commas, semicolons, tabs or bars. With the last three, 3,5 means 3.5.
+- If just one of those four gives a header with all three columns, it's the file's separator.
+  Otherwise the separator is guessed from the counts of cells in the first 20 rows.
 - A mark for "no value" that's a number matches cells with exactly that value, before any rounding.
   So 255 matches 255.0 but not 255.001, and 0 matches neither 360 nor N. Where a cell may have a
   decimal comma, so may a mark. Any other mark matches its text, in any case.

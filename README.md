@@ -174,6 +174,7 @@ Only tested, besides:
 - A range changes no vane, has its own speed classes, and adds up with the range that it meets.
 - Saving replaces the program's own results, and keeps any other file, or a result that was added to.
 - Local times are read rightly when the clocks go back.
+- A file is read by its own separator, whichever others its columns' names and its cells have.
 - A mark for "no value" blanks just the cells with its value, in its own columns, and a file of
   dates and hours is refused. So is one of dates alone that would lose a row.
 - Reading files and options, the messages, the speed of the search for jams, choosing the speed

@@ -47,11 +47,13 @@ pub fn Error.message(self) -> Text {
   }
 }
 
+const separators: [csv.Separator; 4] = [',', ';', '\t', '|']
+
 const usual_missing_marks: [Str; 8] = ["", "-", "--", "---", "na", "n/a", "nan", "null"]
 
 // Returns the readings in the file's order.
 pub fn parse(text: Str, format: Format) -> List<Reading> {
-  separator = csv.guess_separator(text)
+  separator = choose_separator(text, format)
 
   // A `named_reader` would refuse a file for repeating the name of a column that isn't read.
   var rows = csv.reader(text, separator)
@@ -106,9 +108,20 @@ fn differ_in_a_day(readings: [Reading], dates: [time.Date]) -> Bool {
   false
 }
 
+// The guess goes by counts of cells, which decimal commas and commas in names can mislead.
+fn choose_separator(text: Str, format: Format) -> csv.Separator {
+  [only] = separators.filter(separator => has_columns(text, separator, format))
+    else return csv.guess_separator(text)
+  only
+}
+
 // Whether `text` begins as a file of readings does.
 pub fn has_header(text: Str, format: Format) -> Bool {
-  var rows = csv.reader(text, csv.guess_separator(text))
+  has_columns(text, choose_separator(text, format), format)
+}
+
+fn has_columns(text: Str, separator: csv.Separator, format: Format) -> Bool {
+  var rows = csv.reader(text, separator)
   names = read_header(edit rows) catch _ { return false }
   [format.time_column, format.speed_column, format.direction_column].all(
     wanted => names.any(name => is_called(name, wanted))
