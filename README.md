@@ -80,35 +80,57 @@ that are listed are cut to it. Vanes and jams are found from all the readings, w
 an hour in the middle of a jam draws no petal. Every row has to be readable, whatever its date.
 
 ## Limits
-- `-o` knows a result by its wording, and keeps one that you've added words to. But it can't see a
-  change to just the numbers, or to a skip's reason. Keep an edited result under another name.
+Jams:
 - Steady wind can pass for a jam, and so can a long calm between two winds from one direction. Raise
   `--jam` if the listed jams are real weather.
 - A jam takes 12 windy readings, and the last reading of all isn't among them.
 - A jam outlasts a stray, which is a lone wind over 45° away after 12 steady ones. Other glitches can
-  hide a jam, and one that flickers can lose its tail. Give the glitch's value to
-  `--missing-direction`, lower `--jam`, or blank the directions for that time.
-- A jam's flicker doesn't change which vane is found. But a stretch that's shorter than the vane's
-  limit may be a finer vane's jam, and the readings can't always say. If it has 12 readings and 6
-  hours of wind within 2°, it counts as one move, to its first direction. Should that be off the
-  vane's positions, a short file of steady wind can still get 360 positions, and false jams. Flicker
-  in a shorter stretch, or in any that `--jam` doesn't make a jam, counts as moves. Give `--vane`.
-- A replaced or realigned vane can draw spokes, unless a `vane` entry in the history says when.
-  So can a logger that averages or rounds to tens, or a vane of over 360 positions. Use fewer
-  `--sectors`, or export the vane's own directions.
+  hide a jam, and one that flickers can lose its tail. Lower `--jam`, or skip that time. Giving the
+  glitch's value to `--missing-direction` also drops all the real wind from there.
+- A `vane` entry or a skip in the middle of a jam can leave parts that are too short to list. Skip
+  the whole jam.
+- In a short file, the wind outside a jam can show too coarse a vane, whose longer limit then hides
+  the jam. Give `--vane`.
+
+Vanes:
+- A jam's flicker doesn't change which vane is found. But the readings can't always say whether a
+  stretch that's too short for one vane's limit is a finer vane's jam. So any with 12 readings and 6
+  hours of wind within 2° counts as one move, to its first direction. If that's off the vane's
+  positions, a short file of steady wind can still get 360 positions, and false jams. Give `--vane`.
+  With `--jam`, that rule isn't used, and just the jams are left out.
+- A coarse vane whose reports flicker all the time is taken for a fine one, and a vane of whole
+  degrees that has missed a few can be given a count such as 359. Give `--vane`.
+- A replaced or realigned vane can draw spokes, even in a range that has just one of the vanes,
+  unless a `vane` entry in the history says when. So can a logger that averages or rounds to tens, or
+  a vane of over 360 positions. Use fewer `--sectors`, or export the vane's own directions.
 - Exports that are rounded differently, such as 7.5 in one and 7 in the next, need a `vane` entry
   between them.
+
+Times:
 - A file whose times all look like YYYYMMDDHH is refused, and a very short file of Unix seconds from
   the 2030s can look like that. Ten digits that were meant as YYMMDDHHMM are read as Unix seconds.
   In either case, write the times as ISO 8601.
 - Separate date and time columns can't be read, so join them first. A file of dates alone is refused
   if two rows with the same date differ, since only one of them could count.
+- A reading in the hour that repeats as the clocks go back can be an hour out, if readings are an
+  hour or more apart, or exports meet in that hour. Export times with their offsets.
+
+Files and charts:
+- A few minutes of one season can set the shared scale, and shrink all the other roses. Use `--from`
+  or `--to` to leave them out.
+- Two lone `"` in a column of notes hide the rows between them, which show as "no readings". Remove
+  the marks, or that column.
+- A last row that's cut short in its Unix seconds can move the period by decades. Remove the row.
+- Lines have to end in LF or CR LF. A history with bare CRs is one line, and may be just a comment.
+- `-o` knows a result by its wording, and keeps one that you've added words to. But it can't see a
+  change to just the numbers or a skip's reason, or a line that's copied or removed. Keep an edited
+  result under another name.
 
 ## What's proved, and what's tested
 The proofs are about runs that finish. They start from the readings, history and options once
 those have been read, and end at the roses, jams and scale that are handed on to be printed or
 drawn. They assume Stet's claims about its own libraries, including time zones and big integers.
-REVIEWS.md lists the known bugs, which are all in what's only tested.
+The limits above, and the rarer ones in REVIEWS.md, are in what's only tested or in the rules.
 
 Proved:
 - **The period.** It's the part of the range that's between the earliest reading and the latest, and
@@ -155,6 +177,8 @@ Proved:
 - **One scale.** The chart draws the five roses once each, and gives them all the same scale, whose
   outer ring reaches every petal of all five. Turning shares into lengths on the page, and the rings
   and their labels, are only tested.
+- **Saving.** Nothing is written but the result, and `-o`'s file is always checked first. This covers
+  the whole command. That the check knows the program's own results from other files is only tested.
 
 Only tested, besides:
 - Even wind draws a round rose, for each vane from 4 to 360 positions that's found from the

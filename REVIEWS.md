@@ -1,5 +1,9 @@
 # Reviews
 
+Bugs 1, 2, 6, 7 and 8 below have been mended, and so have the gaps on readings with other names,
+narrow positions and `--time-column date`. The owner has settled bugs 3, 4 and 9 as the rules, and
+the rest stand as limits. README.md gives those that a user is likely to meet.
+
 ## 2027-01-08, at e319fcf
 
 ### What was tried
