@@ -58,7 +58,7 @@ None.
 - A coarser vane than that, with any count of positions from 4 up, is recognized once it has
   reported every one of them, if they make 99% of its moves. Until then, it needs `--vane`.
 - A vane is found without its jams. Unless `--jam` or a count of positions fixes the limit, the jams
-  of 48, 24, 12 and then 6 hours are left out in turn, until what's left shows a vane with that
+  of 48, 24, 12 and then 6 hours are each left out in turn, until what's left shows a vane with that
   limit. This stops at the limit of the vane that's found with the jams still in.
 - In that search, a stretch that would be a jam at 6 hours counts as one move, to its first
   direction, however it flickers within 2°. Its strays still count as moves.

@@ -78,40 +78,50 @@ fn find_vane(spans: [Span], points: Points?, jam_limit: Length?) -> Vane {
   proved require timeline.is_in_order(spans)
   claim points is none or points == result.points
 
-  var sound = copy spans
   if points is some(count) {
-    _ = jams.set_aside(edit sound, limit_for(Vane { points: count }, jam_limit))
+    (sound, _) = without_jams(spans, limit_for(Vane { points: count }, jam_limit))
     return vane.choose(sound, count)
   }
 
-  found = if jam_limit is some(limit) {
-    _ = jams.set_aside(edit sound, limit)
-    vane.detect(sound)
-  } else {
-    detect_by_own_limit(edit sound)
-  }
-
-  if not found.has_narrow_positions(sound) { return found }
-
-  sound = []  // This makes room for the next copy.
-  find_vane(spans, 8, jam_limit)
+  detected = detect(spans, jam_limit)
+  if detected.is_narrow { find_vane(spans, 8, jam_limit) } else { detected.vane }
 }
 
-// The limit for jams depends on the vane, so each is tried, until what's left shows a vane with
-// that limit. The longest comes first, since a shorter one can take all of a coarse vane's sound
-// wind. None is tried beyond that of the vane that's guessed with the jams still in.
-fn detect_by_own_limit(edit spans: [Span]) -> Vane {
+// A vane, and whether the wind that showed it has every second position narrow.
+type Detected { vane: Vane, is_narrow: Bool }
+
+fn Detected.new(sound: [Span], suspects: [Jam]) -> Detected {
+  found = vane.detect(sound, suspects)
+  Detected { vane: found, is_narrow: found.has_narrow_positions(sound) }
+}
+
+// The usual limit for jams depends on the vane, so each is tried, until what's left shows a vane
+// with that limit. The longest comes first, since a shorter one can take all of a coarse vane's
+// sound wind. None is tried beyond that of the vane that's guessed with the jams still in.
+fn detect(spans: [Span], jam_limit: Length?) -> Detected {
   proved require timeline.is_in_order(spans)
 
+  if jam_limit is some(limit) { return Detected(without_jams(spans, limit).0, []) }
+
   suspects = jams.suspects(spans)
-  guess = vane.detect(spans, suspects)
-  var found = guess
+  guess = Detected(spans, suspects)
+  var found = guess, left_out = List<Jam>()
   for limit in jams.usual_limits {
-    if not jams.set_aside(edit spans, limit).is_empty() { found = vane.detect(spans, suspects) }
-    if limit == limit_for(found, none) or limit == limit_for(guess, none) { break }
+    // Each limit starts afresh, since a longer one bridges outages that this one doesn't.
+    (sound, own_jams) = without_jams(spans, limit)
+    if own_jams != left_out { (found, left_out) = (Detected(sound, suspects), own_jams) }
+    if limit == limit_for(found.vane, none) or limit == limit_for(guess.vane, none) { break }
   }
 
   found
+}
+
+fn without_jams(spans: [Span], limit: Length) -> (List<Span>, List<Jam>) {
+  proved require timeline.is_in_order(spans)
+
+  var sound = copy spans
+  found = jams.set_aside(edit sound, limit)
+  (sound, found)
 }
 
 fn limit_for(era_vane: Vane, jam_limit: Length?) -> Length {

@@ -567,3 +567,16 @@ test "a fine vane's jams aren't put down to a coarser vane that they don't fit" 
   found = survey_of(bearings, Settings { ..settings_with(16), jam_limit: none })
   expect found.jams.size == 2 and found.whole.petal_time() == 0
 }
+
+test "even wind is round if outages part its readings, though a longer limit would bridge them" {
+  (points, hours_apart) = each((16, 30), (36, 24), (72, 24), (100, 12))
+  readings = List.filled_by(50 * points + 1, i => Reading {
+    at: i * hours_apart * 3600,
+    speed: 3,
+    bearing: i / 50 % points * turn / points,
+  })
+
+  found = with_vane(readings, none, 72)
+  expect found.eras[0].mounting.vane.points == points
+  expect found.whole.petals().all(petal => petal.sum() == points * 2500)
+}
