@@ -1,7 +1,10 @@
 # Notes
 
 ## Open questions
-None.
+- Should a vane with narrow positions have its logger's rounding undone? It's treated just as
+  `--vane 8`, which doesn't do that for the positions in between. So if 22.5° is written as 22 and
+  67.5° as 68, the ticket's even wind gives petals of 1345 to 1355 s. With `--sectors 8` it gives 2695
+  to 2705 s, where 16 positions give 2700 s each. Mending that would change `--vane 8` too.
 
 ## Rules that must always hold
 1. Petal time, calm time and excluded time add up to the whole period, to the second.
