@@ -6,6 +6,9 @@ sets calms aside, shares a coarse vane's directions among the chart's sectors, a
 classes. Periods when the vane seemed jammed are left out, and listed under the roses. A history
 can say when the vane was replaced or knocked askew, and which times to skip.
 
+Seasons are whole months, starting with December to February, and pool all the years. A petal's
+length from the hub is its share of the time on its rose that wasn't excluded.
+
 ## Running it
 Build it, and try it on three years from a made-up station:
 
@@ -105,6 +108,8 @@ Vanes:
   a vane of over 360 positions. Use fewer `--sectors`, or export the vane's own directions.
 - Exports that are rounded differently, such as 7.5 in one and 7 in the next, need a `vane` entry
   between them.
+- A narrow vane's rose has a small ripple if its logger rounds both ways, such as 22.5° to 22 and
+  67.5° to 68. Export the half degrees, or give `--vane 16 --sectors 8`.
 
 Times:
 - A file whose times all look like YYYYMMDDHH is refused, and a very short file of Unix seconds from
