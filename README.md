@@ -135,7 +135,7 @@ Files and charts:
 The proofs are about runs that finish. They start from the readings, history and options once
 those have been read, and end at the roses, jams and scale that are handed on to be printed or
 drawn. They assume Stet's claims about its own libraries, including time zones and big integers.
-The limits above, and the rarer ones in REVIEWS.md, are in what's only tested or in the rules.
+The limits above are in what's only tested or in the rules.
 
 Proved:
 - **The period.** It's the part of the range that's between the earliest reading and the latest, and
