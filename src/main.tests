@@ -1,20 +1,9 @@
 // These tests run the real main on a simulated machine.
 import server/scenarios { CommandResult, read_file, read_file_bytes, run_command, write_file }
-
-const morning = """
-  time,speed,direction
-  2026-01-10 06:00,1.2,315
-  2026-01-10 06:40,2.2,45
-  2026-01-10 06:41,2.2,45
-  2026-01-10 07:20,0.1,180
-  2026-01-10 07:30,,180
-  2026-01-10 09:00,1,180
-
-  """
-
-fn with_tool(scene: fn()) {
-  scenarios.run(main, autostart: false, files: [("in.csv", morning)], scene)
+import ./command {
+  expect_history, one_season, opening_of, petal_totals, refused, values, wedge_radii, with_tool,
 }
+import ./samples { day_with_jam, morning, winds_at, winds_from }
 
 test "a morning, worked out by hand" with scenarios {
   expected = """
@@ -81,17 +70,6 @@ test "the options change what's counted" with scenarios {
   })
 }
 
-// A reading every half hour for a day. The vane sticks at 203° from 06:00 to 14:00.
-fn day_with_jam() -> Text {
-  var text = "time,speed,direction\n"
-  for i in 0..=48 {
-    degrees = if 12 <= i < 28 { 203 } else { i * 7 % 40 }
-    text.add("2026-01-10 {(i / 2).zero_pad(2)}:{(i % 2 * 30).zero_pad(2)},0.5,{degrees}\n")
-  }
-
-  text
-}
-
 test "a jam is reported, and draws no petal" with scenarios {
   with_tool(() => {
     found = run_command("--table --sectors 4", input: day_with_jam()).stdout
@@ -114,19 +92,6 @@ test "the chart says when the vane was jammed" with scenarios {
   })
 }
 
-// The outer radius of each wedge, rose by rose.
-fn wedge_radii(picture: Str) -> List<List<Text>> {
-  var roses = List<List<Text>>()
-  for line in picture.lines() {
-    if line.starts_with("<g") { roses.push([]) }
-    if line.starts_with("<path") and line.cut_text(" A") is (_, some(arc)) {
-      roses[roses.size - 1].push(arc.cut(',').0)
-    }
-  }
-
-  roses
-}
-
 test "the seasons are drawn to one scale" with scenarios {
   // Winter is windy for all of its 20 minutes, spring for 20 of 80, and so the whole for 40%.
   input = """
@@ -142,13 +107,6 @@ test "the seasons are drawn to one scale" with scenarios {
     expect wedge_radii(picture) == [["74.8"], ["154"], ["55"], [], []]
     for row in [">2,400 s<", ">3,600 s<", ">6,000 s<"] { expect picture.contains(row) }
   })
-}
-
-// The text of each line of a picture that has `class`, between `open` and `close`.
-fn values(picture: Str, class: Str, open: Str, close: Str) -> List<Text> {
-  picture.lines()
-    .filter(line => line.contains(class))
-    .map(line => { "{(line.cut_text(open).1 else "").cut_text(close).0}" })
 }
 
 test "any season can set the scale, and all five roses have its rings" with scenarios {
@@ -181,10 +139,6 @@ test "any season can set the scale, and all five roses have its rings" with scen
       == "20% 40% 60% 80% ".repeat(5).trim()
     expect values(picture, "<circle", " r='", "'").join(" ") == "22 55 88 121 154 ".repeat(5).trim()
   })
-}
-
-fn refused(exit_code: Int, message: Str) -> CommandResult {
-  CommandResult { exit_code, stderr: "windrose: {message}\n" }
 }
 
 test "each failure has its message and exit code" with scenarios {
@@ -246,20 +200,15 @@ test "damaged input gives a result or a refusal" (position: u16, new_byte: u8?) 
   with_tool(() => { expect run_command("", input: input).exit_code is 0 | 1 })
 }
 
-// Ten minutes of wind from each of a vane's positions, logged in whole degrees.
-fn even_wind(points: Int, mounted_at: Int) -> Text {
-  var text = "time,speed,direction\n"
-  for i in 0..=points {
-    text.add("{1_700_000_000 + i * 600},3,{(mounted_at + i * 360 / points) % 360}\n")
-  }
-
-  text
+// Each of a vane's positions, as a logger that cuts them to whole degrees writes it.
+fn once_round(points: Int, mounted_at: Int = 0) -> List<Int> {
+  List.filled_by(points, i => (mounted_at + i * 360 / points) % 360)
 }
 
 test "even wind draws a round rose, whether the vane is found or named" with scenarios {
   points = each(4, 12, 16, 24, 256)
   option = each("", "--vane {points}")
-  input = even_wind(points, mounted_at: each(0, 5))
+  input = winds_from(once_round(points, mounted_at: each(0, 5)) + [0])
   with_tool(() => {
     picture = run_command("--sectors 72 {option}", input: input).stdout
     expect picture.contains("{points} vane positions")
@@ -275,26 +224,18 @@ test "even wind draws a round rose, whether the vane is found or named" with sce
 }
 
 test "a jam that flickers draws no false spokes on the rest of the rose" with scenarios {
-  var input = even_wind(16, mounted_at: 0)
-  for i in 0..300 { input.add("{1_700_009_600 + i * 600},3,{202 + i % 3}\n") }
+  input = winds_from(once_round(16) + List.filled_by(300, i => 202 + i % 3))
   with_tool(() => {
     tables = run_command("--sectors 32 --table", input: input).stdout
     expect tables.lines()[1] == "Vane: 16 positions" and tables.contains("Jammed at SSW (202°)")
 
-    // The whole period and autumn each have 32 petals of five minutes.
+    // The whole period and winter each have 32 petals of five minutes.
     expect tables.count(" 300\n") == 64
   })
 }
 
-// The seconds of each of the whole period's petals.
-fn petal_totals(tables: Str) -> List<Int> {
-  tables.split_text("\n\n").list()[1].lines()[3..].map(row => {
-    row.words().last()?.to_int() else panic("a row ends with its total")
-  })
-}
-
 test "a named vane that never reported north draws the rest of even wind round" with scenarios {
-  input = even_wind(128, mounted_at: 0).replace(",3,0\n", ",0,0\n")
+  input = winds_from(once_round(128) + [0]).replace(",3,0\n", ",0,0\n")
   with_tool(() => {
     totals = petal_totals(run_command("--vane 128 --sectors 64 --table", input: input).stdout)
     for total in totals[1..] { expect total == 1200 }
@@ -303,26 +244,14 @@ test "a named vane that never reported north draws the rest of even wind round" 
 
 test "a glitch that's commoner than a vane's rarest position draws no spokes" with scenarios {
   // The wind goes round 60 times, but is only once from the east. The logger twice writes 255.
-  var input = "time,speed,direction\n"
-  for i in 0..=720 {
-    degrees = if i is 15 | 27 { 255 } else if i % 12 == 3 and i > 3 { 0 } else { i % 12 * 30 }
-    input.add("{1_700_000_000 + i * 600},3,{degrees}\n")
-  }
+  input = winds_from(List.filled_by(721, i => {
+    if i is 15 | 27 { 255 } else if i % 12 == 3 and i > 3 { 0 } else { i % 12 * 30 }
+  }))
 
   with_tool(() => {
     totals = petal_totals(run_command("--sectors 36 --table", input: input).stdout)
     for total in totals[11..23] { expect total == 12_000 }
   })
-}
-
-// A wind of 3 m/s every ten minutes from midnight, with each of these directions in turn.
-fn winds_from(directions: [Int]) -> Text {
-  var text = "time,speed,direction\n"
-  for i, degrees in directions {
-    text.add("2026-01-10 {(i / 6).zero_pad(2)}:{i % 6}0,3,{degrees}\n")
-  }
-
-  text
 }
 
 // Checks the lines on jams, the whole period's account and its four petals.
@@ -370,11 +299,7 @@ test "a wind after only 11 readings is no stray, and nor are two together" with 
 }
 
 test "ten days of a jam draw no petal, though the logger glitches every five hours" with scenarios {
-  var input = "time,speed,direction\n"
-  for i in 0..=2880 {
-    input.add("{1_768_003_200 + i * 300},3,{if i % 60 == 30 { 0 } else { 200 }}\n")
-  }
-
+  input = winds_from(List.filled_by(2881, i => if i % 60 == 30 { 0 } else { 200 }), step: 300)
   with_tool(() => {
     tables = run_command("--table", input: input).stdout
     expect tables.contains("Jammed at SSW (200°): 2026-01-10 00:00 to 2026-01-20 00:00\n")
@@ -524,16 +449,6 @@ test "one time that's no date and hour shows that a file has Unix seconds" with 
     tables = run_command("--table --sectors 4", input: input).stdout
     expect tables.starts_with("Period: 2034-03-15 04:50 to 2034-03-15 05:50\n")
     expect petal_totals(tables) == [0, 3600, 0, 0]
-  })
-}
-
-// Checks the tables' opening lines, and the whole period's account, mean and petals.
-fn expect_history(options: Str, entries: Str, input: Str, opening: Str, petals: [Int]) {
-  with_tool(() => {
-    write_file("history.txt", entries)
-    tables = run_command("--table --history history.txt {options}", input: input).stdout
-    expect tables.cut_text("\n  From").0 == opening
-    expect petal_totals(tables) == petals
   })
 }
 
@@ -693,8 +608,7 @@ test "jams are found in each era alone, by its own vane's limit, and are listed 
     vane,2026-01-10 06:00,360,90
     vane,2026-01-10 12:00,360,90
     """
-  var input = "time,speed,direction\n"
-  for i in 0..36 { input.add("{1_768_003_200 + i * 1800},1,180\n") }
+  input = winds_from(List.filled(36, 180), step: 1800, speed: 1)
   opening = """
     Period: 2026-01-10 00:00 to 2026-01-10 17:30
     Vane: 16 positions: 2026-01-10 00:00 to 2026-01-10 06:00
@@ -805,33 +719,6 @@ test "the bar is drawn with no jam, and a long reason makes the chart taller" wi
     expect tops == List.filled_by(10, row => tops[0] + 20 * row)
     expect values(picture, "xmlns", " height='", "'") == ["{tops[9] + 32}"]
   })
-}
-
-// The tables for a period in one season, whose rose is the same as the whole period's.
-fn one_season(opening: Str, season: Str, rose: Str) -> CommandResult {
-  var stdout = "{opening}\n\nWhole period: {rose}\n"
-  for title in ["Winter (Dec–Feb)", "Spring (Mar–May)", "Summer (Jun–Aug)", "Autumn (Sep–Nov)"] {
-    own = if title.starts_with(season) {
-      rose
-    } else {
-      "0 s = 0 s of petals + 0 s calm + 0 s excluded"
-    }
-
-    stdout.add("\n{title}: {own}\n")
-  }
-
-  CommandResult { stdout }
-}
-
-fn opening_of(times: Str, outage: Int) -> Text {
-  """
-    Period: {times}
-    Vane: 8 positions
-    Calm: below 0.5 m/s
-    Excluded for no readings: {outage} s
-    Excluded for incomplete readings: 0 s
-    Excluded for a jammed vane: 0 s
-    """
 }
 
 const small_tables = "--table --sectors 4 --vane 8"
@@ -1000,7 +887,7 @@ test "a range that covers all of the readings changes nothing" with scenarios {
   range = each("--from 2026-01-10", "--to 2026-01-11", "--from 0000-01-01 --to 9999-12-31T23:59")
   with_tool(() => {
     write_file("h", "vane,2026-01-10 03:00,,5\nskip,2026-01-10 18:00,2026-01-12,ice")
-    for input in [day_with_jam(), winds_from([0]), winds_from([])] {
+    for input in [day_with_jam(), winds_from([0]), winds_from<Int>([])] {
       for options in ["", "--table", "--history h", "--history h --table"] {
         expect run_command("{options} {range}", input: input) == run_command(options, input: input)
       }
@@ -1061,14 +948,7 @@ test "an export with a title isn't replaced by its own chart" with scenarios {
 }
 
 test "tables that were saved earlier are replaced" with scenarios {
-  tables = """
-    Period: 2026-01-10 06:00 to 2026-01-10 06:40
-    Vane: 8 positions
-    Calm: below 0.5 m/s
-    Excluded for no readings: 0 s
-    Excluded for incomplete readings: 0 s
-    Excluded for a jammed vane: 0 s
-    """
+  opening = opening_of("2026-01-10 06:00 to 2026-01-10 06:40", 0)
   rose = """
     2400 s = 2400 s of petals + 0 s calm + 0 s excluded
     Mean direction: NW (315°)
@@ -1079,7 +959,7 @@ test "tables that were saved earlier are replaced" with scenarios {
     270.0°        0        0        0        0      0  1200   1200
     """
   with_tool(() => {
-    write_file("roses.txt", one_season(tables, "Winter", rose).stdout)
+    write_file("roses.txt", one_season(opening, "Winter", rose).stdout)
     expect run_command("-o roses.txt", input: two_winds) == CommandResult {}
     expect read_file("roses.txt") == run_command("", input: two_winds).stdout
   })
@@ -1153,15 +1033,15 @@ test "daily readings may be repeated, and another file may differ" with scenario
 
 // Each list is one turn of a 16-position vane from north, with the minutes at each position.
 fn turns_of_sixteen(turns: [List<Int>]) -> Text {
-  var text = "time,speed,direction\n", at = 1_768_003_200
-  for turn in turns {
-    for position, minutes in turn {
-      if minutes > 0 { text.add("{at},3,{F64(position) * 22.5}\n") }
+  var winds = List<(Int, F64)>(), at = 0
+  for lengths in turns {
+    for position, minutes in lengths {
+      if minutes > 0 { winds.push((at, F64(position) * 22.5)) }
       at += 60 * minutes
     }
   }
 
-  "{text}{at},3,0\n"
+  winds_at(winds + [(at, 0.0)])
 }
 
 fn alternating(even: Int, odd: Int) -> List<Int> {
@@ -1211,16 +1091,9 @@ test "each era's positions are judged alone, and a count that's given stands" wi
   )
 }
 
-// A wind every `step` seconds, from each of these directions in turn, and a closing row.
-fn winds_every(step: Int, directions: [F64]) -> Text {
-  var text = "time,speed,direction\n"
-  for i, degrees in directions + [0.0] { text.add("{1_768_003_200 + i * step},3,{degrees}\n") }
-  text
-}
-
 test "a jam that flickers doesn't take the sound wind with it" with scenarios {
-  steady = List.filled_by(96, i => F64(i / 12 * 45))
-  input = winds_every(3600, steady + List.filled_by(60, i => F64(226 - i % 2)))
+  steady = List.filled_by(96, i => i / 12 * 45)
+  input = winds_from(steady + List.filled_by(60, i => 226 - i % 2) + [0], step: 3600)
   with_tool(() => {
     tables = run_command("--table --sectors 8", input: input).stdout
     expect tables.lines()[1] == "Vane: 8 positions" and tables.count("Jammed at") == 1
@@ -1231,8 +1104,8 @@ test "a jam that flickers doesn't take the sound wind with it" with scenarios {
 }
 
 test "nor does its flicker drown out a finer vane's moves, and so hide it" with scenarios {
-  once_round = List.filled_by(16, i => F64(i) * 22.5)
-  input = winds_every(60, once_round + List.filled_by(1800, i => 225.0 + F64(i % 2) / 2.0))
+  sound = List.filled_by(16, i => F64(i) * 22.5)
+  input = winds_from(sound + List.filled_by(1800, i => 225.0 + F64(i % 2) / 2.0) + [0.0], step: 60)
   with_tool(() => {
     tables = run_command("--table", input: input).stdout
     expect tables.lines()[1] == "Vane: 16 positions"

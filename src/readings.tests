@@ -12,6 +12,10 @@ test "each way to write a time" {
     == [Reading { at: 1_000_000_000, speed: 3.5, bearing: 225 * degree }]
 }
 
+test "24:00 is the midnight that ends the day" {
+  expect parse_rows("1970-01-01 24:00,3,N")[0].at == 86_400
+}
+
 test "a value that wasn't recorded is none" {
   mark = each("", " ", "---", "N/A", "NaN")
   expect parse_rows("1970-01-01,{mark},{mark}") == [Reading { at: 0, speed: none, bearing: none }]
