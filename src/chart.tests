@@ -1,5 +1,5 @@
-import zone { Zone }
-import ./history { Change, History, Skip }
+import ./helpers { sorted_history, usual_settings }
+import ./history { Change, Skip }
 import ./period { Range }
 import ./readings { Reading }
 import ./sectors
@@ -29,18 +29,14 @@ test "any readings and settings can be drawn" (
 ) {
   (changes, skips) = past else ([], [])
   settings = Settings {
+    ..usual_settings(count),
     unit: :mph,
     calm_below,
     longest_hold,
-    sectors: count,
     vane_points,
     jam_limit,
-    zone: Zone.new_utc(),
     hemisphere: :south,
-    history: History {
-      changes: changes.sorted_by(change => change.at),
-      skips: skips.sorted_by(skip => skip.start),
-    },
+    history: sorted_history(changes, skips),
     shows_history: past is not none,
   }
 

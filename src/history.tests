@@ -1,5 +1,5 @@
 import time
-import tzdata
+import ./helpers { zone_named }
 
 fn in_utc(text: Str) -> History { parse(text, Zone.new_utc()) }
 
@@ -45,7 +45,7 @@ test "times are the station's, unless they have an offset" {
     ("America/Havana", "2023-03-12", "2023-03-12T05:00:00Z"),
     ("America/Toronto", "1919-03-31", "1919-03-31T04:30:00Z"),
   )
-  found = parse("vane,{written},,", tzdata.load(zone_name) else panic("that's a zone"))
+  found = parse("vane,{written},,", zone_named(zone_name))
   expect found.changes[0].at == time.parse(expected)?.seconds()
 }
 

@@ -52,11 +52,11 @@ test "a jam takes the calms inside it, and leaves outages and everything around 
 }
 
 type Offset = Int where -4 <= it <= 4
-type Wobble = Int where -1 <= it <= 1
+type DegreeEitherWay = Int where -1 <= it <= 1
 
 test "a vane that stays within a degree for a day is caught, whatever came before" (
   before: List<Offset>,
-  wobbles: [Wobble; 24],
+  wobbles: [DegreeEitherWay; 24],
 ) {
   center = each(0, 200)
   found = jams_in(

@@ -3,6 +3,7 @@ import server/scenarios { CommandResult, read_file, read_file_bytes, run_command
 import ./command {
   expect_history, one_season, opening_of, petal_totals, refused, values, wedge_radii, with_tool,
 }
+import ./helpers { Several }
 import ./samples { day_with_jam, morning, winds_at, winds_from }
 
 test "a morning, worked out by hand" with scenarios {
@@ -400,11 +401,9 @@ table Scope | option: Str {
   direction | "--missing-direction"
 }
 
-type Few<T> = List<T> where 1 <= it.size <= 6
-
 test "a mark is the same as a blank in each cell that has its value, in its own columns" (
-  marks: Few<(Scope, Written)>,
-  rows: Few<(Written, Written)>,
+  marks: Several<(Scope, Written)>,
+  rows: Several<(Written, Written)>,
   allows_comma: Bool,
 ) with scenarios {
   header: List<Text> = ["time", "speed", "direction"]

@@ -1,6 +1,6 @@
-import zone { Zone }
 import ./chart
 import ./compass { degree }
+import ./helpers { sorted_history, usual_settings }
 import ./history { Change, History, Skip }
 import ./readings { Reading }
 import ./report
@@ -12,17 +12,8 @@ import ./timeline { Length }
 
 expect form_of("12,345.6 s, 7. 08:00") == "0 s, 0. 0:0"
 
-fn plain() -> Settings {
-  Settings {
-    unit: :mps,
-    calm_below: 0.5,
-    longest_hold: 3600,
-    sectors: 4,
-    vane_points: none,
-    jam_limit: 60,
-    zone: Zone.new_utc(),
-    hemisphere: :north,
-  }
+fn quick_to_jam(count: sectors.Count = 4) -> Settings {
+  Settings { ..usual_settings(count), jam_limit: 60 }
 }
 
 // The chart and the tables.
@@ -40,21 +31,17 @@ test "whatever the program makes is known as its own" (
   hemisphere: Hemisphere,
   past: (List<Change>, List<Skip>)?,
 ) {
+  (changes, drawn) = past else ([], [])
+
   // A history is read by lines, so no reason has a line break.
-  (changes, skips) = past else ([], [])
+  skips = drawn.map(skip => Skip { ..skip, reason: skip.reason.replace("\n", " ") })
   settings = Settings {
-    ..plain(),
+    ..quick_to_jam(count),
     unit,
     calm_below,
     longest_hold,
-    sectors: count,
     hemisphere,
-    history: History {
-      changes: changes.sorted_by(change => change.at),
-      skips: skips
-        .map(skip => Skip { ..skip, reason: skip.reason.replace("\n", " ") })
-        .sorted_by(skip => skip.start),
-    },
+    history: sorted_history(changes, skips),
     shows_history: past is not none,
   }
 
@@ -74,7 +61,7 @@ test "so is a jam or a mean in any direction, and of any length" {
   seconds = each(5, 60, 3600, 86_400)
   for point in 0..16 {
     readings = jam_and_wind(point * compass.turn / 16, seconds)
-    for result in results(readings, Settings { ..plain(), longest_hold: seconds }) {
+    for result in results(readings, Settings { ..quick_to_jam(), longest_hold: seconds }) {
       expect result.lower_ascii().contains("jammed") and is_result(result)
     }
   }
@@ -86,7 +73,7 @@ fn with_skip(reason: Str) -> List<Text> {
     skips: [Skip { start: 30_000, end: 30_001, reason }],
   }
 
-  results(jam_and_wind(0, 3600), Settings { ..plain(), history: past, shows_history: true })
+  results(jam_and_wind(0, 3600), Settings { ..quick_to_jam(), history: past, shows_history: true })
 }
 
 test "a skip's reason may say anything" {

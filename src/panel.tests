@@ -1,21 +1,11 @@
-import ./classes { Classes }
 import ./compass { degree }
-import ./helpers { hourly }
-import ./mounting { Mounting }
-import ./rose { Bins }
+import ./helpers { bins_for, hourly }
 import ./timeline { Condition }
-import ./vane { Vane }
 
 // Draws a rose around (0, 0), with its outer ring at 50%.
 fn drawn(conditions: [Condition]) -> Text {
-  bins = Bins {
-    sectors: 8,
-    classes: Classes { floors: [0.5, 5] },
-    mountings: [Mounting { vane: Vane { points: 8 } }],
-  }
-
   scale = Scale { percent_per_ring: 10, rings: 5 }
-  draw(Point(-200, -242), "Test", Rose(hourly(conditions), bins), scale).into_text()
+  draw(Point(-200, -242), "Test", Rose(hourly(conditions), bins_for(8, 8)), scale).into_text()
 }
 
 test "an east wind's petal points right, with its slower class inside" {

@@ -1,9 +1,9 @@
-import tzdata
 import ./compass { degree }
+import ./helpers { zone_named }
 
-fn plain() -> Format { Format { zone: Zone.new_utc() } }
+fn usual_format() -> Format { Format { zone: Zone.new_utc() } }
 
-fn parse_rows(rows: Str) -> List<Reading> { parse("time,speed,direction\n{rows}", plain()) }
+fn parse_rows(rows: Str) -> List<Reading> { parse("time,speed,direction\n{rows}", usual_format()) }
 
 test "each way to write a time" {
   time =
@@ -22,7 +22,7 @@ test "a value that wasn't recorded is none" {
 }
 
 test "a station's own columns, separator and marks" {
-  format = Format { ..plain(), speed_column: "wind", missing_directions: ["-9999"] }
+  format = Format { ..usual_format(), speed_column: "wind", missing_directions: ["-9999"] }
   text =
     "Direction;Rain; Wind ;Time\r\n22,5;0;1,25;1970-01-01 00:01\r\n-9999;0;2;1970-01-01 00:02\r\n"
   expect parse(text, format) == [
@@ -32,7 +32,7 @@ test "a station's own columns, separator and marks" {
 }
 
 test "a mark that's no number matches its text, in any case" {
-  format = Format { ..plain(), missing_speeds: ["err", "9,9"], missing_directions: ["n"] }
+  format = Format { ..usual_format(), missing_speeds: ["err", "9,9"], missing_directions: ["n"] }
   header = "time,speed,direction\n1970-01-01"
   expect parse("{header},{each("ERR", `"9,9"`)}, N", format)
     == [Reading { at: 0, speed: none, bearing: none }]
@@ -45,11 +45,11 @@ test "a bad cell is refused, with its line" {
   expect parse_rows("202601010000,1,N") fails :bad_cell(2, _, :time)
   expect parse_rows("2026-01-01,-9999,N") fails :bad_cell(2, "-9999", :speed)
   expect parse_rows("2026-01-01,1,361") fails :bad_cell(2, "361", :direction)
-  expect parse("time,speed\n", plain()) fails :no_column("direction")
+  expect parse("time,speed\n", usual_format()) fails :no_column("direction")
 }
 
 test "the hour that repeats when the clocks go back keeps its order" {
-  format = Format { zone: tzdata.load("Europe/London") else panic("that's a zone") }
+  format = Format { zone: zone_named("Europe/London") }
   var times: List<Text> = ["00:00", "00:30", "01:00", "01:30", "01:00", "01:30", "02:00", "02:30"]
   step = each(1800, -1800)
   if step < 0 { times.reverse() }
@@ -60,7 +60,7 @@ test "the hour that repeats when the clocks go back keeps its order" {
 
 // The minutes after midnight UTC of these rows, on the day that London's clocks go back at 01:00.
 fn london_minutes(times: [Text]) -> List<Int> {
-  format = Format { zone: tzdata.load("Europe/London") else panic("that's a zone") }
+  format = Format { zone: zone_named("Europe/London") }
   rows = times.map(time => "2026-10-25 {time},1,N").join("\n")
   parse("time,speed,direction\n{rows}", format).map(reading => (reading.at - 1_792_886_400) / 60)
 }
@@ -83,19 +83,19 @@ const changes: [(Str, Int, Int); 3] = [
 ]
 
 // A row that's from another export, and nine days away.
-table Stray | seconds: Int {
-  earlier   | -777_600
-  later     | 777_600
+table Outlier | seconds: Int {
+  earlier     | -777_600
+  later       | 777_600
 }
 
 test "local times are read as the instants that they were written from" (
   steps: List<u8>,
   starts_before: Bool,
   is_newest_first: Bool,
-  strays: (Stray?, Stray?),
+  outliers: (Outlier?, Outlier?),
 ) {
   (name, change, minutes) = changes[each(0..3)]
-  station_zone = tzdata.load(name) else panic("that's a zone")
+  station_zone = zone_named(name)
 
   // One end of the file is just outside the time that repeats, and the other may be anywhere.
   onward = if starts_before { 60 } else { -60 }
@@ -106,8 +106,8 @@ test "local times are read as the instants that they were written from" (
 
   if starts_before == is_newest_first { instants.reverse() }
 
-  if strays.0 is some(stray) { instants.insert(0, change + stray.seconds) }
-  if strays.1 is some(stray) { instants.push(change + stray.seconds) }
+  if outliers.0 is some(outlier) { instants.insert(0, change + outlier.seconds) }
+  if outliers.1 is some(outlier) { instants.push(change + outlier.seconds) }
 
   rows = instants.map(at => station_zone.format("%Y-%m-%d %H:%M,1,N", Moment.from_seconds(at)))
   found = parse("time,speed,direction\n{rows.join("\n")}", Format { zone: station_zone })
@@ -121,12 +121,14 @@ test "hourly readings fill both of the hours, even if they're a little late" {
 }
 
 test "other columns are ignored, even if they share a name" {
-  expect parse("time,temp,speed,temp,direction\n1970-01-01,21,3,8,N", plain())
+  expect parse("time,temp,speed,temp,direction\n1970-01-01,21,3,8,N", usual_format())
     == [Reading { at: 0, speed: 3, bearing: 0 }]
 }
 
 test "it isn't left to chance which of two columns is read" {
-  expect parse("time,Speed,speed,direction\n1970-01-01,0,3,N", plain()) fails :two_columns("speed")
+  expect parse("time,Speed,speed,direction\n1970-01-01,0,3,N", usual_format()) fails :two_columns(
+    "speed"
+  )
 }
 
 // Names and cells that are easy to take for the ones that are read.
@@ -149,9 +151,9 @@ test "another column changes nothing, unless it has the name of one that's read"
 
   text = "{columns.map(column => column.0).join(",")}\n{columns.map(column => column.1).join(",")}"
   if extras.any(((_, extra)) => extra is :rival) {
-    expect parse(text, plain()) fails :two_columns("speed")
+    expect parse(text, usual_format()) fails :two_columns("speed")
   } else {
-    expect parse(text, plain()) == [Reading { at: 0, speed: 3, bearing: 0 }]
+    expect parse(text, usual_format()) == [Reading { at: 0, speed: 3, bearing: 0 }]
   }
 }
 
@@ -239,7 +241,7 @@ table Stamp | text: Str          | day: Int? {
 type Rows = List<(Stamp, Cells)> where it.size <= 5
 
 test "a file of dates alone is refused just if one of a day's rows would be lost" (rows: Rows) {
-  format = Format { zone: tzdata.load(each("UTC", "America/Havana")) else panic("that's a zone") }
+  format = Format { zone: zone_named(each("UTC", "America/Havana")) }
   for kept in [copy rows, rows.filter(((stamp, _)) => stamp.day is not none)] {
     lines = kept.map(((stamp, cells)) => "{stamp.text},{cells.text}\n")
     text = "time,speed,direction\n{lines.join("")}"
@@ -252,29 +254,29 @@ test "a file of dates alone is refused just if one of a day's rows would be lost
   }
 }
 
-table Mark  | text: Str {
-  comma     | ","
-  semicolon | ";"
-  tab       | "\t"
-  bar       | "|"
+table Punctuation | text: Str {
+  comma           | ","
+  semicolon       | ";"
+  tab             | "\t"
+  bar             | "|"
 }
 
 // Words with these marks between them, in quotes if one is the file's separator.
-fn cell_of(word: Str, marks: [Mark], separator: Mark) -> Text {
+fn cell_of(word: Str, marks: [Punctuation], separator: Punctuation) -> Text {
   text = "{word}{marks.map(mark => "{mark.text}x").join("")}"
   if marks.has(separator) { "\"{text}\"" } else { text }
 }
 
 test "a file is read by its own separator, whichever others its names and cells have" (
-  separator: Mark,
-  in_names: List<Mark>,
-  in_heading: List<Mark>,
-  in_notes: List<Mark>,
+  separator: Punctuation,
+  in_names: List<Punctuation>,
+  in_heading: List<Punctuation>,
+  in_notes: List<Punctuation>,
   has_decimal_comma: Bool,
 ) {
   names = ["time", "speed", "direction"].map(name => cell_of(name, in_names, separator))
   format = Format {
-    ..plain(),
+    ..usual_format(),
     time_column: names[0].trim_chars(`"`),
     speed_column: names[1].trim_chars(`"`),
     direction_column: names[2].trim_chars(`"`),
@@ -291,8 +293,8 @@ test "a file is read by its own separator, whichever others its names and cells 
 test "the rows choose the separator if the header fits two, or none" {
   header = "time,speed,direction,x;time;speed;direction\n"
   for row in ["1970-01-01,3,N,", ";1970-01-01;3;N"] {
-    expect parse("{header}{row}", plain()) == [Reading { at: 0, speed: 3, bearing: 0 }]
+    expect parse("{header}{row}", usual_format()) == [Reading { at: 0, speed: 3, bearing: 0 }]
   }
 
-  expect parse("time;speed;wind\n1970-01-01;3;N", plain()) fails :no_column("direction")
+  expect parse("time;speed;wind\n1970-01-01;3;N", usual_format()) fails :no_column("direction")
 }

@@ -1,7 +1,7 @@
 // Compares what's reported with a minute-by-minute model, on weather that's long enough to jam.
-import zone { Zone }
 import ./chart
 import ./compass { degree }
+import ./helpers { spring, usual_settings }
 import ./jams { Jam }
 import ./period { Range }
 import ./readings { Reading }
@@ -24,7 +24,6 @@ type Limit = Int where 1 <= it <= 240
 type Lead = Int where 0 <= it <= 600
 
 const hold = 30
-const spring = 59 * 86_400
 
 // What one minute was. A wind is marked if it's the first minute of its reading.
 type Minute = wind(degrees: Int, is_new: Bool) | calm | gap | incomplete | jammed
@@ -160,14 +159,10 @@ fn expect_model(spells: [Spell], lead: Int, limit: Int, range: Range = Range {})
   })
 
   settings = Settings {
-    unit: :mps,
-    calm_below: 0.5,
+    ..usual_settings(4),
     longest_hold: 60 * hold,
-    sectors: 4,
     vane_points: 360,
     jam_limit: 60 * limit,
-    zone: Zone.new_utc(),
-    hemisphere: :north,
   }
 
   found = survey.make(readings.reversed(), settings, range)

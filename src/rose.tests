@@ -1,14 +1,6 @@
-import ./helpers { hour, hourly, wind_from }
+import ./helpers { bins_for, hour, hourly, wind_from }
 import ./timeline { Condition }
 import ./vane { Vane }
-
-fn bins_for(points: vane.Points, count: sectors.Count) -> Bins {
-  Bins {
-    sectors: count,
-    classes: Classes { floors: [0.5, 5] },
-    mountings: [Mounting { vane: Vane { points } }],
-  }
-}
 
 test "petals are stacked by speed" {
   rose = Rose(

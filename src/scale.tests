@@ -1,19 +1,9 @@
-import ./classes { Classes }
-import ./helpers { hour, hourly, wind_from }
-import ./mounting { Mounting }
-import ./rose { Bins }
+import ./helpers { bins_for, hour, hourly, wind_from }
 import ./timeline { Condition }
-import ./vane { Vane }
 
 // An hour of north wind, and then some hours of something else.
 fn north_then(hours: Size, condition: Condition) -> Rose {
-  bins = Bins {
-    sectors: 8,
-    classes: Classes { floors: [0.5] },
-    mountings: [Mounting { vane: Vane { points: 8 } }],
-  }
-
-  Rose(hourly([wind_from(0)] + List.filled(hours, condition)), bins)
+  Rose(hourly([wind_from(0)] + List.filled(hours, condition)), bins_for(8, 8))
 }
 
 test "the rose with the longest petal sets the scale for all" {

@@ -1,9 +1,9 @@
-import tzdata
+import ./helpers { zone_named }
 
 // The hours that fall in each season.
 fn hours_between(start: Str, end: Str, zone_name: Str) -> List<Int> {
   span = Span { start: seconds_at(start), end: seconds_at(end), condition: :calm }
-  parts = split([span], tzdata.load(zone_name) else panic("that's a zone"))
+  parts = split([span], zone_named(zone_name))
   parts.map(part => part.sum(piece => piece.seconds()) / 3600)
 }
 

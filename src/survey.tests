@@ -1,26 +1,18 @@
 import ./compass { Bearing, degree, turn }
+import ./helpers { Few, sorted_history, spring, usual_settings }
 import ./history { Change, Turn }
 import ./speeds { Speed }
 
 // Ten hours either side of the first midnight of spring 1970.
-type Minute = Int where 0 <= it < 1200
-const spring = 59 * 86_400
+type NearSpring = Int where 0 <= it < 1200
 
-data Entry { minute: Minute, speed: Speed?, bearing: Bearing? }
+data Entry { minute: NearSpring, speed: Speed?, bearing: Bearing? }
 
 fn instant(minute: Int) -> Instant { spring + (minute - 600) * 60 }
 
-fn settings_with(count: sectors.Count) -> Settings {
-  Settings {
-    unit: :mps,
-    calm_below: 0.5,
-    longest_hold: 3600,
-    sectors: count,
-    vane_points: none,
-    jam_limit: 86_400,
-    zone: Zone.new_utc(),
-    hemisphere: :north,
-  }
+// With these, a jam takes a day of wind, whatever the vane.
+fn slow_to_jam(count: sectors.Count = 16) -> Settings {
+  Settings { ..usual_settings(count), jam_limit: 86_400 }
 }
 
 data Account { petals: Int = 0, calm: Int = 0, excluded: Int = 0 }
@@ -59,7 +51,7 @@ test "agrees with a count made minute by minute" (entries: List<Entry>, count: s
     Reading { at: instant(entry.minute), speed: entry.speed, bearing: entry.bearing }
   })
 
-  found = make(readings, settings_with(count)) catch :too_few_times {
+  found = make(readings, slow_to_jam(count)) catch :too_few_times {
     expect model(entries, 0, 1200) == Account {}
     return
   }
@@ -97,7 +89,7 @@ fn expect_round(points: vane.Points, mounted_at: Bearing, logger: Logger, count:
     Reading { at: i * 600, speed: 3, bearing: logger.write(mounted_at + i * turn / points) }
   })
 
-  found = make(readings, settings_with(count))
+  found = make(readings, slow_to_jam(count))
   expect found.bins.mountings[0].vane.points == points
 
   fair = F64(points * 600) / F64(count)
@@ -131,8 +123,6 @@ fn survey_of(bearings: [Bearing], settings: Settings) -> Survey {
   make(readings, settings)
 }
 
-type Few<T> = List<T> where 1 <= it.size <= 3
-
 test "a named vane draws no spokes, whichever of its positions it never reports" (
   points: vane.Points,
   mounted_at: Bearing,
@@ -146,7 +136,7 @@ test "a named vane draws no spokes, whichever of its positions it never reports"
     bearings.push(logger.write(mounted_at + i * turn / points))
   }
 
-  found = survey_of(bearings, Settings { ..settings_with(count), vane_points: points })
+  found = survey_of(bearings, Settings { ..slow_to_jam(count), vane_points: points })
 
   // No petal is longer than if the wind had come from every position.
   fair = F64(points * 600) / F64(count)
@@ -175,7 +165,7 @@ test "a vane is found among glitches, however rare some of its positions are" (
   }
 
   // If the common positions are within 2° of one another, they'd otherwise make a jam.
-  settings = Settings { ..settings_with(16), jam_limit: 600 * bearings.size }
+  settings = Settings { ..usual_settings(), jam_limit: 600 * bearings.size }
   found = survey_of(bearings, settings).bins.mountings[0].vane.points
 
   // From 179 positions up, whole degrees and a glitch can be just what a finer vane would report.
@@ -208,7 +198,7 @@ test "whatever a jammed vane reports, the roses are as if it had reported nothin
     blank.push(Reading { at, speed: 9, bearing: none })
   }
 
-  settings = Settings { ..settings_with(36), jam_limit: none }
+  settings = usual_settings(36)
   found = make(jammed, settings)
   expected = make(blank, settings)
   expect found.jams.size == 1
@@ -234,7 +224,7 @@ test "winds either side of north average to north, however often each is logged"
   }
 
   readings.push(Reading { at, speed: none, bearing: none })
-  found = make(readings, settings_with(16))
+  found = make(readings, slow_to_jam())
   mean = found.whole.mean_bearing else panic("the winds don't cancel")
   expect found.seasonal[0].mean_bearing == mean
 
@@ -255,14 +245,14 @@ test "where the vane pointed in a calm changes nothing" (entries: List<(Entry, B
     swung.push(if is_calm { Reading { ..reading, bearing: other } } else { reading })
   }
 
-  expected = make(plain, settings_with(16)) catch :too_few_times { return }
-  found = make(swung, settings_with(16))
+  expected = make(plain, slow_to_jam()) catch :too_few_times { return }
+  found = make(swung, slow_to_jam())
   expect found.bins == expected.bins and found.titled_roses() == expected.titled_roses()
 }
 
 test "the coarser the vane, the more wind it may sit through" {
   (points, hours) = each((4, 48), (8, 48), (9, 24), (16, 24), (17, 12), (72, 12), (73, 6), (360, 6))
-  settings = Settings { ..settings_with(16), vane_points: points, jam_limit: none }
+  settings = Settings { ..usual_settings(), vane_points: points }
   for (short_by, count) in [(0, 1), (1, 0)] {
     var readings = List.filled_by(hours * 6, i => Reading { at: i * 600, speed: 3, bearing: 0 })
     readings.push(Reading { at: hours * 3600 - short_by, speed: 3, bearing: 0 })
@@ -294,24 +284,24 @@ test "even wind in each era draws a round rose, whatever the vanes and turns" (
     allowed += slack(each.points) - 1.0
   }
 
-  found = survey_of(bearings, Settings { ..settings_with(count), history: History { changes } })
+  found = survey_of(bearings, Settings { ..slow_to_jam(count), history: History { changes } })
   fair = F64(bearings.size * 600) / F64(count)
   for petal in found.whole.petals() { expect (F64(petal.sum()) - fair).abs() <= allowed }
 }
 
 // A reading that's repeated every ten minutes, which may be for long enough to jam.
-data Spell { speed: Speed?, bearing: Bearing, readings: Repeats }
-type Repeats = Int where 1 <= it <= 20
-type Spells = List<Spell> where 2 <= it.size <= 10
+data Stretch { speed: Speed?, bearing: Bearing, readings: UpToTwenty }
+type UpToTwenty = Int where 1 <= it <= 20
+type Stretches = List<Stretch> where 2 <= it.size <= 10
 
-fn logged(spells: [Spell]) -> List<Reading> {
+fn logged(stretches: [Stretch]) -> List<Reading> {
   var readings = List<Reading>()
-  for spell in spells {
-    for _ in 0..spell.readings {
+  for stretch in stretches {
+    for _ in 0..stretch.readings {
       readings.push(Reading {
         at: instant(10 * readings.size),
-        speed: spell.speed,
-        bearing: spell.bearing,
+        speed: stretch.speed,
+        bearing: stretch.bearing,
       })
     }
   }
@@ -319,7 +309,7 @@ fn logged(spells: [Spell]) -> List<Reading> {
   readings
 }
 
-data Upkeep { changes: Few<(Minute, vane.Points?, Turn)>, skips: Few<(Minute, Minutes)> }
+data Upkeep { changes: Few<(NearSpring, vane.Points?, Turn)>, skips: Few<(NearSpring, Minutes)> }
 
 fn Upkeep.history(self) -> History {
   changes = @changes.map(((minute, points, by)) => Change { at: instant(minute), points, turn: by })
@@ -329,23 +319,20 @@ fn Upkeep.history(self) -> History {
     reason: "ice",
   })
 
-  History {
-    changes: changes.sorted_by(change => change.at),
-    skips: skips.sorted_by(skip => skip.start),
-  }
+  sorted_history(changes, skips)
 }
 
 fn through(readings: [Reading], past: History, range: Range = Range {}) -> Survey {
-  make(readings, Settings { ..settings_with(16), jam_limit: 3600, history: past }, range)
+  make(readings, Settings { ..usual_settings(), jam_limit: 3600, history: past }, range)
 }
 
 test "what's reported during a skip changes nothing" (
-  spells: Spells,
+  stretches: Stretches,
   upkeep: Upkeep,
   speed: Speed?,
   bearing: Bearing?,
 ) {
-  (readings, past) = (logged(spells), upkeep.history())
+  (readings, past) = (logged(stretches), upkeep.history())
   altered = readings.map(reading => {
     is_skipped = past.skips.any(skip => skip.start <= reading.at < skip.end)
     if is_skipped { Reading { at: reading.at, speed, bearing } } else { reading }
@@ -356,17 +343,20 @@ test "what's reported during a skip changes nothing" (
   expect found.bins == expected.bins and found.titled_roses() == expected.titled_roses()
 }
 
-test "no turn changes the petal, calm or excluded time" (spells: Spells, upkeep: Upkeep) {
+test "no turn changes the petal, calm or excluded time" (stretches: Stretches, upkeep: Upkeep) {
   past = upkeep.history()
   unturned = History { ..past, changes: past.changes.map(change => Change { ..change, turn: 0 }) }
-  (found, expected) = (through(logged(spells), past), through(logged(spells), unturned))
+  (found, expected) = (through(logged(stretches), past), through(logged(stretches), unturned))
   expect found.whole.total() == found.end - found.start
   expect account_of(found.whole) == account_of(expected.whole)
   expect found.seasonal.map(account_of) == expected.seasonal.map(account_of)
 }
 
-test "each era is as if its readings had been charted alone" (spells: Spells, upkeep: Upkeep) {
-  (readings, past) = (logged(spells), upkeep.history())
+test "each era is as if its readings had been charted alone" (
+  stretches: Stretches,
+  upkeep: Upkeep,
+) {
+  (readings, past) = (logged(stretches), upkeep.history())
   found = through(readings, past)
   var petal_time = 0
   for number, era in found.eras {
@@ -392,11 +382,11 @@ test "a reading keeps its era in the next season" {
 }
 
 test "two ranges that meet share out the whole, with the same vanes" (
-  spells: Spells,
+  stretches: Stretches,
   upkeep: Upkeep,
   offset: u32,
 ) {
-  (readings, past) = (logged(spells), upkeep.history())
+  (readings, past) = (logged(stretches), upkeep.history())
   all = through(readings, past)
   middle = all.start + 1 + Int(offset) % (all.end - all.start - 1)
   parts =
@@ -436,7 +426,7 @@ fn sixteen(minutes: [Int], mounted_at: Bearing, logger: Logger, stuck: Int?) -> 
 }
 
 fn with_vane(readings: [Reading], points: vane.Points?, count: sectors.Count = 16) -> Survey {
-  make(readings, Settings { ..settings_with(count), vane_points: points, jam_limit: none })
+  make(readings, Settings { ..usual_settings(count), vane_points: points })
 }
 
 type Position = Int where 0 <= it < 16
@@ -496,10 +486,16 @@ test "eight positions that were reported are too few to show that some are narro
 }
 
 // How often a logger writes, in minutes.
-type Pace = Int where it is 1 | 10 | 30 | 60
+type LoggingStep = Int where it is 1 | 10 | 30 | 60
 
 // A stuck vane, whose flicker is around `near` steps of 22.5°, or else anywhere.
-data Stuck { near: Position, anywhere: Bearing?, flicker: Flicker, pace: Pace, extra_hours: Dwell }
+data Stuck {
+  near: Position,
+  anywhere: Bearing?,
+  flicker: Flicker,
+  pace: LoggingStep,
+  extra_hours: Dwell,
+}
 
 test "a jam changes no vane, wherever it flickers and however steady the sound wind is" (
   stuck: Stuck,
@@ -555,7 +551,7 @@ test "flicker that may be a jam counts as one move, even if it's too short for t
 test "a fine vane that creeps round isn't taken for a coarser one that flickers" {
   (repeats, limit) = each((1, none), (11, none), (30, 86_400))
   bearings: List<Bearing> = List.filled_by(360 * repeats, i => i / repeats * degree)
-  found = survey_of(bearings, Settings { ..settings_with(72), jam_limit: limit })
+  found = survey_of(bearings, Settings { ..usual_settings(72), jam_limit: limit })
   expect found.whole.petals().all(petal => petal.sum() == 5 * repeats * 600)
   expect found.eras[0].mounting.vane.points == 360
 }
@@ -564,7 +560,7 @@ test "a fine vane's jams aren't put down to a coarser vane that they don't fit" 
   flicker = each(0, 1)
   bearings: List<Bearing> =
     List.filled_by(222, i => degree * if i < 42 { 90 } else { 13 + i % 2 * flicker })
-  found = survey_of(bearings, Settings { ..settings_with(16), jam_limit: none })
+  found = survey_of(bearings, usual_settings())
   expect found.jams.size == 2 and found.whole.petal_time() == 0
 }
 

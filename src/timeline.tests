@@ -1,3 +1,4 @@
+import ./helpers { Several }
 import ./history { Skip }
 
 fn north(at: Instant, speed: Speed?) -> Reading { Reading { at, speed, bearing: 0 } }
@@ -25,11 +26,10 @@ expect condition_of(Reading { at: 0, speed: 3, bearing: none }, 0.5, 0) == :excl
 
 type Tick = Int where 0 <= it <= 30
 type Short = Int where 1 <= it <= 12
-type Few<T> = List<T> where 1 <= it.size <= 6
 
 test "skips agree with following the station second by second" (
-  times: Few<Tick>,
-  pauses: Few<(Tick, Short)>,
+  times: Several<Tick>,
+  pauses: Several<(Tick, Short)>,
   hold: Short,
 ) {
   readings = times.sorted().map(at => north(at, 2))
