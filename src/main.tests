@@ -4,7 +4,10 @@ import ./command {
   expect_history, one_season, opening_of, petal_totals, refused, values, wedge_radii, with_tool,
 }
 import ./helpers { Several }
-import ./samples { day_with_jam, morning, winds_at, winds_from }
+import ./samples {
+  day_with_jam, morning, new_year, new_year_history, saved_chart, saved_chart_with_history,
+  winds_at, winds_from,
+}
 
 test "a morning, worked out by hand" with scenarios {
   expected = """
@@ -1131,5 +1134,155 @@ test "commas in a header don't hide the columns that semicolons separate" with s
     write_file("export.csv", input)
     expect run_command("export.csv -o export.csv {options}")
       == refused(2, "--out would overwrite the readings in export.csv")
+  })
+}
+
+test "a southern station's own columns, separator and unit" with scenarios {
+  input = """
+    From\tRain\tWind\tWhen
+    NW\t0\t2\t2026-01-10 00:00
+    ne\t0\t12\t2026-01-10 00:30
+    NE\t0\t12\t2026-01-10 00:40
+    NE\t0\t12\t2026-01-10 00:50
+    S\t0\t1,999\t2026-01-10 01:00
+    N\t0\t5\t2026-01-10 01:10
+
+    """
+  expected = """
+    Period: 2026-01-10 00:00 to 2026-01-10 01:10
+    Vane: 8 positions
+    Calm: below 2 km/h
+    Excluded for no readings: 0 s
+    Excluded for incomplete readings: 0 s
+    Excluded for a jammed vane: 0 s
+
+    Whole period: 4200 s = 3600 s of petals + 600 s calm + 0 s excluded
+    Mean direction: N (0°)
+      From  2–4  4–6  6–8  8–10  10–12  12+  Total
+      0.0°  900    0    0     0      0  900   1800
+     90.0°    0    0    0     0      0  900    900
+    180.0°    0    0    0     0      0    0      0
+    270.0°  900    0    0     0      0    0    900
+
+    Summer (Dec–Feb): 4200 s = 3600 s of petals + 600 s calm + 0 s excluded
+    Mean direction: N (0°)
+      From  2–4  4–6  6–8  8–10  10–12  12+  Total
+      0.0°  900    0    0     0      0  900   1800
+     90.0°    0    0    0     0      0  900    900
+    180.0°    0    0    0     0      0    0      0
+    270.0°  900    0    0     0      0    0    900
+
+    Autumn (Mar–May): 0 s = 0 s of petals + 0 s calm + 0 s excluded
+
+    Winter (Jun–Aug): 0 s = 0 s of petals + 0 s calm + 0 s excluded
+
+    Spring (Sep–Nov): 0 s = 0 s of petals + 0 s calm + 0 s excluded
+
+    """
+  options = "--table --sectors 4 --unit kmh --hemisphere south"
+  columns = "--time-column when --speed-column wind --direction-column from"
+  with_tool(() => {
+    expect run_command("{options} {columns}", input: input) == CommandResult { stdout: expected }
+  })
+}
+
+test "a file that's newest first keeps both hours as the clocks go back" with scenarios {
+  input = """
+    time,speed,direction
+    2026-10-25 02:00,3,0
+    2026-10-25 01:30,3,270
+    2026-10-25 01:00,3,180
+    2026-10-25 01:30,3,90
+    2026-10-25 01:00,3,90
+    2026-10-25 00:30,3,0
+
+    """
+  rose = """
+    9000 s = 9000 s of petals + 0 s calm + 0 s excluded
+    Mean direction: E (90°)
+      From  0.5–1  1–1.5  1.5–2  2–2.5  2.5–3    3+  Total
+      0.0°      0      0      0      0      0  1800   1800
+     90.0°      0      0      0      0      0  3600   3600
+    180.0°      0      0      0      0      0  1800   1800
+    270.0°      0      0      0      0      0  1800   1800
+    """
+  with_tool(() => {
+    expect run_command("--table --sectors 4 --vane 8 --zone Europe/London", input: input)
+      == one_season(opening_of("2026-10-25 00:30 to 2026-10-25 02:00", 0), "Autumn", rose)
+  })
+}
+
+test "a jam's last hour is excluded, though the rest is before the range" with scenarios {
+  input = winds_from([13] + List.filled(14, 203) + [91, 268, 5], step: 1800)
+  opening = """
+    Period: 2026-01-10 06:30 to 2026-01-10 08:30
+    Vane: 360 positions
+    Calm: below 0.5 m/s
+    Excluded for no readings: 0 s
+    Excluded for incomplete readings: 0 s
+    Excluded for a jammed vane: 3600 s
+    Jammed at SSW (203°): 2026-01-10 06:30 to 2026-01-10 07:30
+    """
+  rose = """
+    7200 s = 3600 s of petals + 0 s calm + 3600 s excluded
+    Mean direction: none, as the winds cancel out
+      From  0.5–1  1–1.5  1.5–2  2–2.5  2.5–3    3+  Total
+      0.0°      0      0      0      0      0     0      0
+     90.0°      0      0      0      0      0  1800   1800
+    180.0°      0      0      0      0      0     0      0
+    270.0°      0      0      0      0      0  1800   1800
+    """
+  with_tool(() => {
+    expect run_command("--table --sectors 4 --from '2026-01-10 06:30'", input: input)
+      == one_season(opening, "Winter", rose)
+  })
+}
+
+test "a narrow vane has the ripple of --vane 8 if its logger rounds both ways" with scenarios {
+  directions = [0, 22, 45, 68, 90, 112, 135, 158, 180, 202, 225, 248, 270, 292, 315, 338, 0]
+  input = winds_at(List.filled_by(17, i => (60 * (i / 2 * 48 + i % 2 * 45), directions[i])))
+  rose = """
+    23040 s = 23040 s of petals + 0 s calm + 0 s excluded
+    Mean direction: none, as the winds cancel out
+      From  0.5–1  1–1.5  1.5–2  2–2.5  2.5–3    3+  Total
+      0.0°      0      0      0      0      0  2884   2884
+     45.0°      0      0      0      0      0  2876   2876
+     90.0°      0      0      0      0      0  2884   2884
+    135.0°      0      0      0      0      0  2876   2876
+    180.0°      0      0      0      0      0  2884   2884
+    225.0°      0      0      0      0      0  2876   2876
+    270.0°      0      0      0      0      0  2884   2884
+    315.0°      0      0      0      0      0  2876   2876
+    """
+  with_tool(() => {
+    expect run_command("--table --sectors 8 {each("", "--vane 8")}", input: input)
+      == one_season(opening_of("2026-01-10 00:00 to 2026-01-10 06:24", 0), "Winter", rose)
+  })
+}
+
+test "a speed just over 500 is refused, with its own file's name" with scenarios {
+  with_tool(() => {
+    write_file("a.csv", "time,speed,direction\n2026-01-10 00:00,3,90\n2026-01-10 00:10,500,90\n")
+    write_file("b.csv", "time,speed,direction\n2026-01-10 00:20,3,90\n2026-01-10 00:30,500.01,90\n")
+    expect run_command("--table a.csv b.csv")
+      == refused(1, `b.csv: line 3: "500.01" isn't a speed from 0 to 500`)
+  })
+}
+
+test "a whole chart, with a history and without" with scenarios {
+  with_tool(() => {
+    write_file("history.txt", new_year_history)
+    expect run_command("--sectors 4", input: new_year) == CommandResult { stdout: saved_chart }
+    expect run_command("--sectors 4 --history history.txt", input: new_year)
+      == CommandResult { stdout: saved_chart_with_history }
+  })
+}
+
+test "a chart that was saved earlier is replaced" with scenarios {
+  input = new_year.lines()[..4].join("\n")
+  with_tool(() => {
+    write_file("roses.svg", each(saved_chart, saved_chart_with_history))
+    expect run_command("--table -o roses.svg", input: input) == CommandResult {}
+    expect read_file("roses.svg") == run_command("--table", input: input).stdout
   })
 }

@@ -29,3 +29,45 @@ pub fn day_with_jam() -> Text {
   directions = List.filled_by(49, i => if 12 <= i < 28 { 203 } else { i * 7 % 40 })
   winds_from(directions, step: 1800, speed: 0.5)
 }
+
+// A night that has a calm, a jam and the turn of a year.
+pub const new_year = """
+  time,speed,direction
+  2025-12-31 18:00,1,0
+  2025-12-31 18:30,1,45
+  2025-12-31 19:00,0,180
+  2025-12-31 19:30,2,90
+  2025-12-31 20:00,3,203
+  2025-12-31 20:30,3,203
+  2025-12-31 21:00,3,203
+  2025-12-31 21:30,3,203
+  2025-12-31 22:00,3,203
+  2025-12-31 22:30,3,203
+  2025-12-31 23:00,3,203
+  2025-12-31 23:30,3,203
+  2026-01-01 00:00,3,203
+  2026-01-01 00:30,3,203
+  2026-01-01 01:00,3,203
+  2026-01-01 01:30,3,203
+  2026-01-01 02:00,3,203
+  2026-01-01 02:30,3,203
+  2026-01-01 03:00,2,271
+  2026-01-01 03:30,1,271
+  2026-01-01 04:00,2,13
+  2026-01-01 04:30,2,91
+  2026-01-01 05:00,1,180
+  2026-01-01 05:30,1,5
+  2026-01-01 06:00,1,0
+
+  """
+
+pub const new_year_history = """
+  vane,2025-12-31 20:00,360,-10.5
+  skip,2026-01-01 04:00,2026-01-01 05:00,ice & a <ladder>
+
+  """
+
+// That night's charts, as an owner may have saved them. If the chart changes, add new files and
+// keep these, since `-o` still has to know them.
+pub const saved_chart: Str = embed "saved/chart.svg"
+pub const saved_chart_with_history: Str = embed "saved/chart_with_history.svg"
