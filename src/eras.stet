@@ -6,6 +6,7 @@ import ./jams { Jam }
 import ./mounting { Mounting }
 import ./timeline { Length, Span }
 import ./vane { Points, Vane }
+import ./vane_search
 
 // The jams' bearings aren't turned. The first era has no real start, and the last no real end.
 pub data Era { start: Int, end: Int, mounting: Mounting, jams: List<Jam> }
@@ -65,67 +66,12 @@ fn examine_era(
 ) -> (Vane, List<Jam>) {
   proved require first <= end <= spans.size and timeline.is_in_order(spans[first..end])
   claim points is none or points == result.0.points
-  claim are_jams_of(result.1, (old spans)[first..end], limit_for(result.0, jam_limit))
+  claim are_jams_of(result.1, (old spans)[first..end], jams.limit_for(result.0.points, jam_limit))
   claim are_set_aside(result.1, spans, old spans, first, end)
   claim every i, was in old spans { first <= i < end or spans[i] == was }
 
-  era_vane = find_vane(spans[first..end], points, jam_limit)
-  (era_vane, jams.set_aside(edit spans[first..end], limit_for(era_vane, jam_limit)))
-}
-
-// What a stuck vane reports says nothing about its positions, so it's found without its jams.
-fn find_vane(spans: [Span], points: Points?, jam_limit: Length?) -> Vane {
-  proved require timeline.is_in_order(spans)
-  claim points is none or points == result.points
-
-  if points is some(count) {
-    (sound, _) = without_jams(spans, limit_for(Vane { points: count }, jam_limit))
-    return vane.choose(sound, count)
-  }
-
-  detected = detect(spans, jam_limit)
-  if detected.is_narrow { find_vane(spans, 8, jam_limit) } else { detected.vane }
-}
-
-// A vane, and whether the wind that showed it has every second position narrow.
-type Detected { vane: Vane, is_narrow: Bool }
-
-fn Detected.new(sound: [Span], suspects: [Jam]) -> Detected {
-  found = vane.detect(sound, suspects)
-  Detected { vane: found, is_narrow: found.has_narrow_positions(sound) }
-}
-
-// The usual limit for jams depends on the vane, so each is tried, until what's left shows a vane
-// with that limit. The longest comes first, since a shorter one can take all of a coarse vane's
-// sound wind. None is tried beyond that of the vane that's guessed with the jams still in.
-fn detect(spans: [Span], jam_limit: Length?) -> Detected {
-  proved require timeline.is_in_order(spans)
-
-  if jam_limit is some(limit) { return Detected(without_jams(spans, limit).0, []) }
-
-  suspects = jams.suspects(spans)
-  guess = Detected(spans, suspects)
-  var found = guess, left_out = List<Jam>()
-  for limit in jams.usual_limits {
-    // Each limit starts afresh, since a longer one bridges outages that this one doesn't.
-    (sound, own_jams) = without_jams(spans, limit)
-    if own_jams != left_out { (found, left_out) = (Detected(sound, suspects), own_jams) }
-    if limit == limit_for(found.vane, none) or limit == limit_for(guess.vane, none) { break }
-  }
-
-  found
-}
-
-fn without_jams(spans: [Span], limit: Length) -> (List<Span>, List<Jam>) {
-  proved require timeline.is_in_order(spans)
-
-  var sound = copy spans
-  found = jams.set_aside(edit sound, limit)
-  (sound, found)
-}
-
-fn limit_for(era_vane: Vane, jam_limit: Length?) -> Length {
-  jam_limit else jams.usual_limit(era_vane.points).seconds()
+  era_vane = vane_search.find(spans[first..end], points, jam_limit)
+  (era_vane, jams.set_aside(edit spans[first..end], jams.limit_for(era_vane.points, jam_limit)))
 }
 
 pub fn turned_jams(eras: [Era]) -> List<Jam> {

@@ -17,12 +17,17 @@ pub table usual_limit(points: Points) -> Duration {
   else    => 6h
 }
 
+// The owner's limit if there is one, or else the usual one for the vane.
+pub fn limit_for(points: Points, given: Length? = none) -> Length {
+  given else usual_limit(points).seconds()
+}
+
 // The usual limits in seconds, from the longest down.
 pub const usual_limits: List<Length> = distinct_limits()
 
 fn distinct_limits() -> List<Length> {
   var limits = List<Length>()
-  for points in 4..=360 { limits.push_unique(usual_limit(points).seconds()) }
+  for points in 4..=360 { limits.push_unique(limit_for(points)) }
   limits
 }
 
@@ -47,6 +52,10 @@ type Run {
   readings: Int = 0,
   streak: Int = 0,      // The readings since the start or the last stray.
   unobserved: Int = 0,  // The excluded seconds since the span at `last`.
+}
+
+fn Run.jam(self, spans: [Span]) -> Jam {
+  Jam { start: spans[@first].start, end: spans[@last].end, bearing: @bearing }
 }
 
 // Excludes each jam from the timeline, with its strays. Its calms go too, since keeping them while
@@ -76,7 +85,7 @@ pub fn set_aside(edit spans: [Span], limit: Length) -> List<Jam> {
   runs = stuck_runs(spans, limit)
   for run in runs {
     spec earlier = jams
-    jams.push(Jam { start: spans[run.first].start, end: spans[run.last].end, bearing: run.bearing })
+    jams.push(run.jam(spans))
     for at in run.first..run.last + 1 {
       invariant every i, was in old spans {
         is_updated(spans[i], was, if run.first <= i < at { jams } else { earlier })
@@ -95,11 +104,7 @@ pub fn set_aside(edit spans: [Span], limit: Length) -> List<Jam> {
 
 // The stretches that would be jams for the finest vane. For a coarser one, they may be steady wind.
 pub fn suspects(spans: [Span]) -> List<Jam> {
-  stuck_runs(spans, usual_limit(360).seconds()).map(run => Jam {
-    start: spans[run.first].start,
-    end: spans[run.last].end,
-    bearing: run.bearing,
-  })
+  stuck_runs(spans, limit_for(360)).map(run => run.jam(spans))
 }
 
 // What a wind at that time would have reported, if the jam hadn't flickered.
