@@ -45,7 +45,7 @@ pub fn draw(survey: Survey) -> Text {
 
 fn foot(corner: Point, survey: Survey) -> (Html, Int) {
   room = width - 2 * margin
-  if survey.settings.shows_history { return history_notes.draw(corner, room, survey) }
+  if survey.settings.history is not none { return history_notes.draw(corner, room, survey) }
   (jam_notes.draw(corner, room, survey), jam_notes.height(survey))
 }
 

@@ -27,7 +27,6 @@ test "any readings and settings can be drawn" (
   past: (List<Change>, List<Skip>)?,
   range: Range,
 ) {
-  (changes, skips) = past else ([], [])
   settings = Settings {
     ..usual_settings(count),
     unit: :mph,
@@ -36,8 +35,7 @@ test "any readings and settings can be drawn" (
     vane_points,
     jam_limit,
     hemisphere: :south,
-    history: sorted_history(changes, skips),
-    shows_history: past is not none,
+    history: past.map(((changes, skips)) => sorted_history(changes, skips)),
   }
 
   for asked in [Range {}, range] {

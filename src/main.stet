@@ -94,8 +94,7 @@ fn Options.settings(self, station_zone: Zone) -> Settings {
     jam_limit: @jam?.seconds(),
     hemisphere: @hemisphere,
     zone: station_zone,
-    history: if @history is some(file) { read_history(file, station_zone) } else { History {} },
-    shows_history: @history is not none,
+    history: if @history is some(file) { read_history(file, station_zone) } else { none },
   }
 }
 

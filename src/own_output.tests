@@ -31,18 +31,19 @@ test "whatever the program makes is known as its own" (
   hemisphere: Hemisphere,
   past: (List<Change>, List<Skip>)?,
 ) {
-  (changes, drawn) = past else ([], [])
-
   // A history is read by lines, so no reason has a line break.
-  skips = drawn.map(skip => Skip { ..skip, reason: skip.reason.replace("\n", " ") })
+  given = past.map(((changes, skips)) => {
+    one_line = skips.map(skip => Skip { ..skip, reason: skip.reason.replace("\n", " ") })
+    sorted_history(changes, one_line)
+  })
+
   settings = Settings {
     ..quick_to_jam(count),
     unit,
     calm_below,
     longest_hold,
     hemisphere,
-    history: sorted_history(changes, skips),
-    shows_history: past is not none,
+    history: given,
   }
 
   for result in results(readings, settings) { expect is_result(result) }
@@ -73,7 +74,7 @@ fn with_skip(reason: Str) -> List<Text> {
     skips: [Skip { start: 30_000, end: 30_001, reason }],
   }
 
-  results(jam_and_wind(0, 3600), Settings { ..quick_to_jam(), history: past, shows_history: true })
+  results(jam_and_wind(0, 3600), Settings { ..quick_to_jam(), history: past })
 }
 
 test "a skip's reason may say anything" {

@@ -36,7 +36,7 @@ pub fn text(survey: Survey) -> Text {
 
 fn vane_line(era: Era, survey: Survey) -> Text {
   line = "Vane: {era.mounting.describe()}"
-  if not survey.settings.shows_history { return line }
+  if survey.settings.history is none { return line }
   "{line}: {survey.describe_times(era.start, era.end)}"
 }
 

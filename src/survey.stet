@@ -23,9 +23,11 @@ pub data Settings {
   jam_limit: Length?,         // This depends on the vane if it's none.
   zone: Zone,
   hemisphere: Hemisphere,
-  history: History = History {},
-  shows_history: Bool = false,  // One that was given is shown even if it's empty.
+  history: History? = none,  // One that was given is shown even if it's empty.
 }
+
+// Having no history counts the time just as an empty one does.
+spec fn Settings.history_or_empty(self) -> History { @history else History {} }
 
 pub data Survey {
   settings: Settings,
@@ -53,8 +55,13 @@ spec fn condition_at(
   listed: [Jam],
   at: Int,
 ) -> timeline.Condition {
-  said =
-    timeline.reported(readings, settings.calm_below, settings.longest_hold, settings.history, at)
+  said = timeline.reported(
+    readings,
+    settings.calm_below,
+    settings.longest_hold,
+    settings.history_or_empty(),
+    at,
+  )
   jams.after_jams(said, listed, at)
 }
 
@@ -81,7 +88,11 @@ pub proof fn calms_draw_nothing(readings: [Reading], survey: Survey, sector: Int
     if reading.speed is some(speed)
         and speed >= survey.settings.calm_below
         and reading.bearing is some(bearing) {
-      not survey.bins.reaches(bearing, survey.settings.history.era_at(reading.at), sector)
+      not survey.bins.reaches(
+        bearing,
+        survey.settings.history_or_empty().era_at(reading.at),
+        sector,
+      )
     }
   }
 
@@ -143,16 +154,21 @@ pub fn make(take readings: List<Reading>, settings: Settings, range: Range = Ran
     identical(result.settings, settings)
       and result.bins.sectors == settings.sectors
       and result.bins.mountings == result.eras.map(era => era.mounting)
-      and result.eras.size == settings.history.changes.size + 1
+      and result.eras.size == settings.history_or_empty().changes.size + 1
       and every number, era in result.eras {
-        era.is_as_given(settings.history, number, settings.vane_points)
+        era.is_as_given(settings.history_or_empty(), number, settings.vane_points)
       }
   }
 
   // The jams are judged on all the readings, in each era alone, by the owner's limit if there is
   // one. Just their time in the period is listed.
   claim if succeeds {
-    said = timeline.spans(in_order, settings.calm_below, settings.longest_hold, settings.history)
+    said = timeline.spans(
+      in_order,
+      settings.calm_below,
+      settings.longest_hold,
+      settings.history_or_empty(),
+    )
     result.eras.all(era => era.has_own_jams(said, settings.jam_limit))
       and result.jams == jams_during(eras.all_jams(result.eras), result.start, result.end)
       and result.jams.all(jam => result.start <= jam.start < jam.end <= result.end)
@@ -162,11 +178,12 @@ pub fn make(take readings: List<Reading>, settings: Settings, range: Range = Ran
   readings.sort_by(reading => reading.at)
   prove readings == in_order
   (start, end) = period.choose(readings, range)
+  past = settings.history else History {}
 
   // Vanes and jams are found before the cut, or a jam that it left too short would draw a petal.
-  var spans = timeline.spans(readings, settings.calm_below, settings.longest_hold, settings.history)
+  var spans = timeline.spans(readings, settings.calm_below, settings.longest_hold, past)
   readings = []  // This makes room for the copy of the spans that finding a vane takes.
-  found_eras = eras.examine(edit spans, settings.history, settings.vane_points, settings.jam_limit)
+  found_eras = eras.examine(edit spans, past, settings.vane_points, settings.jam_limit)
   found_jams = cut_jams(eras.turned_jams(found_eras), start, end)
   timeline.cut(edit spans, start, end)
   proof timeline.seconds_are(
@@ -237,7 +254,7 @@ pub fn Survey.scale(self) -> Scale {
 
 // The reasons that the tables and the chart account for.
 pub fn Survey.exclusions(self) -> List<Exclusion> {
-  Exclusion.all.filter(reason => reason is not :skipped or @settings.shows_history)
+  Exclusion.all.filter(reason => reason is not :skipped or @settings.history is not none)
 }
 
 pub fn Survey.excluded_for(self, reason: Exclusion) -> Int {
@@ -266,7 +283,7 @@ pub fn Survey.listed_eras(self) -> List<Era> {
 pub fn Survey.listed_skips(self) -> List<Skip> {
   claim result.all(skip => @start <= skip.start < skip.end <= @end)
 
-  @settings.history.skips.filter_map(skip => {
+  (@settings.history else History {}).skips.filter_map(skip => {
     (start, end) = try period.overlap((@start, @end), (skip.start, skip.end))
     Skip { ..skip, start, end }
   })
