@@ -51,7 +51,7 @@ fn foot(corner: Point, survey: Survey) -> (Html, Int) {
 
 fn header(survey: Survey) -> Html {
   period = survey.describe_times(survey.start, survey.end)
-  vanes = match survey.listed_eras() {
+  vanes = match survey.listed.eras {
     [only] => "{only.mounting.vane.points} vane positions"
     several => "the vanes of {several.size} eras"
   }

@@ -15,7 +15,7 @@ const skip_height = bar_height / 2
 
 // Returns the shapes and their height.
 pub fn draw(corner: Point, width: Int, survey: Survey) -> (Html, Int) {
-  (eras, skips) = (survey.listed_eras(), survey.listed_skips())
+  (eras, skips) = (survey.listed.eras, survey.listed.skips)
   era_rows =
     eras.map(era => "{survey.describe_times(era.start, era.end)}, {era.mounting.describe()}")
   skip_rows = skips.flat_map(skip => {

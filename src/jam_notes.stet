@@ -16,14 +16,14 @@ const narrowest_mark = 2.0
 const most_year_labels = 16
 
 pub fn height(survey: Survey) -> Int {
-  if survey.jams.is_empty() { row_height } else { list_top + rows(survey) * row_height }
+  if survey.listed.jams.is_empty() { row_height } else { list_top + rows(survey) * row_height }
 }
 
 // The list has two columns.
-pub fn rows(survey: Survey) -> Int { survey.jams.size.ceil_div(2) }
+pub fn rows(survey: Survey) -> Int { survey.listed.jams.size.ceil_div(2) }
 
 pub fn draw(corner: Point, width: Int, survey: Survey) -> Html {
-  if survey.jams.is_empty() { return no_jams(corner) }
+  if survey.listed.jams.is_empty() { return no_jams(corner) }
 
   bar = corner.moved(0, bar_top)
   shapes: List<Html> = [
@@ -42,10 +42,10 @@ pub fn time_bar(bar: Point, width: Int, survey: Survey) -> Html {
 
 // Marks each jam on the bar, and lists it from `corner`.
 pub fn jams(bar: Point, corner: Point, width: Int, survey: Survey) -> Html {
-  if survey.jams.is_empty() { return no_jams(corner) }
+  if survey.listed.jams.is_empty() { return no_jams(corner) }
 
   var shapes = List<Html>()
-  for at, jam in survey.jams {
+  for at, jam in survey.listed.jams {
     (left, length) = stretch(bar, width, jam.start, jam.end, survey)
     shapes.push(svg.box(left, length, F64(bar_height), "jam"))
 

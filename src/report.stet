@@ -1,7 +1,7 @@
 // Prints a survey as tables of exact seconds.
 import unicode
 import ./compass
-import ./eras { Era }
+import ./listing { ListedEra }
 import ./rose { Rose }
 import ./sectors
 import ./speeds
@@ -9,7 +9,7 @@ import ./survey { Survey }
 
 pub fn text(survey: Survey) -> Text {
   settings = survey.settings
-  vanes = survey.listed_eras().map(era => vane_line(era, survey))
+  vanes = survey.listed.eras.map(era => vane_line(era, survey))
   var report = """
     Period: {survey.describe_times(survey.start, survey.end)}
     {vanes.join("\n")}
@@ -20,13 +20,13 @@ pub fn text(survey: Survey) -> Text {
     report.add("Excluded for {reason.label}: {survey.excluded_for(reason)} s\n")
   }
 
-  for jam in survey.jams {
+  for jam in survey.listed.jams {
     report.add(
       "Jammed at {compass.describe(jam.bearing)}: {survey.describe_times(jam.start, jam.end)}\n"
     )
   }
 
-  for skip in survey.listed_skips() {
+  for skip in survey.listed.skips {
     report.add("Skipped: {survey.describe_times(skip.start, skip.end)}, {skip.reason}\n")
   }
 
@@ -34,7 +34,7 @@ pub fn text(survey: Survey) -> Text {
   report
 }
 
-fn vane_line(era: Era, survey: Survey) -> Text {
+fn vane_line(era: ListedEra, survey: Survey) -> Text {
   line = "Vane: {era.mounting.describe()}"
   if survey.settings.history is none { return line }
   "{line}: {survey.describe_times(era.start, era.end)}"

@@ -166,7 +166,7 @@ fn expect_model(spells: [Spell], lead: Int, limit: Int, range: Range = Range {})
   }
 
   found = survey.make(readings.reversed(), settings, range)
-  expect found.jams == expected
+  expect found.listed.jams == expected
   expect tally_of(found.whole) == tally(minutes)
   turn_of_season = charted.count(at => at < spring)
   expect found.seasonal.map(tally_of)

@@ -2,8 +2,9 @@
 import zone { Zone }
 import ./classes
 import ./eras { Era }
-import ./history { History, Skip }
+import ./history { History }
 import ./jams { Jam }
+import ./listing { Listing }
 import ./period { Range }
 import ./readings { Instant, Reading }
 import ./rose { Bins, Rose, accounted_seconds, is_rose_of }
@@ -31,11 +32,13 @@ spec fn Settings.history_or_empty(self) -> History { @history else History {} }
 
 pub data Survey {
   settings: Settings,
+  all_eras: List<Era>,  // What all the readings show, whatever the range.
+
+  // The period, to which all the rest are cut.
   start: Instant,
   end: Instant,
   spans: List<Span>,
-  eras: List<Era>,  // These and their own jams aren't cut to the period.
-  jams: List<Jam>,  // Those of all the eras, turned, and cut to the period.
+  listed: Listing,
   bins: Bins,
   whole: Rose,
   seasonal: List<Rose>,  // In the order of `Season.all`.
@@ -45,7 +48,7 @@ pub data Survey {
 // excludes it. The readings are in order.
 spec fn each_second(readings: [Reading], survey: Survey) -> [Second] {
   range_list(survey.start, survey.end).map(at => {
-    Second { at, condition: condition_at(readings, survey.settings, survey.jams, at) }
+    Second { at, condition: condition_at(readings, survey.settings, survey.listed.jams, at) }
   })
 }
 
@@ -63,12 +66,6 @@ spec fn condition_at(
     at,
   )
   jams.after_jams(said, listed, at)
-}
-
-spec fn jams_during(found: [Jam], start: Instant, end: Instant) -> [Jam] {
-  found
-    .filter(jam => max(jam.start, start) < min(jam.end, end))
-    .map(jam => Jam { ..jam, start: max(jam.start, start), end: min(jam.end, end) })
 }
 
 // Whether the whole period's rose shows these seconds, and each season's rose shows its own.
@@ -153,9 +150,9 @@ pub fn make(take readings: List<Reading>, settings: Settings, range: Range = Ran
   claim if succeeds {
     identical(result.settings, settings)
       and result.bins.sectors == settings.sectors
-      and result.bins.mountings == result.eras.map(era => era.mounting)
-      and result.eras.size == settings.history_or_empty().changes.size + 1
-      and every number, era in result.eras {
+      and result.bins.mountings == result.all_eras.map(era => era.mounting)
+      and result.all_eras.size == settings.history_or_empty().changes.size + 1
+      and every number, era in result.all_eras {
         era.is_as_given(settings.history_or_empty(), number, settings.vane_points)
       }
   }
@@ -169,11 +166,13 @@ pub fn make(take readings: List<Reading>, settings: Settings, range: Range = Ran
       settings.longest_hold,
       settings.history_or_empty(),
     )
-    result.eras.all(era => era.has_own_jams(said, settings.jam_limit))
-      and result.jams == jams_during(eras.all_jams(result.eras), result.start, result.end)
-      and result.jams.all(jam => result.start <= jam.start < jam.end <= result.end)
-      and eras.are_apart(result.jams)
+    result.all_eras.all(era => era.has_own_jams(said, settings.jam_limit))
+      and result.listed.jams
+        == listing.jams_during(eras.all_jams(result.all_eras), result.start, result.end)
+      and eras.are_apart(result.listed.jams)
   }
+
+  claim if succeeds { result.listed.is_within(result.start, result.end) }
 
   readings.sort_by(reading => reading.at)
   prove readings == in_order
@@ -183,40 +182,24 @@ pub fn make(take readings: List<Reading>, settings: Settings, range: Range = Ran
   // Vanes and jams are found before the cut, or a jam that it left too short would draw a petal.
   var spans = timeline.spans(readings, settings.calm_below, settings.longest_hold, past)
   readings = []  // This makes room for the copy of the spans that finding a vane takes.
-  found_eras = eras.examine(edit spans, past, settings.vane_points, settings.jam_limit)
-  found_jams = cut_jams(eras.turned_jams(found_eras), start, end)
+  all_eras = eras.examine(edit spans, past, settings.vane_points, settings.jam_limit)
+  listed = Listing(all_eras, past.skips, start, end)
   timeline.cut(edit spans, start, end)
   proof timeline.seconds_are(
     spans,
     start,
     end,
-    at => condition_at(in_order, settings, found_jams, at),
+    at => condition_at(in_order, settings, listed.jams, at),
   )
   bins = Bins {
     sectors: settings.sectors,
     classes: classes.choose(spans, settings.calm_below),
-    mountings: found_eras.map(era => era.mounting),
+    mountings: all_eras.map(era => era.mounting),
   }
 
   whole = Rose(spans, bins)
   seasonal = roses_of(seasons.split(spans, settings.zone), bins)
-  Survey { settings, start, end, spans, eras: found_eras, jams: found_jams, bins, whole, seasonal }
-}
-
-// The part of each jam that's in the period.
-fn cut_jams(found: [Jam], start: Instant, end: Instant) -> List<Jam> {
-  claim result == jams_during(found, start, end)
-  claim result.all(jam => start <= jam.start < jam.end <= end)
-  claim every at in start..end {
-    result.any(jam => jam.start <= at < jam.end) == found.any(jam => jam.start <= at < jam.end)
-  }
-
-  claim if eras.are_apart(found) { eras.are_apart(result) }
-
-  found.filter_map(jam => {
-    (from, to) = try period.overlap((start, end), (jam.start, jam.end))
-    Jam { ..jam, start: from, end: to }
-  })
+  Survey { settings, all_eras, start, end, spans, listed, bins, whole, seasonal }
 }
 
 fn roses_of(parts: [List<Span>], bins: Bins) -> List<Rose> {
@@ -267,26 +250,6 @@ pub fn Survey.excluded_for(self, reason: Exclusion) -> Int {
   })
 
   @spans.sum(span => if span.condition == :excluded(reason) { span.seconds() } else { 0 })
-}
-
-// The part of each era that's in the period.
-pub fn Survey.listed_eras(self) -> List<Era> {
-  claim result.all(era => @start <= era.start < era.end <= @end)
-
-  @eras.filter_map(era => {
-    (start, end) = try period.overlap((@start, @end), (era.start, era.end))
-    Era { ..era, start, end }
-  })
-}
-
-// The part of each skip that's in the period.
-pub fn Survey.listed_skips(self) -> List<Skip> {
-  claim result.all(skip => @start <= skip.start < skip.end <= @end)
-
-  (@settings.history else History {}).skips.filter_map(skip => {
-    (start, end) = try period.overlap((@start, @end), (skip.start, skip.end))
-    Skip { ..skip, start, end }
-  })
 }
 
 pub fn Survey.describe_times(self, start: Instant, end: Instant) -> Text {

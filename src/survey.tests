@@ -1,6 +1,6 @@
 import ./compass { Bearing, degree, turn }
 import ./helpers { Few, sorted_history, spring, usual_settings }
-import ./history { Change, Turn }
+import ./history { Change, Skip, Turn }
 import ./speeds { Speed }
 
 // Ten hours either side of the first midnight of spring 1970.
@@ -201,7 +201,7 @@ test "whatever a jammed vane reports, the roses are as if it had reported nothin
   settings = usual_settings(36)
   found = make(jammed, settings)
   expected = make(blank, settings)
-  expect found.jams.size == 1
+  expect found.listed.jams.size == 1
   expect found.bins == expected.bins and found.titled_roses() == expected.titled_roses()
 }
 
@@ -256,7 +256,7 @@ test "the coarser the vane, the more wind it may sit through" {
   for (short_by, count) in [(0, 1), (1, 0)] {
     var readings = List.filled_by(hours * 6, i => Reading { at: i * 600, speed: 3, bearing: 0 })
     readings.push(Reading { at: hours * 3600 - short_by, speed: 3, bearing: 0 })
-    expect make(readings, settings).jams.size == count
+    expect make(readings, settings).listed.jams.size == count
   }
 }
 
@@ -339,7 +339,7 @@ test "what's reported during a skip changes nothing" (
   })
 
   (found, expected) = (through(altered, past), through(readings, past))
-  expect found.spans == expected.spans and found.eras == expected.eras
+  expect found.spans == expected.spans and found.all_eras == expected.all_eras
   expect found.bins == expected.bins and found.titled_roses() == expected.titled_roses()
 }
 
@@ -359,7 +359,7 @@ test "each era is as if its readings had been charted alone" (
   (readings, past) = (logged(stretches), upkeep.history())
   found = through(readings, past)
   var petal_time = 0
-  for number, era in found.eras {
+  for number, era in found.all_eras {
     own = readings.map(reading => if era.start <= reading.at < era.end {
       reading
     } else {
@@ -367,8 +367,8 @@ test "each era is as if its readings had been charted alone" (
     })
 
     alone = through(own, History { ..past, changes: [Change { ..past.opening(number), at: 0 }] })
-    expect era.mounting == alone.eras[1].mounting
-    expect found.jams.filter(jam => era.start <= jam.start < era.end) == alone.jams
+    expect era.mounting == alone.all_eras[1].mounting
+    expect found.listed.jams.filter(jam => era.start <= jam.start < era.end) == alone.listed.jams
     petal_time += alone.whole.petal_time()
   }
 
@@ -443,7 +443,7 @@ test "even wind draws a round rose, however narrow every second position is" (
 ) {
   minutes = List.filled_by(16, i => if (i % 2 == 0) == starts_narrow { narrow } else { 30 })
   readings = sixteen(minutes, mounted_at, logger, stuck)
-  expect with_vane(readings, none, count).eras == with_vane(readings, 8, count).eras
+  expect with_vane(readings, none, count).all_eras == with_vane(readings, 8, count).all_eras
 
   fair = F64(8 * 60 * (narrow + 30)) / F64(count)
   found = with_vane(sixteen(minutes, mounted_at, logger, none), none, count)
@@ -472,16 +472,16 @@ test "16 positions are taken for 8 just if over half were reported, and a set of
 
   readings = sixteen(minutes, 0, logger, stuck)
   found = with_vane(readings, none)
-  expect found.eras[0].mounting.vane.points == if is_eight { 8 } else { 16 }
-  expect found.jams.size == if stuck is none or is_eight { 0 } else { 1 }
-  expect with_vane(readings, 16).eras[0].mounting.vane.points == 16
+  expect found.all_eras[0].mounting.vane.points == if is_eight { 8 } else { 16 }
+  expect found.listed.jams.size == if stuck is none or is_eight { 0 } else { 1 }
+  expect with_vane(readings, 16).all_eras[0].mounting.vane.points == 16
 }
 
 test "eight positions that were reported are too few to show that some are narrow" {
   minutes = [40, 4, 40, 4, 40, 4, 40, 0, 0, 0, 40, 0, 0, 0, 0, 0]
   for (ninth, points) in [(0, 16), (40, 8)] {
     readings = sixteen(minutes[..14] + [ninth, 0], 0, :exact, each(none, 12))
-    expect with_vane(readings, none).eras[0].mounting.vane.points == points
+    expect with_vane(readings, none).all_eras[0].mounting.vane.points == points
   }
 }
 
@@ -530,7 +530,7 @@ test "a jam changes no vane, wherever it flickers and however steady the sound w
   found = with_vane(sound + jammed, none)
   blank = jammed.map(reading => Reading { ..reading, bearing: none })
   expected = with_vane(sound + blank, none)
-  expect found.eras[0].mounting.vane.points == points and found.jams.size == 1
+  expect found.all_eras[0].mounting.vane.points == points and found.listed.jams.size == 1
   expect found.bins == expected.bins and found.titled_roses() == expected.titled_roses()
 }
 
@@ -544,8 +544,8 @@ test "flicker that may be a jam counts as one move, even if it's too short for t
   readings =
     List.filled_by(bearings.size, i => Reading { at: i * 3600, speed: 3, bearing: bearings[i] })
   found = with_vane(readings, none)
-  expect found.eras[0].mounting.vane == vane.Vane { points: 8 }
-  expect found.jams == with_vane(readings, 8).jams
+  expect found.all_eras[0].mounting.vane == vane.Vane { points: 8 }
+  expect found.listed.jams == with_vane(readings, 8).listed.jams
 }
 
 test "a fine vane that creeps round isn't taken for a coarser one that flickers" {
@@ -553,7 +553,7 @@ test "a fine vane that creeps round isn't taken for a coarser one that flickers"
   bearings: List<Bearing> = List.filled_by(360 * repeats, i => i / repeats * degree)
   found = survey_of(bearings, Settings { ..usual_settings(72), jam_limit: limit })
   expect found.whole.petals().all(petal => petal.sum() == 5 * repeats * 600)
-  expect found.eras[0].mounting.vane.points == 360
+  expect found.all_eras[0].mounting.vane.points == 360
 }
 
 test "a fine vane's jams aren't put down to a coarser vane that they don't fit" {
@@ -561,7 +561,7 @@ test "a fine vane's jams aren't put down to a coarser vane that they don't fit" 
   bearings: List<Bearing> =
     List.filled_by(222, i => degree * if i < 42 { 90 } else { 13 + i % 2 * flicker })
   found = survey_of(bearings, usual_settings())
-  expect found.jams.size == 2 and found.whole.petal_time() == 0
+  expect found.listed.jams.size == 2 and found.whole.petal_time() == 0
 }
 
 test "even wind is round if outages part its readings, though a longer limit would bridge them" {
@@ -573,6 +573,6 @@ test "even wind is round if outages part its readings, though a longer limit wou
   })
 
   found = with_vane(readings, none, 72)
-  expect found.eras[0].mounting.vane.points == points
+  expect found.all_eras[0].mounting.vane.points == points
   expect found.whole.petals().all(petal => petal.sum() == points * 2500)
 }
