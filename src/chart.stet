@@ -1,20 +1,18 @@
 // Lays out the whole picture: the whole period and the key on the left, and the seasons beside
 // them.
 import markup
-import ./history_notes
-import ./jam_notes
+import ./foot
 import ./panel
 import ./scale { Scale }
 import ./speeds
 import ./survey { Survey }
-import ./svg { Point }
+import ./svg { Point, row_height }
 
 const style: Html = embed "style.html"
 
 const width = 3 * panel.width
 const margin = 50
 const header_height = 96
-const row_height = 20
 
 // The column and row of the whole period's rose, and then of each season's.
 const places = [(0, 0), (1, 0), (2, 0), (1, 1), (2, 1)]
@@ -25,15 +23,15 @@ pub fn draw(survey: Survey) -> Text {
   claim before Scale.reach(used, _, _) { used == survey.scale() }
 
   notes_top = header_height + 2 * panel.height + 20
-  (notes, notes_height) = foot(Point(margin, notes_top), survey)
-  height = notes_top + notes_height + 12
+  notes = foot.draw(Point(margin, notes_top), width - 2 * margin, survey)
+  height = notes_top + notes.height + 12
   shapes: List<Html> = [
     svg.box(Point(0, 0), F64(width), F64(height), "paper"),
     header(survey),
     roses(survey),
     key(Point(margin, header_height + panel.height + 24), survey),
     time_account(Point(margin, header_height + panel.height + 250), survey),
-    notes,
+    notes.shapes,
   ]
   picture: Html = """
     <svg xmlns='http://www.w3.org/2000/svg' width='{width}' height='{height}' viewBox='0 0 {width} {height}'>
@@ -41,12 +39,6 @@ pub fn draw(survey: Survey) -> Text {
 
     """
   picture.xml()
-}
-
-fn foot(corner: Point, survey: Survey) -> (Html, Int) {
-  room = width - 2 * margin
-  if survey.settings.history is not none { return history_notes.draw(corner, room, survey) }
-  (jam_notes.draw(corner, room, survey), jam_notes.height(survey))
 }
 
 fn header(survey: Survey) -> Html {

@@ -3,9 +3,7 @@ import markup
 import printf
 import unicode
 import unicode/wrapping
-import ./svg { Point }
-
-pub const row_height = 20
+import ./svg { Point, row_height }
 
 // Breaks the text at spaces, and inside any word that's wider than a row.
 pub fn rows(text: Str, width: Int) -> List<Text> {

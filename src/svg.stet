@@ -1,6 +1,9 @@
 // The few SVG shapes that the chart is made of. A style sheet colors them by class.
 import markup
 
+// How far apart the rows of any list are.
+pub const row_height = 20
+
 pub data Point { x: F64, y: F64 }
 
 pub fn Point.new(x: Int, y: Int) -> Point { Point { x: F64(x), y: F64(y) } }
