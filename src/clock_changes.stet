@@ -1,5 +1,6 @@
 // When the clocks go back, some local times happen twice. The rows around one show which it is.
-import ./readings { Instant, Reading }
+import ./readings { Reading }
+import ./timestamps { Instant }
 
 // A row of a file, with the two instants that its time could be.
 pub data Repeat { row: Size, first: Instant, second: Instant }

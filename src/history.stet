@@ -1,7 +1,7 @@
 // Reads a station's history, which says when its vane changed and which times to leave out.
 import unicode
 import zone { Zone }
-import ./readings
+import ./timestamps
 import ./vane { Points }
 
 pub type Degrees = Decimal(2)
@@ -46,7 +46,7 @@ pub type Problem =
 
 pub table Field | expected: Str {
   entry         | "an entry, which is vane or skip"
-  time          | "a time, such as 2026-03-04 05:06"
+  time          | timestamps.given_form
   positions     | "a count of positions from 4 to 360"
   turn          | "a turn from -180 to 180, with at most two decimals"
 }
@@ -128,12 +128,6 @@ fn parse_skip(fields: [Str], station_zone: Zone) -> Skip {
   Skip { start, end, reason }
 }
 
-pub fn parse_time(text: Str, station_zone: Zone) -> Int {
-  // If the clocks jump over midnight, the day starts as they jump.
-  if readings.date_alone(text) is some(date) { return station_zone.start_of_day(date).seconds() }
-
-  parsed = zone.parse_iso8601(text) else fail Problem.bad_field(text, :time)
-  match parsed.moment_in(station_zone) {
-    :unique(moment) | :skipped(_, moment) | :ambiguous(moment, _) => moment.seconds()
-  }
+fn parse_time(text: Str, station_zone: Zone) -> Int {
+  timestamps.parse_given(text, station_zone) else fail Problem.bad_field(text, :time)
 }

@@ -2,8 +2,8 @@
 part jam_rules, jam_lookout, jam_proofs
 
 import ./compass { Bearing, degree }
-import ./readings { Instant }
 import ./timeline { Condition, Length, Span, excluded_seconds, windy_seconds }
+import ./timestamps { Instant }
 import ./vane { Points }
 
 pub data Jam { start: Instant, end: Instant, bearing: Bearing } where start < end

@@ -5,7 +5,7 @@ import ./history { Skip }
 import ./jams { Jam }
 import ./mounting { Mounting }
 import ./period
-import ./readings { Instant }
+import ./timestamps { Instant }
 
 // The jams are those of all the eras, and are turned.
 pub data Listing { eras: List<ListedEra>, jams: List<Jam>, skips: List<Skip> }

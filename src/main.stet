@@ -16,6 +16,7 @@ import ./seasons { Hemisphere }
 import ./sectors
 import ./speeds { CalmLimit, Unit }
 import ./survey { Settings }
+import ./timestamps
 import ./vane
 
 // Draws seasonal wind roses from CSV files of wind readings, or from standard input.
@@ -79,9 +80,8 @@ fn Options.range(self, station_zone: Zone) -> Range {
 }
 
 fn read_time(option: Str, text: Str, station_zone: Zone) -> Int {
-  history.parse_time(unicode.trim(text), station_zone) catch _ {
-    fail Failure.bad_option("{option}: \"{text}\" isn't {history.Field.time.expected}")
-  }
+  timestamps.parse_given(unicode.trim(text), station_zone)
+    else fail Failure.bad_option("{option}: \"{text}\" isn't {timestamps.given_form}")
 }
 
 fn Options.settings(self, station_zone: Zone) -> Settings {

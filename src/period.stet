@@ -1,6 +1,7 @@
 // Works out which time is charted.
 import zone { Zone }
-import ./readings { Instant, Reading }
+import ./readings { Reading }
+import ./timestamps { Instant }
 
 // The time that the owner asked for, up to but not including `to`. These are seconds since 1970,
 // and may be outside any reading's range.

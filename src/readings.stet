@@ -6,9 +6,7 @@ import zone { Zone }
 import ./clock_changes { Repeat }
 import ./compass { Bearing }
 import ./speeds { Speed }
-
-// Seconds since 1970, from the year 1 to the year 9998.
-pub type Instant = Int where -62_135_596_800 <= it < 253_370_764_800
+import ./timestamps { Instant }
 
 // A value is none if the station didn't record it.
 pub data Reading { at: Instant, speed: Speed?, bearing: Bearing? }
@@ -72,11 +70,13 @@ pub fn parse(text: Str, format: Format) -> List<Reading> {
     }
 
     time_cell = rows.row[time_column].trim()
-    (first, second) =
-      parse_time(time_cell, format.zone) else fail Error.bad_cell(rows.line, time_cell, :time)
+    (first, second) = timestamps.parse_logged(time_cell, format.zone)
+      else fail Error.bad_cell(rows.line, time_cell, :time)
     if first != second { repeats.push(Repeat { row: readings.size, first, second }) }
-    are_dates_and_hours = are_dates_and_hours and is_date_and_hour(time_cell)
-    if dates.size == readings.size and date_alone(time_cell) is some(date) { dates.push(date) }
+    are_dates_and_hours = are_dates_and_hours and timestamps.is_date_and_hour(time_cell)
+    if dates.size == readings.size and timestamps.date_alone(time_cell) is some(date) {
+      dates.push(date)
+    }
 
     var reading = Reading { at: first, speed: none, bearing: none }
     if recorded(rows.row[speed_column], speed_marks) is some(cell) {
@@ -168,32 +168,4 @@ fn recorded(cell: Str, marks: Marks) -> Str? {
 // A file that commas don't separate may write 3.5 as 3,5.
 fn with_decimal_point(cell: Str, separator: csv.Separator) -> Text {
   if separator == ',' { cell } else { cell.replace(",", ".") }
-}
-
-// The earliest and the latest instant that a time could be. They differ if it happens twice.
-fn parse_time(text: Str, station_zone: Zone) -> (Instant, Instant)? {
-  // A shorter number is more likely a date, such as 20260304, than seconds from before 1973.
-  if 9 <= text.size <= 10 and text.parse_digits(10) is some(seconds) {
-    return Instant.of(seconds).map(at => (at, at))
-  }
-
-  (first, second) = match (try zone.parse_iso8601(text)).moment_in(station_zone) {
-    :unique(moment) | :skipped(_, moment) => (moment, moment)
-    :ambiguous(earlier, later) => (earlier, later)
-  }
-
-  (try Instant.of(first.seconds()), try Instant.of(second.seconds()))
-}
-
-// Returns none unless the text is a date with no time of day.
-pub fn date_alone(text: Str) -> time.Date? { zone.parse_iso8601("{text}T00")?.local_time().date }
-
-// Such a time, as in 2026011022, passes for Unix seconds from the 2030s. Real ones that go on for
-// long can't all look like this.
-fn is_date_and_hour(text: Str) -> Bool {
-  if text.size != 10 { return false }
-  digits = text.parse_digits(10) else return false
-  (year, month, day, hour) =
-    (digits / 1_000_000, digits / 10_000 % 100, digits / 100 % 100, digits % 100)
-  1900 <= year <= 2099 and time.Date.of(year, month, day) is not none and hour <= 24
 }

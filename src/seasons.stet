@@ -3,8 +3,8 @@ part season_rules
 
 import time
 import zone { Zone }
-import ./readings { Instant }
 import ./timeline { Second, Span, seconds_in, seconds_of }
+import ./timestamps { Instant }
 
 pub table Season | months: Str | northern: Str | southern: Str {
   december       | "Dec–Feb"   | "Winter"      | "Summer"

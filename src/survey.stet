@@ -6,13 +6,14 @@ import ./history { History }
 import ./jams { Jam }
 import ./listing { Listing }
 import ./period { Range }
-import ./readings { Instant, Reading }
+import ./readings { Reading }
 import ./rose { Bins, Rose, accounted_seconds, is_rose_of }
 import ./scale { Scale }
 import ./seasons { Hemisphere, Season }
 import ./sectors
 import ./speeds { CalmLimit, Unit }
 import ./timeline { Exclusion, Length, Second, Span, seconds_of }
+import ./timestamps { Instant }
 import ./vane
 
 pub data Settings {

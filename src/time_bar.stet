@@ -2,8 +2,8 @@
 import markup
 import time
 import zone { Zone }
-import ./readings { Instant }
 import ./svg { Point }
+import ./timestamps { Instant }
 
 pub const height = 16
 

@@ -3,8 +3,9 @@ part timeline_rules
 
 import ./compass { Bearing }
 import ./history { History }
-import ./readings { Instant, Reading }
+import ./readings { Reading }
 import ./speeds { Speed }
+import ./timestamps { Instant }
 
 // Why some time is on no rose.
 pub table Exclusion | label: Str {
