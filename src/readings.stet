@@ -62,8 +62,7 @@ pub fn parse(text: Str, format: Format) -> List<Reading> {
   speed_marks = Marks(format.missing_speeds, separator)
   direction_marks = Marks(format.missing_directions, separator)
 
-  var readings = List<Reading>(), repeats = List<Repeat>(), are_dates_and_hours = true
-  var dates = List<time.Date>()  // Each row's, up to the first that isn't a date alone.
+  var readings = List<Reading>(), repeats = List<Repeat>(), time_form = TimeForm.no_rows
   while rows.next() {
     if rows.row.size != names.size {
       fail csv.ParseError { line: rows.line, kind: :wrong_cell_count }
@@ -73,10 +72,7 @@ pub fn parse(text: Str, format: Format) -> List<Reading> {
     (first, second) = timestamps.parse_logged(time_cell, format.zone)
       else fail Error.bad_cell(rows.line, time_cell, :time)
     if first != second { repeats.push(Repeat { row: readings.size, first, second }) }
-    are_dates_and_hours = are_dates_and_hours and timestamps.is_date_and_hour(time_cell)
-    if dates.size == readings.size and timestamps.date_alone(time_cell) is some(date) {
-      dates.push(date)
-    }
+    time_form.add(time_cell)
 
     var reading = Reading { at: first, speed: none, bearing: none }
     if recorded(rows.row[speed_column], speed_marks) is some(cell) {
@@ -92,10 +88,37 @@ pub fn parse(text: Str, format: Format) -> List<Reading> {
     readings.push(reading)
   }
 
-  if are_dates_and_hours and not readings.is_empty() { fail Error.dates_and_hours }
-  if dates.size == readings.size and differ_in_a_day(readings, dates) { fail Error.no_time_of_day }
+  time_form.check(readings)
   clock_changes.resolve(edit readings, repeats)
   readings
+}
+
+// The form that all of a file's times have had so far. Two of these can have the file refused.
+type TimeForm = no_rows | dates_and_hours | dates_alone(List<time.Date>) | other
+
+fn TimeForm.add(edit self, cell: Str) {
+  if self is :no_rows {
+    self = if timestamps.is_date_and_hour(cell) { :dates_and_hours } else { :dates_alone([]) }
+  }
+
+  match edit self {
+    :dates_and_hours => if not timestamps.is_date_and_hour(cell) { self = :other }
+    :dates_alone(dates) => if timestamps.date_alone(cell) is some(date) {
+      dates.push(date)
+    } else {
+      self = :other
+    }
+    :no_rows | :other => {}
+  }
+}
+
+// Refuses a file whose rows can each be read, but would be misread as a whole.
+fn TimeForm.check(self, readings: [Reading]) {
+  match self {
+    :dates_and_hours => fail Error.dates_and_hours
+    :dates_alone(dates) => if differ_in_a_day(readings, dates) { fail Error.no_time_of_day }
+    :no_rows | :other => {}
+  }
 }
 
 // Rows with just a date are all at its midnight, where only the last would count.
