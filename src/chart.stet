@@ -1,5 +1,8 @@
 // Lays out the whole picture: the whole period and the key on the left, and the seasons beside
 // them.
+//
+// `-o` knows a result by its lines. If you add or change one, give own_output.stet its new form,
+// and keep the old one.
 import markup
 import ./foot
 import ./panel
@@ -8,6 +11,7 @@ import ./speeds
 import ./survey { Survey }
 import ./svg { Point, row_height }
 
+// If a line of this changes, add the old one to own_output.stet's `style_lines`.
 const style: Html = embed "style.html"
 
 const width = 3 * panel.width

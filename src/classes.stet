@@ -48,7 +48,7 @@ pub fn Classes.count(self) -> Size { @floors.size }
 // A speed that's on a boundary belongs to the faster class.
 pub fn Classes.index_of(self, speed: Speed) -> Size { @floors[1..].count(floor => floor <= speed) }
 
-// Such as "2–4", or "10+" for the last class.
+// Such as "2–4", or "10+" for the last class. own_output.stet has to know this wording.
 pub fn Classes.labels(self) -> List<Text> {
   floors = @floors.map(speeds.format)
   List.filled_by(floors.size, i => {

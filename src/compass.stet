@@ -43,6 +43,7 @@ pub fn clockwise_from(from: Bearing, to: Bearing) -> Int {
 }
 
 // The nearest compass point and whole degree, as in "SW (227°)".
+// own_output.stet has to know this wording.
 pub fn describe(bearing: Bearing) -> Text {
   name = point_names[(bearing + point_width / 2) / point_width % 16]
   "{name} ({(bearing + degree / 2) / degree % 360}°)"

@@ -1,5 +1,8 @@
 // The foot of the chart, which lists the jams and marks them on a time bar. With a history, it does
 // the same for the eras and the skips.
+//
+// `-o` knows a result by its lines. If you add or change one, give own_output.stet its new form,
+// and keep the old one.
 import markup
 import ./compass
 import ./panel
@@ -8,6 +11,7 @@ import ./survey { Survey }
 import ./svg { Point, row_height }
 import ./time_bar { TimeBar }
 
+// If a line of this changes, add the old one to own_output.stet's `style_lines`.
 const history_style: Html = embed "history_style.html"
 
 const bar_top = 16

@@ -142,6 +142,9 @@ fn is_stream(path: Path) -> Bool {
 // This goes by what a file holds, since there's no telling which file fed a pipe.
 fn check_out(file: cli.File, history_file: cli.File?, format: readings.Format) {
   held = if io.stat(file.path())?.kind == :file { io.read(file.path()) } else { [] }
+
+  // The last refusal doesn't cover these two. It lets a stream through, as in
+  // `-o /dev/stdout >> readings.csv`, and an empty history too.
   if readings.has_header(held.utf8_lossy(), format) {
     fail Failure.bad_option("--out would overwrite the readings in {file.text()}")
   }

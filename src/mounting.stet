@@ -22,7 +22,7 @@ pub fn Mounting.arc_center(self, reported: Bearing) -> Bearing {
   @turned(@vane.arc_center(reported))
 }
 
-// Such as "16 positions, turned -10°".
+// Such as "16 positions, turned -10°". own_output.stet has to know this wording.
 pub fn Mounting.describe(self) -> Text {
   if @turn == 0 { return "{@vane.points} positions" }
   sign = if @turn > 0 { "+" } else { "" }

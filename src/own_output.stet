@@ -1,8 +1,8 @@
 // Tells a chart or tables that this program made from any other file. A result has no mark, and its
 // owner may have added to it, so every line has to have a form that the program writes.
 //
-// A form is a line with 0 for each number, and with any choices of wording in braces. If a line's
-// wording or style changes, keep its old form too, since results that were saved still have it.
+// A form is a line with 0 for each number. Those below have any choices of wording in braces. If a
+// line's wording or style changes, keep its old form too, since saved results still have it.
 import glob
 
 const times = "0-0-0 0:0 to 0-0-0 0:0"
@@ -29,7 +29,9 @@ const account_forms = expanded(["{title}: 0 s = 0 s of petals + 0 s calm + 0 s e
 const mean_forms =
   expanded(["Mean direction: {direction}", "Mean direction: none, as the winds cancel out"])
 
-const chart_opening = "<svg xmlns='http://www.w0.org/0/svg' width='0' height='0' viewBox='0 0 0 0'>"
+const chart_opening =
+  form_of("<svg xmlns='http://www.w3.org/2000/svg' width='0' height='0' viewBox='0 0 0 0'>")
+
 const reason_clip = "<svg x='0' y='0' width='0' height='0' viewBox='0 0 0 0'>"
 
 const style: Str = embed "style.html"
@@ -61,7 +63,7 @@ const text_forms = expanded([
   `{N,NE,E,SE,S,SW,W,NW,calm,0,0%,0 s,0–0,0+}`,
   "Wind speed ({unit})",
   "Calm is below 0 {unit}.",
-  "Rings are shares of the time that wasn&#0;t excluded.",
+  form_of("Rings are shares of the time that wasn&#39;t excluded."),
   "The arrowhead marks the mean direction.",
   `{Petals,Calm,Vanes,Jams,Skips}`,
   "Excluded: {exclusion}",

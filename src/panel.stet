@@ -1,4 +1,7 @@
 // Draws one rose, with its title, rings and caption.
+//
+// `-o` knows a result by its lines. If you add or change one, give own_output.stet its new form,
+// and keep the old one.
 import markup
 import ./compass { Bearing }
 import ./rose { Rose }

@@ -1,4 +1,7 @@
 // Prints a survey as tables of exact seconds.
+//
+// `-o` knows a result by its lines. If you add or change one, give own_output.stet its new form,
+// and keep the old one.
 import unicode
 import ./compass
 import ./listing { ListedEra }

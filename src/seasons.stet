@@ -6,6 +6,7 @@ import zone { Zone }
 import ./timeline { Second, Span, seconds_in, seconds_of }
 import ./timestamps { Instant }
 
+// own_output.stet has to know the titles that are made from these.
 pub table Season | months: Str | northern: Str | southern: Str {
   december       | "Dec–Feb"   | "Winter"      | "Summer"
   march          | "Mar–May"   | "Spring"      | "Autumn"

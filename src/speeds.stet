@@ -8,7 +8,7 @@ pub type Speed = Hundredths where 0 <= it <= 500
 // A wind has to be this fast not to be a calm. It's above 0, since still air is always calm.
 pub type CalmLimit = Speed where it > 0, "must be above 0"
 
-// Each unit's calm is force 0 on the Beaufort scale.
+// Each unit's calm is force 0 on the Beaufort scale. own_output.stet has to know each symbol.
 pub table Unit | symbol: Str | calm_below: CalmLimit {
   mps          | "m/s"       | 0.5
   kmh          | "km/h"      | 2

@@ -1,4 +1,7 @@
 // The few SVG shapes that the chart is made of. A style sheet colors them by class.
+//
+// `-o` knows a result by its lines. If you add or change one, give own_output.stet its new form,
+// and keep the old one.
 import markup
 
 // How far apart the rows of any list are.

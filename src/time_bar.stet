@@ -1,4 +1,7 @@
 // A bar that stands for the period, on which other times can be marked.
+//
+// `-o` knows a result by its lines. If you add or change one, give own_output.stet its new form,
+// and keep the old one.
 import markup
 import time
 import zone { Zone }

@@ -7,7 +7,7 @@ import ./readings { Reading }
 import ./speeds { Speed }
 import ./timestamps { Instant }
 
-// Why some time is on no rose.
+// Why some time is on no rose. own_output.stet has to know each label.
 pub table Exclusion | label: Str {
   gap               | "no readings"
   incomplete        | "incomplete readings"

@@ -11,7 +11,11 @@ def shell(command):
     return subprocess.run(command, shell=True, capture_output=True, encoding="utf-8", timeout=60)
 
 
-for command in ['"$PROGRAM" -o in.csv < in.csv', 'cat in.csv | "$PROGRAM" -o in.csv']:
+for command in [
+    '"$PROGRAM" -o in.csv < in.csv',
+    'cat in.csv | "$PROGRAM" -o in.csv',
+    '"$PROGRAM" in.csv -o /dev/stdout >> in.csv',
+]:
     result = shell(command)
     assert Path("in.csv").read_text() == READINGS, f"{command} overwrote the readings"
     assert result.returncode == 2, result
@@ -34,6 +38,7 @@ for command in [
     'ln -s history.txt soft; "$PROGRAM" in.csv --history history.txt -o soft',
     '"$PROGRAM" in.csv --history soft -o history.txt',
     '"$PROGRAM" in.csv --history /dev/stdin -o history.txt < history.txt',
+    '"$PROGRAM" in.csv --history history.txt -o /dev/stdout >> history.txt',
 ]:
     result = shell(command)
     assert Path("history.txt").read_text() == HISTORY, f"{command} overwrote the history"
