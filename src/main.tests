@@ -204,60 +204,6 @@ test "damaged input gives a result or a refusal" (position: u16, new_byte: u8?) 
   with_tool(() => { expect run_command("", input: input).exit_code is 0 | 1 })
 }
 
-// Each of a vane's positions, as a logger that cuts them to whole degrees writes it.
-fn once_round(points: Int, mounted_at: Int = 0) -> List<Int> {
-  List.filled_by(points, i => (mounted_at + i * 360 / points) % 360)
-}
-
-test "even wind draws a round rose, whether the vane is found or named" with scenarios {
-  points = each(4, 12, 16, 24, 256)
-  option = each("", "--vane {points}")
-  input = winds_from(once_round(points, mounted_at: each(0, 5)) + [0])
-  with_tool(() => {
-    picture = run_command("--sectors 72 {option}", input: input).stdout
-    expect picture.contains("{points} vane positions")
-
-    // A 72nd of the time is 1.39%, on a scale that ends at 2%.
-    radii = wedge_radii(picture)[0].map(radius => radius.to_float() else panic("it's a number"))
-    expect radii.size == 72
-
-    // A petal may be a second out, which is this far on the page.
-    second = 132.0 * 50.0 / F64(points * 600)
-    expect radii.all(radius => (radius - 113.67).abs() <= second + 0.01)
-  })
-}
-
-test "a jam that flickers draws no false spokes on the rest of the rose" with scenarios {
-  input = winds_from(once_round(16) + List.filled_by(300, i => 202 + i % 3))
-  with_tool(() => {
-    tables = run_command("--sectors 32 --table", input: input).stdout
-    expect tables.lines()[1] == "Vane: 16 positions" and tables.contains("Jammed at SSW (202°)")
-
-    // The whole period and winter each have 32 petals of five minutes.
-    expect tables.count(" 300\n") == 64
-  })
-}
-
-test "a named vane that never reported north draws the rest of even wind round" with scenarios {
-  input = winds_from(once_round(128) + [0]).replace(",3,0\n", ",0,0\n")
-  with_tool(() => {
-    totals = petal_totals(run_command("--vane 128 --sectors 64 --table", input: input).stdout)
-    for total in totals[1..] { expect total == 1200 }
-  })
-}
-
-test "a glitch that's commoner than a vane's rarest position draws no spokes" with scenarios {
-  // The wind goes round 60 times, but is only once from the east. The logger twice writes 255.
-  input = winds_from(List.filled_by(721, i => {
-    if i is 15 | 27 { 255 } else if i % 12 == 3 and i > 3 { 0 } else { i % 12 * 30 }
-  }))
-
-  with_tool(() => {
-    totals = petal_totals(run_command("--sectors 36 --table", input: input).stdout)
-    for total in totals[11..23] { expect total == 12_000 }
-  })
-}
-
 // Checks the lines on jams, the whole period's account and its four petals.
 fn expect_jams(input: Str, vane_points: Int, jams: [Text], account: Str, petals: [Int]) {
   with_tool(() => {

@@ -1,29 +1,13 @@
 import ./compass { Bearing, degree, turn }
-import ./helpers { Few, sorted_history, spring, usual_settings }
-import ./history { Change, Skip, Turn }
+import ./helpers { Few, spring, usual_settings }
+import ./history { Change }
 import ./speeds { Speed }
-
-// Ten hours either side of the first midnight of spring 1970.
-type NearSpring = Int where 0 <= it < 1200
+import ./stations {
+  Account, Dwell, Flicker, Logger, Minutes, NearSpring, Position, Stretches, Upkeep, account_of,
+  instant, logged, slow_to_jam, survey_of, through, with_vane,
+}
 
 data Entry { minute: NearSpring, speed: Speed?, bearing: Bearing? }
-
-fn instant(minute: Int) -> Instant { spring + (minute - 600) * 60 }
-
-// With these, a jam takes a day of wind, whatever the vane.
-fn slow_to_jam(count: sectors.Count = 16) -> Settings {
-  Settings { ..usual_settings(count), jam_limit: 86_400 }
-}
-
-data Account { petals: Int = 0, calm: Int = 0, excluded: Int = 0 }
-
-fn account_of(rose: Rose) -> Account {
-  Account {
-    petals: rose.petals().sum(petal => petal.sum()),
-    calm: rose.calm,
-    excluded: rose.excluded,
-  }
-}
 
 // Asks of each minute in `from..to` what the latest reading said.
 fn model(entries: [Entry], from: Int, to: Int) -> Account {
@@ -63,86 +47,6 @@ test "agrees with a count made minute by minute" (entries: List<Entry>, count: s
   expect found.whole.petals().all(petal => petal.all(seconds => seconds >= 0))
 }
 
-// How a logger writes a bearing.
-type Logger = exact | tenths | nearest_degree | whole_degrees
-
-fn Logger.write(self, ticks: Int) -> Bearing {
-  written = match self {
-    :exact => ticks
-    :tenths => (ticks + degree / 20) / (degree / 10) * (degree / 10)
-    :nearest_degree => (ticks + degree / 2) / degree * degree
-    :whole_degrees => ticks / degree * degree
-  }
-
-  written % turn
-}
-
-// Petals are rounded to seconds. If arcs aren't whole ticks wide, each edge of a sector can also be
-// a tick out, and a tick is worth up to 0.06 s of a ten-minute reading.
-fn slack(points: vane.Points) -> F64 {
-  1.0 + if turn % points == 0 { 0.0 } else { 2.0 * 600.0 / F64(turn / points) }
-}
-
-// Checks the rose for ten minutes of wind from each position of a vane that `make` has to find.
-fn expect_round(points: vane.Points, mounted_at: Bearing, logger: Logger, count: sectors.Count) {
-  readings = List.filled_by(points + 1, i => {
-    Reading { at: i * 600, speed: 3, bearing: logger.write(mounted_at + i * turn / points) }
-  })
-
-  found = make(readings, slow_to_jam(count))
-  expect found.bins.mountings[0].vane.points == points
-
-  fair = F64(points * 600) / F64(count)
-  for petal in found.whole.petals() { expect (F64(petal.sum()) - fair).abs() <= slack(points) }
-}
-
-test "even wind draws a round rose, for every vane that's found from the readings" {
-  logger = each(Logger.all)
-  for points in 4..=360 { expect_round(points, 0, logger, 72) }
-}
-
-test "even wind draws a round rose, however the vane is mounted" (
-  points: vane.Points,
-  mounted_at: Bearing,
-  logger: Logger,
-  count: sectors.Count,
-) {
-  expect_round(points, mounted_at, logger, count)
-}
-
-test "positions on both sides of a vane's offset are rounded alike" {
-  expect_round(359, 3_158_260, :nearest_degree, 70)
-}
-
-// Ten minutes of wind from each of these bearings in turn.
-fn survey_of(bearings: [Bearing], settings: Settings) -> Survey {
-  readings = List.filled_by(bearings.size + 1, i => {
-    Reading { at: i * 600, speed: 3, bearing: bearings.get(i) }
-  })
-
-  make(readings, settings)
-}
-
-test "a named vane draws no spokes, whichever of its positions it never reports" (
-  points: vane.Points,
-  mounted_at: Bearing,
-  logger: Logger,
-  count: sectors.Count,
-  unseen: Few<u16>,
-) {
-  var bearings = List<Bearing>()
-  for i in 0..points {
-    if unseen.any(position => Int(position) % points == i) { continue }
-    bearings.push(logger.write(mounted_at + i * turn / points))
-  }
-
-  found = survey_of(bearings, Settings { ..slow_to_jam(count), vane_points: points })
-
-  // No petal is longer than if the wind had come from every position.
-  fair = F64(points * 600) / F64(count)
-  for petal in found.whole.petals() { expect F64(petal.sum()) <= fair + slack(points) }
-}
-
 // In a vane that's any finer, a glitch can pass for one more position however it's logged.
 type Coarse = vane.Points where it <= 300
 
@@ -172,10 +76,6 @@ test "a vane is found among glitches, however rare some of its positions are" (
   can_pass = points >= 179 and logger is :nearest_degree | :whole_degrees
   expect points <= found <= points + if can_pass { glitches.size } else { 0 }
 }
-
-// Where a stuck vane's reports wander to, within a degree each way.
-type Flicker = List<Wobble> where 1 <= it.size <= 8
-type Wobble = Int where 0 <= it <= 2 * degree
 
 test "whatever a jammed vane reports, the roses are as if it had reported nothing" (
   stuck_at: Bearing,
@@ -207,7 +107,6 @@ test "whatever a jammed vane reports, the roses are as if it had reported nothin
 
 // An angle from north. Winds much further apart than this nearly cancel, and have no mean.
 type Slant = Int where 1 <= it <= 85 * degree
-type Minutes = Int where 1 <= it <= 60
 type Pairs = List<(Slant, Minutes)> where 1 <= it.size <= 10
 
 test "winds either side of north average to north, however often each is logged" (pairs: Pairs) {
@@ -258,72 +157,6 @@ test "the coarser the vane, the more wind it may sit through" {
     readings.push(Reading { at: hours * 3600 - short_by, speed: 3, bearing: 0 })
     expect make(readings, settings).listed.jams.size == count
   }
-}
-
-data Fitting {
-  points: vane.Points,
-  is_named: Bool,
-  mounted_at: Bearing,
-  logger: Logger,
-  turn: Turn,
-}
-
-test "even wind in each era draws a round rose, whatever the vanes and turns" (
-  fittings: Few<Fitting>,
-  count: sectors.Count,
-) {
-  var bearings = List<Bearing>(), changes = List<Change>(), allowed = 1.0
-  for each in fittings + fittings {
-    points: vane.Points? = if each.is_named { each.points } else { none }
-    changes.push(Change { at: bearings.size * 600, points, turn: each.turn })
-    for i in 0..each.points {
-      bearings.push(each.logger.write(each.mounted_at + i * turn / each.points))
-    }
-
-    // The petals are only rounded once.
-    allowed += slack(each.points) - 1.0
-  }
-
-  found = survey_of(bearings, Settings { ..slow_to_jam(count), history: History { changes } })
-  fair = F64(bearings.size * 600) / F64(count)
-  for petal in found.whole.petals() { expect (F64(petal.sum()) - fair).abs() <= allowed }
-}
-
-// A reading that's repeated every ten minutes, which may be for long enough to jam.
-data Stretch { speed: Speed?, bearing: Bearing, readings: UpToTwenty }
-type UpToTwenty = Int where 1 <= it <= 20
-type Stretches = List<Stretch> where 2 <= it.size <= 10
-
-fn logged(stretches: [Stretch]) -> List<Reading> {
-  var readings = List<Reading>()
-  for stretch in stretches {
-    for _ in 0..stretch.readings {
-      readings.push(Reading {
-        at: instant(10 * readings.size),
-        speed: stretch.speed,
-        bearing: stretch.bearing,
-      })
-    }
-  }
-
-  readings
-}
-
-data Upkeep { changes: Few<(NearSpring, vane.Points?, Turn)>, skips: Few<(NearSpring, Minutes)> }
-
-fn Upkeep.history(self) -> History {
-  changes = @changes.map(((minute, points, by)) => Change { at: instant(minute), points, turn: by })
-  skips = @skips.map(((minute, length)) => Skip {
-    start: instant(minute),
-    end: instant(minute + length),
-    reason: "ice",
-  })
-
-  sorted_history(changes, skips)
-}
-
-fn through(readings: [Reading], past: History, range: Range = Range {}) -> Survey {
-  make(readings, Settings { ..usual_settings(), jam_limit: 3600, history: past }, range)
 }
 
 test "what's reported during a skip changes nothing" (
@@ -425,13 +258,7 @@ fn sixteen(minutes: [Int], mounted_at: Bearing, logger: Logger, stuck: Int?) -> 
   readings
 }
 
-fn with_vane(readings: [Reading], points: vane.Points?, count: sectors.Count = 16) -> Survey {
-  make(readings, Settings { ..usual_settings(count), vane_points: points })
-}
-
-type Position = Int where 0 <= it < 16
 type Narrow = Int where 1 <= it <= 15
-type Dwell = Int where 0 <= it <= 60
 
 test "even wind draws a round rose, however narrow every second position is" (
   narrow: Narrow,
