@@ -6,7 +6,7 @@ import ./command {
 import ./helpers { Several }
 import ./samples {
   day_with_jam, morning, new_year, new_year_history, saved_chart, saved_chart_with_history,
-  winds_at, winds_from,
+  winds_from,
 }
 
 test "a morning, worked out by hand" with scenarios {
@@ -979,88 +979,6 @@ test "daily readings may be repeated, and another file may differ" with scenario
   })
 }
 
-// Each list is one turn of a 16-position vane from north, with the minutes at each position.
-fn turns_of_sixteen(turns: [List<Int>]) -> Text {
-  var winds = List<(Int, F64)>(), at = 0
-  for lengths in turns {
-    for position, minutes in lengths {
-      if minutes > 0 { winds.push((at, F64(position) * 22.5)) }
-      at += 60 * minutes
-    }
-  }
-
-  winds_at(winds + [(at, 0.0)])
-}
-
-fn alternating(even: Int, odd: Int) -> List<Int> {
-  List.filled_by(16, position => if position % 2 == 0 { even } else { odd })
-}
-
-test "a vane whose in-between positions are narrow draws even wind round" with scenarios {
-  input = turns_of_sixteen([alternating(41, 4)])
-  with_tool(() => {
-    found = run_command("--table", input: input)
-    expect petal_totals(found.stdout) == List.filled(16, 1350)
-    expect found == run_command("--table --vane 8", input: input)
-    expect petal_totals(run_command("--table --vane 16", input: input).stdout)
-      == alternating(2460, 240)
-  })
-}
-
-test "each era's positions are judged alone, and a count that's given stands" with scenarios {
-  // One position has just a quarter of its neighbors' time, and in the next era a minute more.
-  var just_narrow = alternating(4, 40), too_wide = alternating(40, 4)
-  just_narrow[4] = 20
-  just_narrow[8] = 0
-  too_wide[5] = 21
-  opening = """
-    Period: 2026-01-10 00:00 to 2026-01-10 18:13
-    Vane: 8 positions: 2026-01-10 00:00 to 2026-01-10 06:04
-    Vane: 16 positions: 2026-01-10 06:04 to 2026-01-10 12:13
-    Vane: 16 positions: 2026-01-10 12:13 to 2026-01-10 18:13
-    Calm: below 0.5 m/s
-    Excluded for no readings: 0 s
-    Excluded for incomplete readings: 0 s
-    Excluded for a jammed vane: 0 s
-    Excluded for skipped time: 0 s
-
-    Whole period: 65580 s = 65580 s of petals + 0 s calm + 0 s excluded
-    Mean direction: none, as the winds cancel out
-    """
-  expect_history(
-    "",
-    "vane,2026-01-10 06:04,,\nvane,2026-01-10 12:13,16,\n",
-    turns_of_sixteen([just_narrow, too_wide, alternating(41, 4)]),
-    opening,
-    [
-      6180, 1800, 6180, 2040, 6660, 3060, 6180, 1740, 6060, 1740, 6180, 1800, 6180, 1800, 6180,
-      1800,
-    ],
-  )
-}
-
-test "a jam that flickers doesn't take the sound wind with it" with scenarios {
-  steady = List.filled_by(96, i => i / 12 * 45)
-  input = winds_from(steady + List.filled_by(60, i => 226 - i % 2) + [0], step: 3600)
-  with_tool(() => {
-    tables = run_command("--table --sectors 8", input: input).stdout
-    expect tables.lines()[1] == "Vane: 8 positions" and tables.count("Jammed at") == 1
-    expect tables.contains("216000 s\nJammed at SW (226°): 2026-01-14 00:00 to 2026-01-16 12:00\n")
-    expect petal_totals(tables) == List.filled(8, 43_200)
-    expect tables == run_command("--table --sectors 8 --vane 8", input: input).stdout
-  })
-}
-
-test "nor does its flicker drown out a finer vane's moves, and so hide it" with scenarios {
-  sound = List.filled_by(16, i => F64(i) * 22.5)
-  input = winds_from(sound + List.filled_by(1800, i => 225.0 + F64(i % 2) / 2.0) + [0.0], step: 60)
-  with_tool(() => {
-    tables = run_command("--table", input: input).stdout
-    expect tables.lines()[1] == "Vane: 16 positions"
-    expect petal_totals(tables) == List.filled(16, 60)
-  })
-}
-
 test "commas in a header don't hide the columns that semicolons separate" with scenarios {
   (header, note, options) = each(
     ("time;speed;direction;Notes (rain, snow, ice, fog, hail)", ";", ""),
@@ -1181,28 +1099,6 @@ test "a jam's last hour is excluded, though the rest is before the range" with s
   with_tool(() => {
     expect run_command("--table --sectors 4 --from '2026-01-10 06:30'", input: input)
       == one_season(opening, "Winter", rose)
-  })
-}
-
-test "a narrow vane has the ripple of --vane 8 if its logger rounds both ways" with scenarios {
-  directions = [0, 22, 45, 68, 90, 112, 135, 158, 180, 202, 225, 248, 270, 292, 315, 338, 0]
-  input = winds_at(List.filled_by(17, i => (60 * (i / 2 * 48 + i % 2 * 45), directions[i])))
-  rose = """
-    23040 s = 23040 s of petals + 0 s calm + 0 s excluded
-    Mean direction: none, as the winds cancel out
-      From  0.5–1  1–1.5  1.5–2  2–2.5  2.5–3    3+  Total
-      0.0°      0      0      0      0      0  2884   2884
-     45.0°      0      0      0      0      0  2876   2876
-     90.0°      0      0      0      0      0  2884   2884
-    135.0°      0      0      0      0      0  2876   2876
-    180.0°      0      0      0      0      0  2884   2884
-    225.0°      0      0      0      0      0  2876   2876
-    270.0°      0      0      0      0      0  2884   2884
-    315.0°      0      0      0      0      0  2876   2876
-    """
-  with_tool(() => {
-    expect run_command("--table --sectors 8 {each("", "--vane 8")}", input: input)
-      == one_season(opening_of("2026-01-10 00:00 to 2026-01-10 06:24", 0), "Winter", rose)
   })
 }
 

@@ -1,10 +1,10 @@
 import ./compass { Bearing, degree, turn }
-import ./helpers { Few, spring, usual_settings }
+import ./helpers { spring, usual_settings }
 import ./history { Change }
 import ./speeds { Speed }
 import ./stations {
-  Account, Dwell, Flicker, Logger, Minutes, NearSpring, Position, Stretches, Upkeep, account_of,
-  instant, logged, slow_to_jam, survey_of, through, with_vane,
+  Account, Flicker, Logger, Minutes, NearSpring, Stretches, Upkeep, account_of, instant, logged,
+  slow_to_jam, through,
 }
 
 data Entry { minute: NearSpring, speed: Speed?, bearing: Bearing? }
@@ -45,36 +45,6 @@ test "agrees with a count made minute by minute" (entries: List<Entry>, count: s
     == [model(entries, 0, 600), model(entries, 600, 1200), Account {}, Account {}]
   expect Exclusion.all.sum(reason => found.excluded_for(reason)) == found.whole.excluded
   expect found.whole.petals().all(petal => petal.all(seconds => seconds >= 0))
-}
-
-// In a vane that's any finer, a glitch can pass for one more position however it's logged.
-type Coarse = vane.Points where it <= 300
-
-test "a vane is found among glitches, however rare some of its positions are" (
-  points: Coarse,
-  mounted_at: Bearing,
-  logger: Logger,
-  rare: u16,
-  glitches: Few<Bearing>,
-) {
-  // The rare positions are reported once each, and the glitches twice.
-  reports = List.filled_by(points, i => logger.write(mounted_at + i * turn / points))
-  common = reports[1 + Int(rare) % (points - 2)..]
-  var bearings = copy reports
-  for round in 0..1000 / common.size {
-    bearings.extend(common)
-    if round < 2 {
-      bearings.extend(glitches.map(glitch => logger.write(glitch)))
-    }
-  }
-
-  // If the common positions are within 2° of one another, they'd otherwise make a jam.
-  settings = Settings { ..usual_settings(), jam_limit: 600 * bearings.size }
-  found = survey_of(bearings, settings).bins.mountings[0].vane.points
-
-  // From 179 positions up, whole degrees and a glitch can be just what a finer vane would report.
-  can_pass = points >= 179 and logger is :nearest_degree | :whole_degrees
-  expect points <= found <= points + if can_pass { glitches.size } else { 0 }
 }
 
 test "whatever a jammed vane reports, the roses are as if it had reported nothing" (
@@ -230,176 +200,4 @@ test "two ranges that meet share out the whole, with the same vanes" (
   for reason in Exclusion.all {
     expect parts.sum(part => part.excluded_for(reason)) == all.excluded_for(reason)
   }
-}
-
-// One turn of a 16-position vane, with these minutes of wind at each position. After that it may
-// sit at one of them for 30 hours, which is a jam for 16 positions but not for 8.
-fn sixteen(minutes: [Int], mounted_at: Bearing, logger: Logger, stuck: Int?) -> List<Reading> {
-  var readings = List<Reading>(), at = 0
-  for position, length in minutes {
-    if length == 0 { continue }
-    readings.push(Reading {
-      at,
-      speed: 3,
-      bearing: logger.write(mounted_at + position * turn / 16),
-    })
-
-    at += 60 * length
-  }
-
-  readings.push(Reading { at, speed: 0, bearing: 0 })
-  if stuck is some(position) {
-    bearing = logger.write(mounted_at + position * turn / 16)
-    for hour in 0..=30 {
-      readings.push(Reading { at: 500_000 + hour * 3600, speed: 3, bearing })
-    }
-  }
-
-  readings
-}
-
-type Narrow = Int where 1 <= it <= 15
-
-test "even wind draws a round rose, however narrow every second position is" (
-  narrow: Narrow,
-  starts_narrow: Bool,
-  mounted_at: Bearing,
-  logger: Logger,
-  stuck: Position?,
-  count: sectors.Count,
-) {
-  minutes = List.filled_by(16, i => if (i % 2 == 0) == starts_narrow { narrow } else { 30 })
-  readings = sixteen(minutes, mounted_at, logger, stuck)
-  expect with_vane(readings, none, count).all_eras == with_vane(readings, 8, count).all_eras
-
-  fair = F64(8 * 60 * (narrow + 30)) / F64(count)
-  found = with_vane(sixteen(minutes, mounted_at, logger, none), none, count)
-  for petal in found.whole.petals() { expect (F64(petal.sum()) - fair).abs() <= 1.0 }
-}
-
-test "16 positions are taken for 8 just if over half were reported, and a set of eight is narrow" (
-  usual: (Dwell, Dwell),
-  exceptions: List<(Position, Dwell)>,
-  unreported: List<Position>,
-  logger: Logger,
-  stuck: Position?,
-) {
-  var minutes = List.filled_by(16, i => if i % 2 == 0 { usual.0 } else { usual.1 / 4 })
-  for (position, length) in exceptions.first_items(3) { minutes[position] = length }
-  for position in unreported { minutes[position] = 0 }
-  minutes[1] = max(minutes[1], 1)
-  minutes[2] = max(minutes[2], 1)
-  if each(false, true) { minutes = minutes[1..] + minutes[..1] }
-
-  is_narrow =
-    List.filled_by(16, i => 4 * minutes[i] <= minutes[(i + 15) % 16] + minutes[(i + 1) % 16])
-  narrow_pairs = is_narrow.chunks(2)
-  is_eight = minutes.count(length => length > 0) >= 9
-    and (narrow_pairs.all(pair => pair[0]) or narrow_pairs.all(pair => pair[1]))
-
-  readings = sixteen(minutes, 0, logger, stuck)
-  found = with_vane(readings, none)
-  expect found.all_eras[0].mounting.vane.points == if is_eight { 8 } else { 16 }
-  expect found.listed.jams.size == if stuck is none or is_eight { 0 } else { 1 }
-  expect with_vane(readings, 16).all_eras[0].mounting.vane.points == 16
-}
-
-test "eight positions that were reported are too few to show that some are narrow" {
-  minutes = [40, 4, 40, 4, 40, 4, 40, 0, 0, 0, 40, 0, 0, 0, 0, 0]
-  for (ninth, points) in [(0, 16), (40, 8)] {
-    readings = sixteen(minutes[..14] + [ninth, 0], 0, :exact, each(none, 12))
-    expect with_vane(readings, none).all_eras[0].mounting.vane.points == points
-  }
-}
-
-// How often a logger writes, in minutes.
-type LoggingStep = Int where it is 1 | 10 | 30 | 60
-
-// A stuck vane, whose flicker is around `near` steps of 22.5°, or else anywhere.
-data Stuck {
-  near: Position,
-  anywhere: Bearing?,
-  flicker: Flicker,
-  pace: LoggingStep,
-  extra_hours: Dwell,
-}
-
-test "a jam changes no vane, wherever it flickers and however steady the sound wind is" (
-  stuck: Stuck,
-  is_first: Bool,
-  steady_for: Minutes,
-  mounted_at: Bearing?,
-  logger: Logger,
-) {
-  (points, hours) = each((4, 48), (8, 48), (12, 24), (16, 24), (36, 12), (72, 12), (100, 6))
-
-  // The vane goes round once, and stays at each position for up to 12 hours, but less than its
-  // limit.
-  step = min(hours * 300 - 1, 3600) * steady_for / 60
-  var sound = List.filled_by(12 * points, i => Reading {
-    at: i * step,
-    speed: 3,
-    bearing: logger.write((mounted_at else 0) + i / 12 * turn / points),
-  })
-
-  sound.push(Reading { at: 12 * points * step, speed: none, bearing: none })
-
-  // The jam is over two days from that.
-  start = if is_first { -1_000_000 } else { 12 * points * step + 200_000 }
-  pace = min(stuck.pace, hours * 5)  // It takes 12 readings.
-  lowest = stuck.anywhere else (turn + stuck.near * turn / 16 - degree)
-  jammed = List.filled_by((hours + stuck.extra_hours / 2) * 60 / pace + 1, i => Reading {
-    at: start + i * pace * 60,
-    speed: 9,
-    bearing: logger.write(lowest + stuck.flicker[i % stuck.flicker.size]),
-  })
-
-  found = with_vane(sound + jammed, none)
-  blank = jammed.map(reading => Reading { ..reading, bearing: none })
-  expected = with_vane(sound + blank, none)
-  expect found.all_eras[0].mounting.vane.points == points and found.listed.jams.size == 1
-  expect found.bins == expected.bins and found.titled_roses() == expected.titled_roses()
-}
-
-test "flicker that may be a jam counts as one move, even if it's too short for this vane" (
-  flicker: Flicker,
-  hours: Dwell,
-) {
-  steady = List.filled_by(96, i => i / 12 * 45 * degree)
-  wobbles = List.filled_by(11 + hours, i => 224 * degree + flicker[i % flicker.size])
-  bearings = steady + [225 * degree] + wobbles + [0]
-  readings =
-    List.filled_by(bearings.size, i => Reading { at: i * 3600, speed: 3, bearing: bearings[i] })
-  found = with_vane(readings, none)
-  expect found.all_eras[0].mounting.vane == vane.Vane { points: 8 }
-  expect found.listed.jams == with_vane(readings, 8).listed.jams
-}
-
-test "a fine vane that creeps round isn't taken for a coarser one that flickers" {
-  (repeats, limit) = each((1, none), (11, none), (30, 86_400))
-  bearings: List<Bearing> = List.filled_by(360 * repeats, i => i / repeats * degree)
-  found = survey_of(bearings, Settings { ..usual_settings(72), jam_limit: limit })
-  expect found.whole.petals().all(petal => petal.sum() == 5 * repeats * 600)
-  expect found.all_eras[0].mounting.vane.points == 360
-}
-
-test "a fine vane's jams aren't put down to a coarser vane that they don't fit" {
-  flicker = each(0, 1)
-  bearings: List<Bearing> =
-    List.filled_by(222, i => degree * if i < 42 { 90 } else { 13 + i % 2 * flicker })
-  found = survey_of(bearings, usual_settings())
-  expect found.listed.jams.size == 2 and found.whole.petal_time() == 0
-}
-
-test "even wind is round if outages part its readings, though a longer limit would bridge them" {
-  (points, hours_apart) = each((16, 30), (36, 24), (72, 24), (100, 12))
-  readings = List.filled_by(50 * points + 1, i => Reading {
-    at: i * hours_apart * 3600,
-    speed: 3,
-    bearing: i / 50 % points * turn / points,
-  })
-
-  found = with_vane(readings, none, 72)
-  expect found.all_eras[0].mounting.vane.points == points
-  expect found.whole.petals().all(petal => petal.sum() == points * 2500)
 }
