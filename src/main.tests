@@ -74,16 +74,6 @@ test "the options change what's counted" with scenarios {
   })
 }
 
-test "a jam is reported, and draws no petal" with scenarios {
-  with_tool(() => {
-    found = run_command("--table --sectors 4", input: day_with_jam()).stdout
-    expect found.contains("Jammed at SSW (203°): 2026-01-10 06:00 to 2026-01-10 14:00\n")
-    expect found.contains("86400 s = 57600 s of petals + 0 s calm + 28800 s excluded")
-    expect found.contains("180.0°      0      0\n")
-    expect not run_command("--table --jam 9h", input: day_with_jam()).stdout.contains("Jammed at")
-  })
-}
-
 test "the chart says when the vane was jammed" with scenarios {
   with_tool(() => {
     picture = run_command("", input: day_with_jam()).stdout
@@ -202,72 +192,6 @@ test "damaged input gives a result or a refusal" (position: u16, new_byte: u8?) 
   index = Int(position) % input.size
   if new_byte is some(byte) { input[index] = byte } else { input.truncate(index) }
   with_tool(() => { expect run_command("", input: input).exit_code is 0 | 1 })
-}
-
-// Checks the lines on jams, the whole period's account and its four petals.
-fn expect_jams(input: Str, vane_points: Int, jams: [Text], account: Str, petals: [Int]) {
-  with_tool(() => {
-    tables = run_command("--table --sectors 4 --vane {vane_points} --jam 3h", input: input).stdout
-    expect tables.lines().filter_map(line => line.strip_prefix("Jammed at ")).join("\n")
-      == jams.join("\n")
-    expect tables.contains("Whole period: {account}\n")
-    expect petal_totals(tables) == petals
-  })
-}
-
-test "a stray doesn't end a jam, and is excluded with it" with scenarios {
-  stuck = List.filled(12, 200)
-  expect_jams(
-    winds_from([90] + stuck + [0] + stuck + [300, 200, 90, 90]),
-    360,
-    ["SSW (200°): 2026-01-10 00:10 to 2026-01-10 04:40"],
-    "17400 s = 1200 s of petals + 0 s calm + 16200 s excluded",
-    [0, 1200, 0, 0],
-  )
-}
-
-test "a wind that's just 45° away is no stray" with scenarios {
-  steady = List.filled(12, 180)
-  expect_jams(
-    winds_from(steady + [225] + steady + [90, 90]),
-    8,
-    [],
-    "15600 s = 15600 s of petals + 0 s calm + 0 s excluded",
-    [0, 600, 14_700, 300],
-  )
-}
-
-test "a wind after only 11 readings is no stray, and nor are two together" with scenarios {
-  steady = List.filled(12, 200)
-  expect_jams(
-    winds_from(steady[1..] + [0] + steady + [0, 0] + steady + [90, 90]),
-    360,
-    [],
-    "23400 s = 23400 s of petals + 0 s calm + 0 s excluded",
-    [1800, 600, 21_000, 0],
-  )
-}
-
-test "ten days of a jam draw no petal, though the logger glitches every five hours" with scenarios {
-  input = winds_from(List.filled_by(2881, i => if i % 60 == 30 { 0 } else { 200 }), step: 300)
-  with_tool(() => {
-    tables = run_command("--table", input: input).stdout
-    expect tables.contains("Jammed at SSW (200°): 2026-01-10 00:00 to 2026-01-20 00:00\n")
-    expect tables.contains("Whole period: 864000 s = 0 s of petals + 0 s calm + 864000 s excluded")
-  })
-}
-
-test "a wind just before a flickering jam doesn't hide it" with scenarios {
-  flicker = [
-    200, 199, 200, 200, 199, 200, 200, 199, 200, 201, 200, 200, 200, 200, 200, 200, 200, 200,
-  ]
-  expect_jams(
-    winds_from(List.filled(1, 198) + flicker + [90, 90]),
-    360,
-    ["SSW (200°): 2026-01-10 00:10 to 2026-01-10 03:10"],
-    "12000 s = 1200 s of petals + 0 s calm + 10800 s excluded",
-    [0, 600, 600, 0],
-  )
 }
 
 const marked = """

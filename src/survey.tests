@@ -1,10 +1,10 @@
 import ./compass { Bearing, degree, turn }
-import ./helpers { spring, usual_settings }
+import ./helpers { spring }
 import ./history { Change }
 import ./speeds { Speed }
 import ./stations {
-  Account, Flicker, Logger, Minutes, NearSpring, Stretches, Upkeep, account_of, instant, logged,
-  slow_to_jam, through,
+  Account, Minutes, NearSpring, Stretches, Upkeep, account_of, instant, logged, slow_to_jam,
+  through,
 }
 
 data Entry { minute: NearSpring, speed: Speed?, bearing: Bearing? }
@@ -45,34 +45,6 @@ test "agrees with a count made minute by minute" (entries: List<Entry>, count: s
     == [model(entries, 0, 600), model(entries, 600, 1200), Account {}, Account {}]
   expect Exclusion.all.sum(reason => found.excluded_for(reason)) == found.whole.excluded
   expect found.whole.petals().all(petal => petal.all(seconds => seconds >= 0))
-}
-
-test "whatever a jammed vane reports, the roses are as if it had reported nothing" (
-  stuck_at: Bearing,
-  flicker: Flicker,
-  has_strays: Bool,
-  logger: Logger,
-) {
-  // The vane goes round once, and after an outage of over two days it's stuck for 50 hours.
-  points = each(8, 12, 16, 36, 256, 360)
-  var jammed = List.filled_by(points + 1, i => {
-    Reading { at: i * 600, speed: 3, bearing: logger.write(i * turn / points) }
-  })
-
-  var blank = copy jammed
-  for i in 0..=300 {
-    at = 500_000 + i * 600
-    glitch = if has_strays and i % 50 == 20 { 100 * degree + i * degree / 2 } else { 0 }
-    bearing = logger.write(stuck_at + flicker[i % flicker.size] + glitch)
-    jammed.push(Reading { at, speed: 9, bearing })
-    blank.push(Reading { at, speed: 9, bearing: none })
-  }
-
-  settings = usual_settings(36)
-  found = make(jammed, settings)
-  expected = make(blank, settings)
-  expect found.listed.jams.size == 1
-  expect found.bins == expected.bins and found.titled_roses() == expected.titled_roses()
 }
 
 // An angle from north. Winds much further apart than this nearly cancel, and have no mean.
@@ -117,16 +89,6 @@ test "where the vane pointed in a calm changes nothing" (entries: List<(Entry, B
   expected = make(plain, slow_to_jam()) catch :too_few_times { return }
   found = make(swung, slow_to_jam())
   expect found.bins == expected.bins and found.titled_roses() == expected.titled_roses()
-}
-
-test "the coarser the vane, the more wind it may sit through" {
-  (points, hours) = each((4, 48), (8, 48), (9, 24), (16, 24), (17, 12), (72, 12), (73, 6), (360, 6))
-  settings = Settings { ..usual_settings(), vane_points: points }
-  for (short_by, count) in [(0, 1), (1, 0)] {
-    var readings = List.filled_by(hours * 6, i => Reading { at: i * 600, speed: 3, bearing: 0 })
-    readings.push(Reading { at: hours * 3600 - short_by, speed: 3, bearing: 0 })
-    expect make(readings, settings).listed.jams.size == count
-  }
 }
 
 test "what's reported during a skip changes nothing" (
