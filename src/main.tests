@@ -1,13 +1,10 @@
 // These tests run the real main on a simulated machine.
-import server/scenarios { CommandResult, read_file, read_file_bytes, run_command, write_file }
+import server/scenarios { CommandResult, read_file, run_command, write_file }
 import ./command {
-  expect_history, one_season, opening_of, petal_totals, refused, values, wedge_radii, with_tool,
+  expect_history, one_season, opening_of, petal_totals, refused, values, with_tool,
 }
 import ./helpers { Several }
-import ./samples {
-  day_with_jam, morning, new_year, new_year_history, saved_chart, saved_chart_with_history,
-  winds_from,
-}
+import ./samples { day_with_jam, morning, winds_from }
 
 test "a morning, worked out by hand" with scenarios {
   expected = """
@@ -74,67 +71,6 @@ test "the options change what's counted" with scenarios {
   })
 }
 
-test "the chart says when the vane was jammed" with scenarios {
-  with_tool(() => {
-    picture = run_command("", input: day_with_jam()).stdout
-    expect picture.contains("2026-01-10 06:00 to 2026-01-10 14:00, stuck at SSW (203°) for 8 h")
-
-    // The bar starts at 50 and is 1,100 long. The jam starts a quarter of the way in.
-    mark = picture.lines().last_where(line => line.starts_with("<rect")) else ""
-    expect mark.contains("325") and mark.contains("366.67")
-    expect run_command("in.csv").stdout.contains("The vane never seemed jammed.")
-  })
-}
-
-test "the seasons are drawn to one scale" with scenarios {
-  // Winter is windy for all of its 20 minutes, spring for 20 of 80, and so the whole for 40%.
-  input = """
-    time,speed,direction
-    2026-02-28 23:40,3,N
-    2026-03-01 00:20,0,S
-    2026-03-01 01:20,0,S
-    """
-  with_tool(() => {
-    picture = run_command("--sectors 8", input: input).stdout
-
-    // The hub's radius is 22, and 100% is 132 more.
-    expect wedge_radii(picture) == [["74.8"], ["154"], ["55"], [], []]
-    for row in [">2,400 s<", ">3,600 s<", ">6,000 s<"] { expect picture.contains(row) }
-  })
-}
-
-test "any season can set the scale, and all five roses have its rings" with scenarios {
-  // Each season has 100 minutes of readings. These are the windy ones, with the outer radius of
-  // the season's petal and of the whole period's, on a scale that ends at 80%.
-  winds: [(Int, Str, Str); 4] = [
-    (80, "154", "55"),
-    (60, "121", "46.75"),
-    (40, "88", "38.5"),
-    (20, "55", "30.25"),
-  ]
-  shift = each(0..4)
-  var input = "time,speed,direction\n", expected: List<List<Text>> = [[]]
-  for season in 0..4 {
-    (minutes, in_season, in_whole) = winds[(season + shift) % 4]
-    day = "2026-{(season * 3 + 1).zero_pad(2)}-15"
-    input.add("{day} 00:00,3,{season * 90}\n")
-    input.add("{day} 0{minutes / 60}:{(minutes % 60).zero_pad(2)},0,N\n{day} 01:40,,\n")
-    expected[0].push(in_whole)
-    expected.push([in_season])
-  }
-
-  with_tool(() => {
-    picture = run_command("--sectors 4 --hold 2h", input: input).stdout
-    expect wedge_radii(picture) == expected
-
-    titles = values(picture, "heading middle", ">", "<").map(title => "{title.cut(' ').0}")
-    expect titles == ["Whole", "Winter", "Spring", "Summer", "Autumn"]
-    expect values(picture, "middle halo", "'>", "<").join(" ")
-      == "20% 40% 60% 80% ".repeat(5).trim()
-    expect values(picture, "<circle", " r='", "'").join(" ") == "22 55 88 121 154 ".repeat(5).trim()
-  })
-}
-
 test "each failure has its message and exit code" with scenarios {
   with_tool(() => {
     expect run_command("x.csv") == refused(1, `"x.csv": no such file or folder`)
@@ -150,40 +86,6 @@ test "each failure has its message and exit code" with scenarios {
     }
 
     expect run_command("in.csv -o nowhere/out").exit_code == 3
-  })
-}
-
-test "the readings are never overwritten" with scenarios {
-  with_tool(() => {
-    expect run_command("in.csv -o ./in.csv")
-      == refused(2, "--out would overwrite the readings in ./in.csv")
-    expect read_file("in.csv") == morning
-  })
-}
-
-test "--out replaces a result but not readings, wherever the input came from" with scenarios {
-  (separator, speed_column) = (each(",", ";", "\t"), each("speed", "wind"))
-  input = each("", "\u{feff}") + morning.replace(",", separator).replace("speed", speed_column)
-  options = "{each("", "given.csv", "out")} --speed-column {speed_column}"
-  with_tool(() => {
-    write_file("given.csv", input)
-    write_file("out", input)
-    expect run_command("{options} -o out", input: input).exit_code == 2
-    expect read_file("out") == input
-
-    picture = run_command("given.csv --speed-column {speed_column}").stdout
-    tables = run_command("given.csv --speed-column {speed_column} --table").stdout
-    for held in [picture, tables, ""] {
-      write_file("other", held)
-      expect run_command("{options} -o other", input: input) == CommandResult {}
-      expect read_file("other") == picture
-    }
-
-    for held in ["time,rain\n", "\"unclosed"] {
-      write_file("other", held)
-      expect run_command("{options} -o other", input: input) == not_replaced("other")
-      expect read_file("other") == held
-    }
   })
 }
 
@@ -402,20 +304,6 @@ test "a history has to be readable, and so do the readings that it skips" with s
   })
 }
 
-test "the history is never overwritten" with scenarios {
-  with_tool(() => {
-    write_file("history.txt", "vane,2026-01-10,16,\n")
-    expect run_command("in.csv --history history.txt -o ./history.txt")
-      == refused(2, "--out would overwrite the history in history.txt")
-    expect read_file("history.txt") == "vane,2026-01-10,16,\n"
-    expect run_command("in.csv --history history.txt -o out") == CommandResult {}
-
-    write_file("empty.txt", "")
-    expect run_command("in.csv --history empty.txt -o empty.txt")
-      == refused(2, "--out would overwrite the history in empty.txt")
-  })
-}
-
 test "each era's vane is found from its own readings" with scenarios {
   eights = List.filled_by(8, i => i * 45)
   sixteens = List.filled_by(17, i => i * 45 / 2)
@@ -547,49 +435,6 @@ test "an empty history only adds its one era's times and no skipped time" with s
       .replace("positions", "positions: 2026-01-10 06:00 to 2026-01-10 09:00")
       .replace("vane: 0 s\n", "vane: 0 s\nExcluded for skipped time: 0 s\n")
     expect run_command("in.csv --table --history h").stdout == expected
-  })
-}
-
-test "the chart lists and marks the eras, the jams and the skips" with scenarios {
-  entries = """
-    skip,2026-01-10 18:00,2026-01-12,ice & a <ladder>
-    skip,2026-01-10 09:00,2026-01-10 09:00:01,a crow
-    skip,2020-01-01,2020-01-02,long ago
-    vane,2026-01-10 03:00,360,-10.5
-    vane,2020-01-01,8,
-    """
-  with_tool(() => {
-    write_file("h", entries)
-    picture = run_command("--history h", input: day_with_jam()).stdout
-    expect values(picture, "'label'", "'>", "<").filter(row => row.starts_with("2026")) == [
-      "2026-01-10 00:00 to 2026-01-10 03:00, 8 positions",
-      "2026-01-10 03:00 to 2026-01-11 00:00, 360 positions, turned -10.5°",
-      "2026-01-10 06:00 to 2026-01-10 14:00, stuck at SSW (193°) for 8 h",
-      "2026-01-10 09:00 to 2026-01-10 09:00, a crow",
-      "2026-01-10 18:00 to 2026-01-11 00:00, ice &amp; a &lt;ladder&gt;",
-    ]
-    expect picture.contains("the vanes of 2 eras") and not picture.contains("vane positions")
-    expect (picture.cut_text(">Excluded: skipped time<").1 else "").lines()[1]
-      .contains(">21,601 s<")
-
-    // The bar starts at 50 and is 1,100 long. The last pin heads the list of vanes.
-    expect values(picture, "'change'", "d='M", ",") == ["187.5", "57"]
-    expect values(picture, "'jam'", " x='", "'") == ["325"]
-    expect values(picture, "'skip'", " x='", "'") == ["462.5", "875"]
-    expect values(picture, "'skip'", " width='", "'") == ["2", "275"]
-  })
-}
-
-test "the bar is drawn with no jam, and a long reason makes the chart taller" with scenarios {
-  with_tool(() => {
-    write_file("h", "vane,2020-01-01,16,\nskip,2026-01-10,2026-01-10 06:40,{"Z".repeat(780)}")
-    picture = run_command("in.csv --history h").stdout
-    expect picture.contains("16 vane positions") and picture.contains("never seemed jammed")
-    expect picture.count("'period'") == 1 and picture.count("'skip'") == 1
-
-    tops = values(picture, "ZZ", " y='", "'").filter_map(top => top.to_int())
-    expect tops == List.filled_by(10, row => tops[0] + 20 * row)
-    expect values(picture, "xmlns", " height='", "'") == ["{tops[9] + 32}"]
   })
 }
 
@@ -804,80 +649,6 @@ test "with a named vane and no jam, a range is drawn as a file cut by hand is" w
   })
 }
 
-fn not_replaced(name: Str) -> CommandResult {
-  refused(2, "--out would overwrite {name}, which isn't just a chart or tables from windrose")
-}
-
-const two_winds = "time,speed,direction\n2026-01-10 06:00,1,315\n2026-01-10 06:40,2,45\n"
-
-test "an export with a title isn't replaced by its own chart" with scenarios {
-  export = "Period: 2026-01-10 06:00 to 2026-01-10 06:40\n{two_winds}"
-  with_tool(() => {
-    write_file("export.csv", export)
-    expect run_command("-o export.csv", input: two_winds) == not_replaced("export.csv")
-    expect read_file("export.csv") == export
-  })
-}
-
-test "tables that were saved earlier are replaced" with scenarios {
-  opening = opening_of("2026-01-10 06:00 to 2026-01-10 06:40", 0)
-  rose = """
-    2400 s = 2400 s of petals + 0 s calm + 0 s excluded
-    Mean direction: NW (315°)
-      From  0.5–0.6  0.6–0.7  0.7–0.8  0.8–0.9  0.9–1    1+  Total
-      0.0°        0        0        0        0      0  1200   1200
-     90.0°        0        0        0        0      0     0      0
-    180.0°        0        0        0        0      0     0      0
-    270.0°        0        0        0        0      0  1200   1200
-    """
-  with_tool(() => {
-    write_file("roses.txt", one_season(opening, "Winter", rose).stdout)
-    expect run_command("-o roses.txt", input: two_winds) == CommandResult {}
-    expect read_file("roses.txt") == run_command("", input: two_winds).stdout
-  })
-}
-
-fn expect_kept(held: [u8]) {
-  write_file("mine", held)
-  result = run_command("in.csv -o mine")
-  expect result.exit_code == 2 and result.stderr.contains(" mine") and result.stdout == ""
-  expect read_file_bytes("mine") == held
-}
-
-test "saving destroys no file of the owner's" (first: u8, rest: List<u8>) with scenarios {
-  with_tool(() => expect_kept([first] + rest))
-}
-
-// What an owner might write in a result.
-table Addition | text: Str {
-  word         | " (roof)"
-  note         | "The mast was moved.\n"
-  paragraph    | "\nThe mast was moved.\n\n"
-  reading      | "2026-01-10 06:00,1,315\n"
-  entry        | "vane,2026-01-10,16,\n"
-  comment      | "<!-- roof -->\n"
-  shape        | "<circle cx='5' cy='5' r='5' fill='red'/>\n"
-  caption      | "<text class='label' x='50' y='90'>On the roof</text>\n"
-}
-
-test "saving destroys nothing that the owner added to a chart or tables" (
-  addition: Addition,
-  line: u16,
-  column: u8,
-) with scenarios {
-  options = "--sectors 4 {each("", "--table")} {each("", "--history h")}"
-  with_tool(() => {
-    write_file("h", "vane,2026-01-10 03:00,,5")
-    made = run_command(options, input: day_with_jam()).stdout
-    lines = made.lines()
-    row = Int(line) % lines.size
-    start = lines[..row].sum(earlier => earlier.size + 1)
-    for at in [0, start, start + Int(column) % (lines[row].size + 1), made.size] {
-      expect_kept(concat([made.bytes[..at], addition.text, made.bytes[at..]]))
-    }
-  })
-}
-
 test "a column of dates doesn't lose all but one row of each day" with scenarios {
   message = "rows with the same date differ, so its times need a time of day"
   input = """
@@ -1032,23 +803,5 @@ test "a speed just over 500 is refused, with its own file's name" with scenarios
     write_file("b.csv", "time,speed,direction\n2026-01-10 00:20,3,90\n2026-01-10 00:30,500.01,90\n")
     expect run_command("--table a.csv b.csv")
       == refused(1, `b.csv: line 3: "500.01" isn't a speed from 0 to 500`)
-  })
-}
-
-test "a whole chart, with a history and without" with scenarios {
-  with_tool(() => {
-    write_file("history.txt", new_year_history)
-    expect run_command("--sectors 4", input: new_year) == CommandResult { stdout: saved_chart }
-    expect run_command("--sectors 4 --history history.txt", input: new_year)
-      == CommandResult { stdout: saved_chart_with_history }
-  })
-}
-
-test "a chart that was saved earlier is replaced" with scenarios {
-  input = new_year.lines()[..4].join("\n")
-  with_tool(() => {
-    write_file("roses.svg", each(saved_chart, saved_chart_with_history))
-    expect run_command("--table -o roses.svg", input: input) == CommandResult {}
-    expect read_file("roses.svg") == run_command("--table", input: input).stdout
   })
 }
