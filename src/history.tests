@@ -1,5 +1,8 @@
 import time
+import server/scenarios { run_command, write_file }
+import ./command { refused, with_tool }
 import ./helpers { zone_named }
+import ./samples { morning }
 
 fn in_utc(text: Str) -> History { parse(text, Zone.new_utc()) }
 
@@ -78,4 +81,28 @@ test "a bad entry is refused, with its line" {
     expected = Error { line: 4, problem }
     expect in_utc("vane,2025-01-01,,\n\n# Next\n{entry}\n") fails error and error == expected
   }
+}
+
+test "a history has to be readable, and so do the readings that it skips" with scenarios {
+  with_tool(() => {
+    expect run_command("in.csv --history h") == refused(1, `"h": no such file or folder`)
+
+    write_file("h", "vane,2026-01-10,16,\nvane,2026-01-10T01:00:00+01:00,8,\n")
+    expect run_command("in.csv --history h")
+      == refused(1, "h: line 2: line 1 has a vane entry at the same instant")
+
+    write_file("h", "skip,2026-01-10,2026-01-11,ice")
+    expect run_command("--history h", input: morning.replace("1.2", "x"))
+      == refused(1, `standard input: line 2: "x" isn't a speed from 0 to 500`)
+  })
+}
+
+test "an empty history only adds its one era's times and no skipped time" with scenarios {
+  with_tool(() => {
+    write_file("h", "")
+    expected = run_command("in.csv --table").stdout
+      .replace("positions", "positions: 2026-01-10 06:00 to 2026-01-10 09:00")
+      .replace("vane: 0 s\n", "vane: 0 s\nExcluded for skipped time: 0 s\n")
+    expect run_command("in.csv --table --history h").stdout == expected
+  })
 }

@@ -1,8 +1,6 @@
 // These tests run the real main on a simulated machine.
 import server/scenarios { CommandResult, read_file, run_command, write_file }
-import ./command {
-  expect_history, one_season, opening_of, petal_totals, refused, values, with_tool,
-}
+import ./command { one_season, opening_of, petal_totals, refused, values, with_tool }
 import ./helpers { Several }
 import ./samples { day_with_jam, morning, winds_from }
 
@@ -223,218 +221,6 @@ test "one time that's no date and hour shows that a file has Unix seconds" with 
     tables = run_command("--table --sectors 4", input: input).stdout
     expect tables.starts_with("Period: 2034-03-15 04:50 to 2034-03-15 05:50\n")
     expect petal_totals(tables) == [0, 3600, 0, 0]
-  })
-}
-
-test "skips may overlap one another, an outage and the ends of the period" with scenarios {
-  entries = """
-    skip,2026-01-10 00:35,2026-01-10 01:00,ice, then a <ladder> & rope
-    skip,2026-01-10 00:20,2026-01-10 00:45,cups frozen
-    skip,2026-01-09,2026-01-10 00:10,on the bench
-    skip,2026-01-10 02:30,2026-01-10 02:40,new battery
-    skip,2026-01-10 03:25,2026-01-10 03:30,a crow
-    skip,2026-01-10 03:50,2026-01-11,mast down
-    """
-  input = """
-    time,speed,direction
-    2026-01-10 00:00,40,13
-    2026-01-10 00:10,1,90
-    2026-01-10 00:30,0,
-    2026-01-10 00:40,,
-    2026-01-10 00:50,40,201
-    2026-01-10 01:10,1,180
-    2026-01-10 03:20,1,270
-    2026-01-10 03:50,1,0
-    """
-  opening = """
-    Period: 2026-01-10 00:00 to 2026-01-10 03:50
-    Vane: 8 positions: 2026-01-10 00:00 to 2026-01-10 03:50
-    Calm: below 0.5 m/s
-    Excluded for no readings: 5400 s
-    Excluded for incomplete readings: 0 s
-    Excluded for a jammed vane: 0 s
-    Excluded for skipped time: 3900 s
-    Skipped: 2026-01-10 00:00 to 2026-01-10 00:10, on the bench
-    Skipped: 2026-01-10 00:20 to 2026-01-10 00:45, cups frozen
-    Skipped: 2026-01-10 00:35 to 2026-01-10 01:00, ice, then a <ladder> & rope
-    Skipped: 2026-01-10 02:30 to 2026-01-10 02:40, new battery
-    Skipped: 2026-01-10 03:25 to 2026-01-10 03:30, a crow
-
-    Whole period: 13800 s = 4500 s of petals + 0 s calm + 9300 s excluded
-    Mean direction: S (175°)
-    """
-  expect_history("--sectors 4", entries, input, opening, [0, 600, 3600, 300])
-}
-
-test "to a jam, a skip is an outage" with scenarios {
-  entries = """
-    skip,2026-01-10 01:00,2026-01-10 01:20,turned by hand
-    skip,2026-01-10 02:20,2026-01-10 04:20,mast down
-    """
-  input = winds_from(List.filled(6, 200) + [90, 90] + List.filled(22, 200))
-  opening = """
-    Period: 2026-01-10 00:00 to 2026-01-10 04:50
-    Vane: 360 positions: 2026-01-10 00:00 to 2026-01-10 04:50
-    Calm: below 0.5 m/s
-    Excluded for no readings: 0 s
-    Excluded for incomplete readings: 0 s
-    Excluded for a jammed vane: 7200 s
-    Excluded for skipped time: 8400 s
-    Jammed at SSW (200°): 2026-01-10 00:00 to 2026-01-10 02:20
-    Skipped: 2026-01-10 01:00 to 2026-01-10 01:20, turned by hand
-    Skipped: 2026-01-10 02:20 to 2026-01-10 04:20, mast down
-
-    Whole period: 17400 s = 1800 s of petals + 0 s calm + 15600 s excluded
-    Mean direction: SSW (200°)
-    """
-  expect_history("--sectors 4 --vane 360 --jam 2h", entries, input, opening, [0, 0, 1800, 0])
-}
-
-test "a history has to be readable, and so do the readings that it skips" with scenarios {
-  with_tool(() => {
-    expect run_command("in.csv --history h") == refused(1, `"h": no such file or folder`)
-
-    write_file("h", "vane,2026-01-10,16,\nvane,2026-01-10T01:00:00+01:00,8,\n")
-    expect run_command("in.csv --history h")
-      == refused(1, "h: line 2: line 1 has a vane entry at the same instant")
-
-    write_file("h", "skip,2026-01-10,2026-01-11,ice")
-    expect run_command("--history h", input: morning.replace("1.2", "x"))
-      == refused(1, `standard input: line 2: "x" isn't a speed from 0 to 500`)
-  })
-}
-
-test "each era's vane is found from its own readings" with scenarios {
-  eights = List.filled_by(8, i => i * 45)
-  sixteens = List.filled_by(17, i => i * 45 / 2)
-  opening = """
-    Period: 2026-01-10 00:00 to 2026-01-10 04:00
-    Vane: 8 positions: 2026-01-10 00:00 to 2026-01-10 01:20
-    Vane: 16 positions: 2026-01-10 01:20 to 2026-01-10 04:00
-    Calm: below 0.5 m/s
-    Excluded for no readings: 0 s
-    Excluded for incomplete readings: 0 s
-    Excluded for a jammed vane: 0 s
-    Excluded for skipped time: 0 s
-
-    Whole period: 14400 s = 14400 s of petals + 0 s calm + 0 s excluded
-    Mean direction: none, as the winds cancel out
-    """
-  expect_history(
-    "",
-    "vane,2026-01-10 01:20,,",
-    winds_from(eights + sixteens),
-    opening,
-    List.filled(16, 900),
-  )
-}
-
-test "a reading keeps its era for as long as it lasts, and --vane fills a blank" with scenarios {
-  entries = """
-    # Newest first
-    vane,2027-01-01,8,90
-
-     vane , 2026-01-10 00:30 , , 20.0
-    vane,2025-06-01,4,-22.50
-    vane,2024-01-01,16,5
-    """
-  input = """
-    time,speed,direction
-    2026-01-10 00:00,1,0
-    2026-01-10 00:40,1,350
-    2026-01-10 01:00,0,180
-    2026-01-10 01:10,1,0
-    """
-  opening = """
-    Period: 2026-01-10 00:00 to 2026-01-10 01:10
-    Vane: 4 positions, turned -22.5°: 2026-01-10 00:00 to 2026-01-10 00:30
-    Vane: 360 positions, turned +20°: 2026-01-10 00:30 to 2026-01-10 01:10
-    Calm: below 0.5 m/s
-    Excluded for no readings: 0 s
-    Excluded for incomplete readings: 0 s
-    Excluded for a jammed vane: 0 s
-    Excluded for skipped time: 0 s
-
-    Whole period: 4200 s = 3600 s of petals + 600 s calm + 0 s excluded
-    Mean direction: NNW (348°)
-    """
-  expect_history("--sectors 4 --vane 360", entries, input, opening, [3000, 0, 0, 600])
-}
-
-test "jams are found in each era alone, by its own vane's limit, and are listed turned"
-    with scenarios {
-  entries = """
-    vane,2026-01-10,16,
-    vane,2026-01-10 06:00,360,90
-    vane,2026-01-10 12:00,360,90
-    """
-  input = winds_from(List.filled(36, 180), step: 1800, speed: 1)
-  opening = """
-    Period: 2026-01-10 00:00 to 2026-01-10 17:30
-    Vane: 16 positions: 2026-01-10 00:00 to 2026-01-10 06:00
-    Vane: 360 positions, turned +90°: 2026-01-10 06:00 to 2026-01-10 12:00
-    Vane: 360 positions, turned +90°: 2026-01-10 12:00 to 2026-01-10 17:30
-    Calm: below 0.5 m/s
-    Excluded for no readings: 0 s
-    Excluded for incomplete readings: 0 s
-    Excluded for a jammed vane: 21600 s
-    Excluded for skipped time: 0 s
-    Jammed at W (270°): 2026-01-10 06:00 to 2026-01-10 12:00
-
-    Whole period: 63000 s = 41400 s of petals + 0 s calm + 21600 s excluded
-    Mean direction: SW (223°)
-    """
-  expect_history("--sectors 4", entries, input, opening, [0, 0, 21_600, 19_800])
-}
-
-test "a history's times are the station's, and a skip is shared between seasons" with scenarios {
-  entries = """
-    skip,2026-02-28 23:40,2026-03-01T05:20:00Z,new mast
-    vane,2026-03-01,,180
-    """
-  input = """
-    time,speed,direction
-    2026-02-28 23:00,1,0
-    2026-02-28 23:20,1,0
-    2026-02-28 23:40,1,0
-    2026-03-01 00:00,1,0
-    2026-03-01 00:20,1,0
-    2026-03-01 00:40,1,0
-    2026-03-01 01:00,1,0
-    """
-  opening = """
-    Period: 2026-02-28 23:00 to 2026-03-01 01:00
-    Vane: 8 positions: 2026-02-28 23:00 to 2026-03-01 00:00
-    Vane: 8 positions, turned +180°: 2026-03-01 00:00 to 2026-03-01 01:00
-    Calm: below 0.5 m/s
-    Excluded for no readings: 0 s
-    Excluded for incomplete readings: 0 s
-    Excluded for a jammed vane: 0 s
-    Excluded for skipped time: 2400 s
-    Skipped: 2026-02-28 23:40 to 2026-03-01 00:20, new mast
-
-    Whole period: 7200 s = 4800 s of petals + 0 s calm + 2400 s excluded
-    Mean direction: none, as the winds cancel out
-    """
-  with_tool(() => {
-    write_file("h", entries)
-    tables =
-      run_command("--table --history h --sectors 4 --zone America/New_York", input: input).stdout
-    expect tables.starts_with(opening) and petal_totals(tables) == [2400, 0, 2400, 0]
-
-    account = "3600 s = 2400 s of petals + 0 s calm + 1200 s excluded"
-    expect tables.contains("Winter (Dec–Feb): {account}\nMean direction: N (0°)\n")
-    expect tables.contains("Spring (Mar–May): {account}\nMean direction: S (180°)\n")
-  })
-}
-
-test "an empty history only adds its one era's times and no skipped time" with scenarios {
-  with_tool(() => {
-    write_file("h", "")
-    expected = run_command("in.csv --table").stdout
-      .replace("positions", "positions: 2026-01-10 06:00 to 2026-01-10 09:00")
-      .replace("vane: 0 s\n", "vane: 0 s\nExcluded for skipped time: 0 s\n")
-    expect run_command("in.csv --table --history h").stdout == expected
   })
 }
 

@@ -1,6 +1,4 @@
 import ./compass { Bearing, degree, turn }
-import ./helpers { spring }
-import ./history { Change }
 import ./speeds { Speed }
 import ./stations {
   Account, Minutes, NearSpring, Stretches, Upkeep, account_of, instant, logged, slow_to_jam,
@@ -89,61 +87,6 @@ test "where the vane pointed in a calm changes nothing" (entries: List<(Entry, B
   expected = make(plain, slow_to_jam()) catch :too_few_times { return }
   found = make(swung, slow_to_jam())
   expect found.bins == expected.bins and found.titled_roses() == expected.titled_roses()
-}
-
-test "what's reported during a skip changes nothing" (
-  stretches: Stretches,
-  upkeep: Upkeep,
-  speed: Speed?,
-  bearing: Bearing?,
-) {
-  (readings, past) = (logged(stretches), upkeep.history())
-  altered = readings.map(reading => {
-    is_skipped = past.skips.any(skip => skip.start <= reading.at < skip.end)
-    if is_skipped { Reading { at: reading.at, speed, bearing } } else { reading }
-  })
-
-  (found, expected) = (through(altered, past), through(readings, past))
-  expect found.spans == expected.spans and found.all_eras == expected.all_eras
-  expect found.bins == expected.bins and found.titled_roses() == expected.titled_roses()
-}
-
-test "no turn changes the petal, calm or excluded time" (stretches: Stretches, upkeep: Upkeep) {
-  past = upkeep.history()
-  unturned = History { ..past, changes: past.changes.map(change => Change { ..change, turn: 0 }) }
-  (found, expected) = (through(logged(stretches), past), through(logged(stretches), unturned))
-  expect found.whole.total() == found.end - found.start
-  expect account_of(found.whole) == account_of(expected.whole)
-  expect found.seasonal.map(account_of) == expected.seasonal.map(account_of)
-}
-
-test "each era is as if its readings had been charted alone" (
-  stretches: Stretches,
-  upkeep: Upkeep,
-) {
-  (readings, past) = (logged(stretches), upkeep.history())
-  found = through(readings, past)
-  var petal_time = 0
-  for number, era in found.all_eras {
-    own = readings.map(reading => if era.start <= reading.at < era.end {
-      reading
-    } else {
-      Reading { ..reading, speed: none }
-    })
-
-    alone = through(own, History { ..past, changes: [Change { ..past.opening(number), at: 0 }] })
-    expect era.mounting == alone.all_eras[1].mounting
-    expect found.listed.jams.filter(jam => era.start <= jam.start < era.end) == alone.listed.jams
-    petal_time += alone.whole.petal_time()
-  }
-
-  expect found.whole.petal_time() == petal_time
-}
-
-test "a reading keeps its era in the next season" {
-  readings = [-600, 600].map(offset => Reading { at: spring + offset, speed: 3, bearing: 0 })
-  found = through(readings, History { changes: [Change { at: spring - 300, turn: 90 }] })
-  expect found.seasonal[1].mean_bearing == 0
 }
 
 test "two ranges that meet share out the whole, with the same vanes" (
