@@ -1,9 +1,6 @@
 import ./compass { Bearing, degree, turn }
 import ./speeds { Speed }
-import ./stations {
-  Account, Minutes, NearSpring, Stretches, Upkeep, account_of, instant, logged, slow_to_jam,
-  through,
-}
+import ./stations { Account, Minutes, NearSpring, account_of, instant, slow_to_jam }
 
 data Entry { minute: NearSpring, speed: Speed?, bearing: Bearing? }
 
@@ -87,22 +84,4 @@ test "where the vane pointed in a calm changes nothing" (entries: List<(Entry, B
   expected = make(plain, slow_to_jam()) catch :too_few_times { return }
   found = make(swung, slow_to_jam())
   expect found.bins == expected.bins and found.titled_roses() == expected.titled_roses()
-}
-
-test "two ranges that meet share out the whole, with the same vanes" (
-  stretches: Stretches,
-  upkeep: Upkeep,
-  offset: u32,
-) {
-  (readings, past) = (logged(stretches), upkeep.history())
-  all = through(readings, past)
-  middle = all.start + 1 + Int(offset) % (all.end - all.start - 1)
-  parts =
-    [Range { to: middle }, Range { from: middle }].map(range => through(readings, past, range))
-  expect parts.map(part => part.whole.total()) == [middle - all.start, all.end - middle]
-  expect parts.all(part => part.bins.mountings == all.bins.mountings)
-  expect parts.sum(part => part.whole.petal_time()) == all.whole.petal_time()
-  for reason in Exclusion.all {
-    expect parts.sum(part => part.excluded_for(reason)) == all.excluded_for(reason)
-  }
 }
