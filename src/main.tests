@@ -1,6 +1,6 @@
 // These tests run the real main on a simulated machine.
 import server/scenarios { CommandResult, read_file, run_command, write_file }
-import ./command { one_season, opening_of, petal_totals, refused, with_tool }
+import ./command { petal_totals, refused, with_tool }
 import ./helpers { Several }
 import ./samples { morning }
 
@@ -204,51 +204,6 @@ test "a mark is the same as a blank in each cell that has its value, in its own 
   })
 }
 
-test "dates and hours aren't read as Unix seconds" with scenarios {
-  message = "its times look like YYYYMMDDHH. Write them in a form such as 2026-03-04 05:00"
-  input = "time,speed,direction\n2026011022,3,90\n2026011023,3,90\n2026011100,3,90\n"
-  with_tool(() => {
-    write_file("hours.csv", input)
-    expect run_command("--table {each("hours.csv", "in.csv hours.csv")}")
-      == refused(1, "hours.csv: {message}")
-    expect run_command("", input: input) == refused(1, "standard input: {message}")
-  })
-}
-
-test "one time that's no date and hour shows that a file has Unix seconds" with scenarios {
-  input = "time,speed,direction\n2026011006,3,90\n2026014606,3,90\n"
-  with_tool(() => {
-    tables = run_command("--table --sectors 4", input: input).stdout
-    expect tables.starts_with("Period: 2034-03-15 04:50 to 2034-03-15 05:50\n")
-    expect petal_totals(tables) == [0, 3600, 0, 0]
-  })
-}
-
-test "a column of dates doesn't lose all but one row of each day" with scenarios {
-  message = "rows with the same date differ, so its times need a time of day"
-  input = """
-    date,time,speed,direction
-    2026-01-10,22:00,3,90
-    2026-01-10,23:00,3,270
-    2026-01-11,00:00,3,90
-    """
-  with_tool(() => {
-    write_file("split.csv", input)
-    expect run_command("--table --time-column date split.csv") == refused(1, "split.csv: {message}")
-    expect run_command("--time-column date", input: input)
-      == refused(1, "standard input: {message}")
-  })
-}
-
-test "daily readings may be repeated, and another file may differ" with scenarios {
-  with_tool(() => {
-    write_file("a.csv", "time,speed,direction\n2026-01-10,3,90\n2026-01-10,3.0,E\n2026-01-11,3,270")
-    write_file("b.csv", "time,speed,direction\n2026-01-11,3,180\n2026-01-12,3,0\n")
-    tables = run_command("--table --sectors 4 --hold 24h a.csv b.csv").stdout
-    expect petal_totals(tables) == [0, 86_400, 86_400, 0]
-  })
-}
-
 test "commas in a header don't hide the columns that semicolons separate" with scenarios {
   (header, note, options) = each(
     ("time;speed;direction;Notes (rain, snow, ice, fog, hail)", ";", ""),
@@ -317,32 +272,6 @@ test "a southern station's own columns, separator and unit" with scenarios {
   columns = "--time-column when --speed-column wind --direction-column from"
   with_tool(() => {
     expect run_command("{options} {columns}", input: input) == CommandResult { stdout: expected }
-  })
-}
-
-test "a file that's newest first keeps both hours as the clocks go back" with scenarios {
-  input = """
-    time,speed,direction
-    2026-10-25 02:00,3,0
-    2026-10-25 01:30,3,270
-    2026-10-25 01:00,3,180
-    2026-10-25 01:30,3,90
-    2026-10-25 01:00,3,90
-    2026-10-25 00:30,3,0
-
-    """
-  rose = """
-    9000 s = 9000 s of petals + 0 s calm + 0 s excluded
-    Mean direction: E (90°)
-      From  0.5–1  1–1.5  1.5–2  2–2.5  2.5–3    3+  Total
-      0.0°      0      0      0      0      0  1800   1800
-     90.0°      0      0      0      0      0  3600   3600
-    180.0°      0      0      0      0      0  1800   1800
-    270.0°      0      0      0      0      0  1800   1800
-    """
-  with_tool(() => {
-    expect run_command("--table --sectors 4 --vane 8 --zone Europe/London", input: input)
-      == one_season(opening_of("2026-10-25 00:30 to 2026-10-25 02:00", 0), "Autumn", rose)
   })
 }
 

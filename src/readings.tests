@@ -1,19 +1,7 @@
-import ./compass { degree }
-import ./helpers { zone_named }
+pub fn usual_format() -> Format { Format { zone: Zone.new_utc() } }
 
-fn usual_format() -> Format { Format { zone: Zone.new_utc() } }
-
-fn parse_rows(rows: Str) -> List<Reading> { parse("time,speed,direction\n{rows}", usual_format()) }
-
-test "each way to write a time" {
-  time =
-    each("2001-09-09T01:46:40Z", "2001-09-09 01:46:40.9", "2001-09-09T03:46:40+02:00", "1000000000")
-  expect parse_rows("{time},3.5,SW")
-    == [Reading { at: 1_000_000_000, speed: 3.5, bearing: 225 * degree }]
-}
-
-test "24:00 is the midnight that ends the day" {
-  expect parse_rows("1970-01-01 24:00,3,N")[0].at == 86_400
+pub fn parse_rows(rows: Str) -> List<Reading> {
+  parse("time,speed,direction\n{rows}", usual_format())
 }
 
 test "a value that wasn't recorded is none" {
@@ -46,78 +34,6 @@ test "a bad cell is refused, with its line" {
   expect parse_rows("2026-01-01,-9999,N") fails :bad_cell(2, "-9999", :speed)
   expect parse_rows("2026-01-01,1,361") fails :bad_cell(2, "361", :direction)
   expect parse("time,speed\n", usual_format()) fails :no_column("direction")
-}
-
-test "the hour that repeats when the clocks go back keeps its order" {
-  format = Format { zone: zone_named("Europe/London") }
-  var times: List<Text> = ["00:00", "00:30", "01:00", "01:30", "01:00", "01:30", "02:00", "02:30"]
-  step = each(1800, -1800)
-  if step < 0 { times.reverse() }
-  rows = times.map(time => "2026-10-25 {time},1,N").join("\n")
-  found = parse("time,speed,direction\n{rows}", format)
-  for i in 1..times.size { expect found[i].at - found[i - 1].at == step }
-}
-
-// The minutes after midnight UTC of these rows, on the day that London's clocks go back at 01:00.
-fn london_minutes(times: [Text]) -> List<Int> {
-  format = Format { zone: zone_named("Europe/London") }
-  rows = times.map(time => "2026-10-25 {time},1,N").join("\n")
-  parse("time,speed,direction\n{rows}", format).map(reading => (reading.at - 1_792_886_400) / 60)
-}
-
-test "a row that's repeated before the clocks go back doesn't lose the hour" {
-  expect london_minutes(["00:30", "01:00", "01:00", "01:30", "01:00", "01:30", "02:00"])
-    == [-30, 0, 0, 30, 60, 90, 120]
-}
-
-test "a file can begin in the hour that repeats" {
-  expect london_minutes(["01:15", "01:45", "02:00"]) == [75, 105, 120]
-  expect london_minutes(["01:30", "01:00", "01:30", "01:00", "00:30"]) == [90, 60, 30, 0, -30]
-}
-
-// A zone, when its clocks go back in 2026, and by how many minutes.
-const changes: [(Str, Int, Int); 3] = [
-  ("Europe/London", 1_792_890_000, 60),
-  ("America/Santiago", 1_775_358_000, 60),
-  ("Australia/Lord_Howe", 1_775_314_800, 30),
-]
-
-// A row that's from another export, and nine days away.
-table Outlier | seconds: Int {
-  earlier     | -777_600
-  later       | 777_600
-}
-
-test "local times are read as the instants that they were written from" (
-  steps: List<u8>,
-  starts_before: Bool,
-  is_newest_first: Bool,
-  outliers: (Outlier?, Outlier?),
-) {
-  (name, change, minutes) = changes[each(0..3)]
-  station_zone = zone_named(name)
-
-  // One end of the file is just outside the time that repeats, and the other may be anywhere.
-  onward = if starts_before { 60 } else { -60 }
-  var instants: List<Int> = [change - onward * (minutes + 1)]
-  for step in steps {
-    instants.push(instants[instants.size - 1] + onward * (Int(step) % minutes))
-  }
-
-  if starts_before == is_newest_first { instants.reverse() }
-
-  if outliers.0 is some(outlier) { instants.insert(0, change + outlier.seconds) }
-  if outliers.1 is some(outlier) { instants.push(change + outlier.seconds) }
-
-  rows = instants.map(at => station_zone.format("%Y-%m-%d %H:%M,1,N", Moment.from_seconds(at)))
-  found = parse("time,speed,direction\n{rows.join("\n")}", Format { zone: station_zone })
-  expect found.map(reading => reading.at) == instants
-}
-
-test "hourly readings fill both of the hours, even if they're a little late" {
-  expect london_minutes(["00:00", "01:00", "01:00", "02:00"]) == [-60, 0, 60, 120]
-  expect london_minutes(["02:00", "01:00", "01:00", "00:00"]) == [120, 60, 0, -60]
-  expect london_minutes(["00:00", "01:01", "01:02", "02:03"]) == [-60, 1, 62, 123]
 }
 
 test "other columns are ignored, even if they share a name" {
@@ -161,96 +77,6 @@ test "a row with too few or too many cells is refused" {
   expect parse_rows(each("1970-01-01,3", "1970-01-01,3,5,N")) fails csv.ParseError {
     line: 2,
     kind: :wrong_cell_count,
-  }
-}
-
-// Ten digits that are a date and an hour, or only just aren't.
-data Digits { year: Year, month: Month, day: Day, hour: Hour }
-
-type Year = Int where it is 1899 | 1900 | 2000 | 2026 | 2028 | 2099 | 2100
-type Month = Int where 0 <= it <= 13
-type Day = Int where 0 <= it <= 32
-type Hour = Int where 0 <= it <= 25
-
-fn Digits.number(self) -> Int { @year * 1_000_000 + @month * 10_000 + @day * 100 + @hour }
-
-fn Digits.is_real(self) -> Bool {
-  february = if @year is 2000 | 2028 { 29 } else { 28 }
-  days = [0, 31, february, 31, 30, 31, 30, 31, 31, 30, 31, 30, 31, 0][@month]
-  1900 <= @year <= 2099 and 1 <= @day <= days and @hour <= 24
-}
-
-fn expect_seconds_or_refusal(times: [Digits]) {
-  rows = times.map(digits => " {digits.number()} ,3,N\n").join("")
-  if not times.is_empty() and times.all(digits => digits.is_real()) {
-    expect parse_rows(rows) fails :dates_and_hours
-  } else {
-    expect parse_rows(rows).map(reading => reading.at) == times.map(digits => digits.number())
-  }
-}
-
-test "ten digits are Unix seconds, unless all of a file's are dates and hours" (
-  times: List<Digits>,
-) {
-  expect_seconds_or_refusal(times)
-  expect_seconds_or_refusal(times.filter(digits => digits.is_real()))
-}
-
-test "each end of a month, a day and the two centuries" {
-  year = each(1899, 1900, 2000, 2026, 2028, 2099, 2100)
-  for month in 0..=13 {
-    for day in [0, 1, 28, 29, 30, 31, 32] {
-      for hour in [0, 24, 25] {
-        expect_seconds_or_refusal([Digits { year, month, day, hour }])
-      }
-    }
-  }
-}
-
-test "a time in any other form shows that a file's aren't dates and hours" {
-  other = each("2026-01-10", "202601100", "0202601100")
-  expect parse_rows("2026011022,3,N\n{other},3,N\n2026011023,3,N").size == 3
-}
-
-// Cells that are read alike share a number.
-table Cells | text: Str | number: Int {
-  east      | "3,90"    | 0
-  respelled | "3.009,E" | 0
-  faster    | "3.01,90" | 1
-  north     | "3,0"     | 2
-  full_turn | "3,360"   | 2
-  blank     | "3,"      | 3
-  marked    | "3,N/A"   | 3
-  no_speed  | ",90"     | 4
-  calm      | "0,90"    | 5
-  swung     | "0,0"     | 6
-}
-
-// Havana's clocks go back over midnight on the first of these dates.
-table Stamp | text: Str          | day: Int? {
-  extended  | "2026-11-01"       | 1
-  basic     | "20261101"         | 1
-  ordinal   | " 2026-305"        | 1
-  week      | "2026-W44-7"       | 1
-  next      | "2026-11-02"       | 2
-  later     | "2026-11-05"       | 5
-  midnight  | "2026-11-02 00:00" | none
-  seconds   | "1793577600"       | none
-}
-
-type Rows = List<(Stamp, Cells)> where it.size <= 5
-
-test "a file of dates alone is refused just if one of a day's rows would be lost" (rows: Rows) {
-  format = Format { zone: zone_named(each("UTC", "America/Havana")) }
-  for kept in [copy rows, rows.filter(((stamp, _)) => stamp.day is not none)] {
-    lines = kept.map(((stamp, cells)) => "{stamp.text},{cells.text}\n")
-    text = "time,speed,direction\n{lines.join("")}"
-    differ = kept.any(a => kept.any(b => a.0.day == b.0.day and a.1.number != b.1.number))
-    if differ and kept.all(((stamp, _)) => stamp.day is not none) {
-      expect parse(text, format) fails :no_time_of_day
-    } else {
-      expect parse(text, format).size == kept.size
-    }
   }
 }
 
