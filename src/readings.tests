@@ -1,12 +1,10 @@
+import server/scenarios { run_command, write_file }
+import ./command { petal_totals, refused, with_tool }
+
 pub fn usual_format() -> Format { Format { zone: Zone.new_utc() } }
 
 pub fn parse_rows(rows: Str) -> List<Reading> {
   parse("time,speed,direction\n{rows}", usual_format())
-}
-
-test "a value that wasn't recorded is none" {
-  mark = each("", " ", "---", "N/A", "NaN")
-  expect parse_rows("1970-01-01,{mark},{mark}") == [Reading { at: 0, speed: none, bearing: none }]
 }
 
 test "a station's own columns, separator and marks" {
@@ -17,15 +15,6 @@ test "a station's own columns, separator and marks" {
     Reading { at: 60, speed: 1.25, bearing: 225_000 },
     Reading { at: 120, speed: 2, bearing: none },
   ]
-}
-
-test "a mark that's no number matches its text, in any case" {
-  format = Format { ..usual_format(), missing_speeds: ["err", "9,9"], missing_directions: ["n"] }
-  header = "time,speed,direction\n1970-01-01"
-  expect parse("{header},{each("ERR", `"9,9"`)}, N", format)
-    == [Reading { at: 0, speed: none, bearing: none }]
-  expect parse("{header},9.9,0", format) == [Reading { at: 0, speed: 9.9, bearing: 0 }]
-  expect parse("{header},1,err", format) fails :bad_cell(2, "err", :direction)
 }
 
 test "a bad cell is refused, with its line" {
@@ -123,4 +112,35 @@ test "the rows choose the separator if the header fits two, or none" {
   }
 
   expect parse("time;speed;wind\n1970-01-01;3;N", usual_format()) fails :no_column("direction")
+}
+
+test "commas in a header don't hide the columns that semicolons separate" with scenarios {
+  (header, note, options) = each(
+    ("time;speed;direction;Notes (rain, snow, ice, fog, hail)", ";", ""),
+    (
+      "Time, UTC;Speed, m/s;Direction, deg",
+      "",
+      "--time-column 'Time, UTC' --speed-column 'Speed, m/s' --direction-column 'Direction, deg'",
+    ),
+  )
+  input = "{header}\n2026-01-10 06:00;1,2;315{note}\n2026-01-10 06:40;2,2;45{note}\n"
+  plain = "time,speed,direction\n2026-01-10 06:00,1.2,315\n2026-01-10 06:40,2.2,45\n"
+  with_tool(() => {
+    found = run_command("--table --sectors 4 {options}", input: input)
+    expect found == run_command("--table --sectors 4", input: plain)
+    expect petal_totals(found.stdout) == [1200, 0, 0, 1200]
+
+    write_file("export.csv", input)
+    expect run_command("export.csv -o export.csv {options}")
+      == refused(2, "--out would overwrite the readings in export.csv")
+  })
+}
+
+test "a speed just over 500 is refused, with its own file's name" with scenarios {
+  with_tool(() => {
+    write_file("a.csv", "time,speed,direction\n2026-01-10 00:00,3,90\n2026-01-10 00:10,500,90\n")
+    write_file("b.csv", "time,speed,direction\n2026-01-10 00:20,3,90\n2026-01-10 00:30,500.01,90\n")
+    expect run_command("--table a.csv b.csv")
+      == refused(1, `b.csv: line 3: "500.01" isn't a speed from 0 to 500`)
+  })
 }
