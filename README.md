@@ -114,18 +114,19 @@ claims about its own libraries, including time zones and big integers.
   to the year 9997 it matches the month on the station's calendar, except while the clocks have gone
   back to an earlier date.
 - **The roses share one scale.** Each is drawn once, and the outer ring reaches every petal.
-- **A listed jam has its evidence.** It begins and ends with a wind, and has at least 12 stretches of
-  wind within 2° of the first, which add up to `--jam` or more. Any other wind in it is a lone glitch,
-  and it has no gap as long as `--jam`. Jams don't overlap, and just their wind and calm is excluded
-  as jammed. The vane may still have been sound, since a very steady wind looks the same.
+- **A jam has its evidence,** though a range may list only part of it. It begins and ends with a wind,
+  and has at least 12 stretches of wind within 2° of the first, which add up to `--jam` or more. Any
+  other wind in it is a lone glitch, and it has no gap as long as `--jam`. Jams don't overlap, and
+  just their wind and calm is excluded as jammed. The vane may still have been sound, since a very
+  steady wind looks the same.
 - **No such jam is missed.** Each runs as far as it can, and every wind that could begin one is in
   one. A vane that stays within a degree of one direction through that much wind has a jam in that
   time, unless its missing, incomplete and skipped time adds up to `--jam`. If it doesn't move at
   all, the jam covers all of that wind. Each era is judged alone, on all of its readings.
 - **The history is followed.** Each era has the times, the turn and any count of positions that were
   given, and each wind uses those of the era in which it was read. Every second in a skip is skipped,
-  and from there to the next reading is excluded. No second takes its speed or direction from a
-  skipped reading.
+  and the time from a skip's end to the next reading is excluded too. No second takes its speed or
+  direction from a skipped reading.
 - **The range is followed.** It's refused only if it leaves no time. Nothing outside the period is
   counted or listed, and each jam's part in the period is listed. If there's time to chart, a range
   that covers all the readings gives the same result as no range.
